@@ -1,0 +1,168 @@
+"""The old module: reads the style language, and merges rules with identical contents."""
+import math
+import re
+from dataclasses import dataclass, field
+
+SPACES = " \t\r\n\f"
+TOKEN = re.compile(
+    r"""/\*.*?\*/ | "(?:\\.|[^"\\\n])*" | '(?:\\.|[^'\\\n])*'
+    | url\((?![ \t\r\n\f]*["'])(?:\\.|[^)\\])*\) | \\. | [ \t\r\n\f]+ | .""",
+    re.VERBOSE | re.DOTALL | re.IGNORECASE | re.ASCII,
+)
+NAME = r"-?[A-Za-z_][-A-Za-z0-9_]*"
+STEP = rf"(?:(?:\*|[.#]?{NAME})(?:[.#]{NAME})*)"
+SIMPLE_SELECTOR = re.compile(rf"{STEP}(?:[ >]{STEP})*")
+WIDTH_LIMIT = re.compile(r"\((min|max)-width:([0-9]+)px\)")
+
+# Properties belong to the family of their first word, apart from these.
+FAMILIES = {
+    word: family
+    for family, words in {
+        "font": "line", "inset": "top right bottom left", "grid": "gap row column columns",
+        "place": "align justify", "overflow": "word", "text": "white", "break": "page",
+        "width": "height min max inline block",
+    }.items()
+    for word in words.split()
+}
+
+
+@dataclass(frozen=True)
+class Media:
+    condition: str = ""
+    min_width: int = 0
+    max_width: float = math.inf
+
+
+@dataclass
+class Rule:
+    media: Media
+    selectors: list = field(default_factory=list)
+    settings: list = field(default_factory=list)
+    untouchable_text: str | None = None
+
+
+def is_comment(token):
+    return token.startswith("/*")
+
+
+def is_blank(token):
+    return is_comment(token) or token[0] in SPACES
+
+
+def is_mark(token):
+    return is_comment(token) and token[2:-2].strip().lower() == "keep"
+
+
+def tidy(tokens):
+    words = [""]
+    for token in tokens:
+        if is_blank(token):
+            words.append("")
+        else:
+            words[-1] += token
+    return " ".join(word for word in words if word)
+
+
+def split_after(tokens, stops):
+    """Cuts tokens after each of `stops` that's outside all brackets, or closes the last one."""
+    parts, depth = [[]], 0
+    for token in tokens:
+        parts[-1].append(token)
+        depth += (token in ("(", "[", "{")) - (token in (")", "]", "}"))
+        if depth == 0 and token in stops:
+            parts.append([])
+    return parts
+
+
+def split(tokens, separator):
+    return [part[:-1] for part in split_after([*tokens, separator], [separator])[:-1]]
+
+
+def parse_media(heading):
+    if not heading.lower().startswith("@media "):
+        return None
+    condition = re.sub(r"(?<=[(:]) | (?=[):])", "", heading.lower().removeprefix("@media "))
+    low, high = 0, math.inf
+    for at, part in enumerate(condition.split(" and ")):
+        if (limit := WIDTH_LIMIT.fullmatch(part)) and (pixels := int(limit[2])) < 2**63:
+            low, high = (max(low, pixels), high) if limit[1] == "min" else (low, min(high, pixels))
+        elif at > 0 or part not in ("screen", "only screen", "all"):
+            return None
+    return Media(condition, low, high)
+
+
+def parse_rule(heading, body, media):
+    rule = Rule(media)
+    for part in split(heading, ","):
+        selector = tidy(token for token in part if not is_comment(token))
+        rule.selectors.append(re.sub(" ?> ?", ">", selector))
+    for part in split(body, ";"):
+        if setting := tidy(part):
+            name, value = setting.split(":", 1)
+            name = name.strip() if name.startswith("--") else name.strip().lower()
+            rule.settings.append((name, value.removeprefix(" ")))
+    return rule
+
+
+def parse_rules(tokens, media):
+    *items, rest = split_after(tokens, [";", "}"])
+    if tidy(rest):
+        raise ValueError("the last rule isn't closed")
+    for item in items:
+        start = next(at for at, token in enumerate(item) if is_mark(token) or not is_blank(token))
+        text = "".join(item[start:])
+        opening = item.index("{") if "{" in item else len(item)
+        heading, body = item[:opening], item[opening + 1:-1]
+        if not tidy(heading).startswith("@"):
+            rule = parse_rule(heading, body, media)
+            if any(map(is_mark, item)) or not all(map(SIMPLE_SELECTOR.fullmatch, rule.selectors)):
+                rule.untouchable_text = text
+            if rule.settings or rule.untouchable_text:
+                yield rule
+        elif not media.condition and (inner := parse_media(tidy(heading))):
+            yield from parse_rules(body, inner)
+        else:
+            yield Rule(media, untouchable_text=text)
+
+
+def parse(sheet):
+    return list(parse_rules(TOKEN.findall(sheet.removeprefix("\ufeff")), Media()))
+
+
+def write(rules):
+    pieces, condition = [], ""
+    for rule in rules:
+        if rule.media.condition != condition:
+            pieces.append("}" if condition else "")
+            condition = rule.media.condition
+            pieces.append(f"@media {condition}{{" if condition else "")
+        settings = ";".join(f"{name}:{value}" for name, value in rule.settings)
+        pieces.append(rule.untouchable_text or f"{','.join(rule.selectors)}{{{settings}}}")
+    return "".join(pieces) + ("}" if condition else "")
+
+
+def family(name):
+    word = re.sub("^(-[^-]+-|mso-)", "", name).split("-")[0]
+    return FAMILIES.get(word, word)
+
+
+def merge(sheet):
+    """Joins each rule to an identical earlier one, unless a rule between them might compete."""
+    merged = []  # Pairs of a rule and the families that it sets.
+    for rule in parse(sheet):
+        families = {family(name) for name, _ in rule.settings}
+        twin = None if rule.untouchable_text else find_twin(merged, rule, families)
+        if twin:
+            twin.selectors = list(dict.fromkeys(twin.selectors + rule.selectors))
+        else:
+            merged.append((rule, families))
+    return write(rule for rule, _ in merged)
+
+
+def find_twin(merged, rule, families):
+    for earlier, theirs in reversed(merged):
+        if not earlier.untouchable_text and (earlier.media, earlier.settings) == (rule.media, rule.settings):
+            return earlier
+        if not earlier.selectors or not families.isdisjoint(theirs) or "all" in families or "all" in theirs:
+            return None
+    return None
