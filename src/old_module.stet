@@ -2,7 +2,19 @@
 // them.
 import glue
 
+// An element of a message, with those of the sheet's selectors that pick it.
+pub data Element { tag: Text, line: Int, selectors: List<Text> }
+
+// An element's settings: a value for each property.
+pub type Style = Map<Text, Text>
+
 pub port OldModule {
   // Returns the sheet as the old module would shorten it.
   merge(sheet: Str) readonly -> Text fails glue.LibraryError
+
+  // Lists a message's elements in the order that they open.
+  elements(message: Str, selectors: [Text]) readonly -> List<Element> fails glue.LibraryError
+
+  // Returns a style for each of those elements.
+  resolve(sheet: Str, message: Str, width: Int) readonly -> List<Style> fails glue.LibraryError
 }

@@ -85,3 +85,36 @@ test "the old module reads a sheet with odd fragments as we do" (edits: [(u8, u8
   rules = reader.read(text) catch _ { return }
   expect OldModule.merge(text) == sheet.write(rules)
 }
+
+// Returns the tags that a selector picks.
+fn picked(message: Str, selector: Text) -> Text {
+  elements = OldModule.elements(message, [selector])
+  elements.filter(element => element.selectors == [selector]).map(element => element.tag).join(" ")
+}
+
+test "selectors pick elements by tag, class, id and ancestry" {
+  message =
+    `<div id=top class="a  b"><p class=a><br><B class=b></B></p><i class></i></div><u class=A>`
+  expect picked(message, "*") == "div p br b i u"
+  expect picked(message, ".a") == "div p"
+  expect picked(message, "DIV#top.b.a") == "div"
+  expect picked(message, ".a .b") == "b"
+  expect picked(message, "#top>*") == "p i"
+  expect picked(message, "div>.a>*") == "br b"
+  expect picked(message, each("br *", "p i", "div>b", "p:hover")) == ""
+}
+
+test "tags that HTML leaves out are supplied" {
+  message = `<![odd]><table><tr><td><p>a<p>b<th>c<tr><td></table><!-- <b> --><div/><i>`
+  expect picked(message, "table>tbody>tr>*") == "td th td"
+  expect picked(message, "td>p") == "p p"
+  expect picked(message, "div>*") == "i"
+}
+
+test "later rules win, at the widths where they apply" {
+  text = `#x{color:red;top:0}p{color:blue}@media (min-width:300px) and (max-width:600px){p{top:1}}`
+  for (width, top) in [(299, "0"), (300, "1"), (600, "1"), (601, "0")] {
+    expect OldModule.resolve(text, "<p id=x><b>", width)
+      == [Map.of_pairs([("color", "blue"), ("top", top)]), Map()]
+  }
+}
