@@ -1,0 +1,33 @@
+fn requirements(original: Str, old_size: Size = 999) -> Requirements {
+  Requirements {
+    original: reader.read(original),
+    targets: [Target { picked_by: Set.of(["a", "b"]) }],
+    widths: [320, 800],
+    old_size,
+  }
+}
+
+test "a sheet may be as long as the old module's, and no longer" {
+  requirements(`a{top:0}b{top:0}`, old_size: 10).check(`a,b{top:0}`)
+  expect requirements(`a{top:0}b{top:0}`, old_size: 9).check(`a,b{top:0}`) fails :too_long
+}
+
+test "a sheet that doesn't read back is refused" {
+  expect requirements(`a{top:0}`).check(`a{top:0`) fails :unreadable
+}
+
+test "untouchable rules can't be edited, swapped, dropped or moved into a block" {
+  text = each(
+    `/*keep*/i{top:0}/*keep*/u{top:0}`,
+    `/*keep*/u{top:0}/*keep*/i{ top:0 }`,
+    `/*keep*/i{ top:0 }`,
+    `/*keep*/i{ top:0 }@media all{/*keep*/u{top:0}}`,
+  )
+  expect requirements(`/*keep*/i{ top:0 }/*keep*/u{top:0}`).check(text) fails :untouchable_changed
+}
+
+test "a setting can't be changed, lost or added at any listed width" {
+  text =
+    each(`b{top:1}a{top:0}`, "", `b{top:1;left:0}`, `b{top:1}@media (min-width:800px){a{top:0}}`)
+  expect requirements(`a{top:0}b{top:1}`).check(text) fails :style_changed
+}
