@@ -1,0 +1,56 @@
+// Makes the shorter sheet, and has both the old module and our own check confirm it.
+import ./cascade { Target }
+import ./old_module { Element, OldModule }
+import ./reader
+import ./requirements { Requirements }
+import ./sheet { Rule }
+
+pub data Message { name: Text, html: Text }
+
+pub data Outcome { text: Text, old_size: Size, element_count: Int, untouchable_count: Int }
+
+// An element that the old module styles differently under the new sheet.
+pub data Difference { message: Text, element: Element, width: Int }
+
+pub fn shrink(original: Str, messages: [Message], widths: [Int]) -> Outcome {
+  claim if succeeds {
+    any Requirements.check(_, checked) returned _ { checked == result.text }
+  }
+
+  rules = reader.read(original)
+  (targets, element_count) = find_targets(rules, messages)
+  old_text = OldModule.merge(original)
+  text = copy old_text
+
+  for message in messages { compare_styles(original, text, message, widths) }
+  Requirements { original: rules, targets, widths, old_size: old_text.size }.check(text)
+
+  untouchable_count = rules.count(rule => rule.untouchable_text is not none)
+  Outcome { text, old_size: old_text.size, element_count, untouchable_count }
+}
+
+// Returns one target for all the elements that the same selectors pick, and the number of elements.
+fn find_targets(rules: [Rule], messages: [Message]) -> (List<Target>, Int) {
+  selectors = Set.of(rules.flat_map(rule => rule.selectors)).keys()
+  var distinct = Set<List<Text>>(), count = 0
+  for message in messages {
+    elements = OldModule.elements(message.html, selectors)
+    count += elements.size
+    for element in elements { distinct.add(element.selectors) }
+  }
+
+  (distinct.map(picks => Target { picked_by: Set.of(picks) }), count)
+}
+
+fn compare_styles(original: Str, shorter: Str, message: Message, widths: [Int]) {
+  for width in widths {
+    before = OldModule.resolve(original, message.html, width)
+    after = OldModule.resolve(shorter, message.html, width)
+    for at, style in before {
+      if style != after[at] {
+        element = OldModule.elements(message.html, [])[at]
+        fail Difference { message: message.name, element, width }
+      }
+    }
+  }
+}
