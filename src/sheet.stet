@@ -18,6 +18,10 @@ pub fn Media.wrapper_size(self) -> Int {
   if @condition.is_empty() { 0 } else { "@media \{}".size + @condition.size }
 }
 
+pub fn Media.overlaps(self, other: Media) -> Bool {
+  max(@min_width, other.min_width) <= min(@max_width, other.max_width)
+}
+
 pub fn Setting.written(self) -> Text { "{@name}:{@value}" }
 
 fn Rule.written(self) -> Text {

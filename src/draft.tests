@@ -1,0 +1,31 @@
+import ./reader
+
+// One element is both an `a` and a `b`, and another is an `i`.
+fn draft_of(text: Str) -> Draft {
+  targets = [Target { picked_by: Set.of(["a", "b"]) }, Target { picked_by: Set.of(["i"]) }]
+  Draft.new(reader.read(text), targets)
+}
+
+fn reach_of(text: Str, at: Size) -> (Size, Size) {
+  draft = draft_of(text)
+  gaps = draft.reach(draft.blocks[at], Gaps { first: at, last: at + 1 })
+  (gaps.first, gaps.last)
+}
+
+test "a repeat within a rule is dropped, and a fallback is kept" {
+  expect sheet.write(draft_of(`a,a{top:0;top:1;top:0}`).rules()) == `a{top:1;top:0}`
+}
+
+test "a rule passes others until one could override it on the same element" {
+  expect reach_of(`b{top:1}i{top:1}b{top:0}a{top:0}b{color:red}a{top:2}i{top:0}`, 3) == (1, 5)
+}
+
+test "rules for widths that never meet can pass each other" {
+  narrow = `@media (max-width:600px){a{top:0}}`
+  expect reach_of(narrow + `@media (min-width:601px){a{top:1}}`, 0) == (0, 2)
+  expect reach_of(narrow + `@media (min-width:600px){a{top:1}}`, 0) == (0, 1)
+}
+
+test "nothing passes an at-rule" {
+  expect reach_of(`@import "a";a{top:0}@media print{i{color:red}}`, 1) == (1, 2)
+}
