@@ -1,4 +1,4 @@
-// A sheet that's being rearranged. It knows where a rule can safely stand.
+// A sheet that's being rearranged. It knows its size, and where a rule can safely stand.
 //
 // Two rules clash if they can apply to the same element at the same width, and have settings that
 // may override each other. Rules that don't clash can trade places with no effect.
@@ -18,7 +18,12 @@ pub data Block {
 // Places to put a block, from `first` to `last` inclusive. Gap n is just before block n.
 pub data Gaps { first: Size, last: Size }
 
+// Puts `added` in a gap. Each block that's listed, in order, is replaced or else removed.
+pub data Change { gap: Size, added: List<Block>, replaced: List<(Size, Block?)> }
+
 pub type Draft { pub readonly terms: Terms, pub readonly blocks: List<Block>, media: List<Media> }
+
+const top_level = 0  // The number of the Media that's outside any @media block.
 
 pub fn Draft.new(rules: [Rule], targets: [Target]) -> Draft {
   terms = Terms.new(rules, targets)
@@ -73,4 +78,54 @@ fn Draft.clashes(self, media: Size, conflicts: BitSet, other: Block) -> Bool {
   other.settings.any(term => conflicts.has(term))
     and other.selectors.any(term => conflicts.has(term))
     and @media[media].overlaps(@media[other.media])
+}
+
+// Returns the bytes that @media blocks would gain from a new rule in this gap.
+pub fn Draft.wrapping_cost(self, media: Size, gap: Size) -> Int {
+  before = @blocks.get(gap - 1)?.media else top_level
+  after = @blocks.get(gap)?.media else top_level
+  @opening_cost(before, media) + @opening_cost(media, after) - @opening_cost(before, after)
+}
+
+fn Draft.opening_cost(self, previous: Size, media: Size) -> Int {
+  if media == previous { 0 } else { @media[media].wrapper_size() }
+}
+
+fn Draft.size_of(self, block: Block) -> Int {
+  block.untouchable_text?.size
+    else (@terms.size_of(block.selectors) + @terms.size_of(block.settings))
+}
+
+// Returns how many bytes shorter the written sheet would be.
+pub fn Draft.saving(self, change: Change) -> Int {
+  var saved = -change.added.sum(block => @size_of(block))
+  for (at, rest) in change.replaced {
+    saved += @size_of(@blocks[at]) - (rest.map(block => @size_of(block)) else 0)
+  }
+
+  var media = @blocks.map(block => block.media)
+  saved += @wrappers_size(media)
+  change.rearrange(edit media, block => block.media)
+  saved - @wrappers_size(media)
+}
+
+fn Draft.wrappers_size(self, media: [Size]) -> Int {
+  media.chunks_by(each => each).map(run => @media[run[0]].wrapper_size()).sum()
+}
+
+pub fn Draft.apply(edit self, change: Change) { change.rearrange(edit @blocks, block => block) }
+
+// Makes the change to a list that has an item for each block.
+fn Change.rearrange<T: Copy + Owned>(self, edit items: List<T>, item_for: fn(Block) -> T) {
+  var gap = @gap
+  for (at, rest) in reverse @replaced {
+    if rest is some(block) {
+      items[at] = item_for(block)
+    } else {
+      _ = items.remove(at)
+      if at < gap { gap -= 1 }
+    }
+  }
+
+  for block in reverse @added { items.insert(gap, item_for(block)) }
 }

@@ -29,3 +29,24 @@ test "rules for widths that never meet can pass each other" {
 test "nothing passes an at-rule" {
   expect reach_of(`@import "a";a{top:0}@media print{i{color:red}}`, 1) == (1, 2)
 }
+
+test "a change saves just what the written sheet loses" {
+  var draft = draft_of(`a{top:0}@media all{b{top:0}}i{top:0;left:0}@media all{a{left:0}}`)
+  before = sheet.write(draft.rules()).size
+  change = Change {
+    gap: each(0..=4),
+    added: [draft.blocks[each(0, 1)]],
+    replaced: [(1, none), (2, each(none, some(draft.blocks[0])))],
+  }
+
+  saving = draft.saving(change)
+  draft.apply(change)
+  expect sheet.write(draft.rules()).size == before - saving
+}
+
+test "a rule is cheapest beside others with its condition" {
+  draft = draft_of(`a{top:0}@media all{a{top:1}b{top:1}}`)
+  wrapper = `@media all{}`.size
+  expect [0, 1, 2, 3].map(gap => draft.wrapping_cost(1, gap)) == [wrapper, 0, 0, 0]
+  expect [0, 1, 2, 3].map(gap => draft.wrapping_cost(0, gap)) == [0, 0, wrapper, 0]
+}
