@@ -4,7 +4,8 @@ import ./old_module { OldModule }
 
 fn inputs() -> FakeDisk {
   var disk = FakeDisk.new()
-  disk.files["in.css"] = copy `.a { color: red } .b { color: red } /* keep */ p { top: 0 }`.bytes
+  disk.files["in.css"] =
+    copy `.a { color: red } .b { color: red; left: 0 } /* keep */ p { top: 0 }`.bytes
   disk.files["bad.css"] = copy "a \{\n  color red }".bytes
   disk.files["a.html"] = copy "<div>\n<p class=a>Hi</p></div>".bytes
   disk.files["b.html"] = copy "<p class=b>".bytes
@@ -32,11 +33,11 @@ fn expect_refusal(arguments: Str, exit_code: u8, message: Str) {
 
 test "it writes the shorter sheet and compares it" {
   expect run_with("in.css a.html b.html -w 320 -w 600 -o out.css") == 0
-  expect Fs.files["out.css"] == `.a,.b{color:red}/* keep */ p { top: 0 }`.bytes
+  expect Fs.files["out.css"] == `.a,.b{color:red}.b{left:0}/* keep */ p { top: 0 }`.bytes
   expect Stdout.out == """
-    Original:    59 bytes
-    Old module:  39 bytes
-    New sheet:   39 bytes
+    Original:    68 bytes
+    Old module:  56 bytes
+    New sheet:   49 bytes
     Untouchable: 1 rule kept
     Styles:      the same for 3 elements in 2 messages, at 320px, 600px
 
@@ -75,6 +76,7 @@ test "nothing is written if the old module's shorter sheet is wrong" {
   (merged, reason) = each(
     (`p{top:0}`, "it changes the <p> at a.html:2, at width 600"),
     (`.a{color:red}p{top:0}`, "it changes an untouchable rule"),
+    (`.a{`, "it can't be read back"),
   )
   OldModule.merge.answer_next(merged)
   expect_refusal("in.css a.html -w 600 -o out.css", 1, "no sheet was written, because {reason}")

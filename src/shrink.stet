@@ -2,7 +2,8 @@
 import ./cascade { Target }
 import ./old_module { Element, OldModule }
 import ./reader
-import ./requirements { Requirements }
+import ./requirements { Fault, Requirements }
+import ./search
 import ./sheet { Rule }
 
 pub data Message { name: Text, html: Text }
@@ -20,13 +21,22 @@ pub fn shrink(original: Str, messages: [Message], widths: [Int]) -> Outcome {
   rules = reader.read(original)
   (targets, element_count) = find_targets(rules, messages)
   old_text = OldModule.merge(original)
-  text = copy old_text
+  var text = sheet.write(search.regroup(rules, targets))
+  if text.size > old_text.size { text = improve_on(old_text, targets) }
 
   for message in messages { compare_styles(original, text, message, widths) }
   Requirements { original: rules, targets, widths, old_size: old_text.size }.check(text)
 
   untouchable_count = rules.count(rule => rule.untouchable_text is not none)
   Outcome { text, old_size: old_text.size, element_count, untouchable_count }
+}
+
+// The search is greedy, so it can be led away from merges that the old module finds. Then it starts
+// again from the old module's sheet.
+fn improve_on(old_text: Str, targets: [Target]) -> Text {
+  old_rules = reader.read(old_text) catch _ { fail Fault.unreadable }
+  text = sheet.write(search.regroup(old_rules, targets))
+  if text.size < old_text.size { text } else { old_text }
 }
 
 // Returns one target for all the elements that the same selectors pick, and the number of elements.
