@@ -3,14 +3,32 @@
 import ./cascade { Target }
 import ./draft { Draft }
 import ./groups
+import ./runs
 import ./sheet { Rule }
 
 pub fn regroup(rules: [Rule], targets: [Target]) -> List<Rule> {
   var draft = Draft.new(rules, targets)
 
   // Every change saves at least a byte, so this ends.
-  while combine_groups(edit draft) {}
+  loop {
+    has_joined = join_runs(edit draft)
+    if not combine_groups(edit draft) and not has_joined { break }
+  }
+
   draft.rules()
+}
+
+// Returns whether it changed anything.
+fn join_runs(edit draft: Draft) -> Bool {
+  var has_changed = false
+  for start in reverse 0..draft.blocks.size {
+    if runs.plan(draft, start) is some(change) and draft.saving(change) > 0 {
+      draft.apply(change)
+      has_changed = true
+    }
+  }
+
+  has_changed
 }
 
 // Returns whether it changed anything. New blocks can form new groups, which wait for the next

@@ -24,6 +24,13 @@ test "the messages decide whether a rule is in the way" {
   expect regrouped(text, ["a b", "i"]) == `a,i{color:red}b{color:blue}`
 }
 
+test "@media blocks are joined unless a rule between them is in the way" {
+  text = `@media all{a{top:0}}b{top:1}@media all{i{top:2}}`
+  expect regrouped(text, ["a b", "i"]) == `@media all{i{top:2}a{top:0}}b{top:1}`
+  expect regrouped(text, ["a", "b i"]) == `b{top:1}@media all{a{top:0}i{top:2}}`
+  expect regrouped(text, ["a b", "b i"]) == text
+}
+
 // The rest is a model of a real mail client, which knows specificity, !important, shorthands and
 // values that it has to skip. It shares no code with the search.
 
