@@ -1,0 +1,49 @@
+import random
+
+const page = `<div class=a><p class="b c"><i id=d></i></p><p class=b></div><p class=c><i class=a>`
+
+const selectors: List<Text> = [
+  "p", "*", ".a", ".b", "p.c", "#d", ".a p", ".b > i", ".unused", "i:hover",
+]
+
+const settings: List<Text> = [
+  "color: red", "color: #123456", "margin: 0 auto", "margin-top: 0", "top: 0",
+]
+
+const conditions: List<Text> = ["(max-width: 600px)", "screen and (min-width: 600px)", "print"]
+
+fn some_of(edit rng: random.Rng, choices: [Text], most: Int) -> List<Text> {
+  rng.sample(choices, 1 + rng.below(most))
+}
+
+fn random_rule(edit rng: random.Rng) -> Text {
+  rule =
+    "{some_of(edit rng, selectors, 2).join(", ")} \{ {some_of(edit rng, settings, 3).join("; ")} }"
+  match rng.below(10) {
+    0 => "/* keep */ {rule}"
+    1 | 2 => "@media {conditions[rng.below(conditions.size)]} \{ {rule} }"
+    else => rule
+  }
+}
+
+fn shrink_page(text: Str) -> Outcome {
+  shrink(text, [Message { name: "page", html: page }], [599, 600, 601])
+}
+
+// `shrink` fails if either resolver sees a difference, so this tests that it never has to give up.
+test "every sheet gets an answer that's no longer than the old module's" (seed: u64) {
+  var rng = random.new(seed)
+  text = List.filled_by(rng.below(20), _ => random_rule(edit rng)).join("\n")
+  expect shrink_page(text).text.size <= OldModule.merge(text).size
+}
+
+// Sharing the font saves the most at first, but then each selector has to be written twice.
+test "where the greedy search loses to plain merging, the merged sheet is used" {
+  text = List.filled_by(16, n => ".card-{n + 10}\{font-family:Verdana;top:{n / 2}00px}").join("")
+  page_of_cards = List.filled_by(16, n => "<p class=card-{n + 10}>").join("")
+  messages = [Message { name: "cards", html: page_of_cards }]
+  (rules, merged) = (reader.read(text), OldModule.merge(text))
+
+  expect sheet.write(search.regroup(rules, find_targets(rules, messages).0)).size > merged.size
+  expect shrink(text, messages, [600]).text == merged
+}

@@ -1,0 +1,62 @@
+#!/usr/bin/env python3
+"""Runs the built program, $PROGRAM, on a sheet well over the 102 KB at which Gmail clips a message."""
+import os
+import random
+import re
+import subprocess
+import sys
+
+RULES = int(sys.argv[1]) if len(sys.argv) > 1 else 1500
+COLORS = ["#1a1a2e", "#ffffff", "#e94560", "#f4f4f7", "#51545e", "#3869d4"]
+SPACING = ["0", "8px", "16px", "24px", "0 auto", "16px 24px"]
+VALUES = {
+    "color": COLORS,
+    "background-color": COLORS,
+    "padding": SPACING,
+    "margin": SPACING,
+    "padding-top": SPACING[:4],
+    "font-family": ["Helvetica, Arial, sans-serif", "Georgia, 'Times New Roman', serif"],
+    "font-size": ["12px", "14px", "16px", "22px"],
+    "line-height": ["1.2", "1.5"],
+    "text-align": ["left", "center"],
+    "width": ["100% !important", "570px"],
+}
+rng = random.Random(1)
+
+
+def rule(number):
+    selector = rng.choice([f".c{number}", f".c{number}", f"td.c{number}", f".c{number} p"])
+    names = rng.sample(list(VALUES), rng.randint(2, 6))
+    return f"{selector} {{ {'; '.join(f'{name}: {rng.choice(VALUES[name])}' for name in names)} }}"
+
+
+def message():
+    classes = lambda: " ".join(f"c{rng.randrange(RULES)}" for _ in range(rng.randint(1, 2)))
+    rows = (f'<tr><td class="{classes()}"><p>Hello</p></td></tr>\n' for _ in range(RULES // 3))
+    return f"<html><body><table>{''.join(rows)}</table></body></html>"
+
+
+lines, marked = [], []
+for number in range(RULES):
+    lines.append(rule(number))
+    if number % 100 == 0:
+        marked.append(f"/* keep */ {rule(number)}")
+        lines.append(marked[-1])
+    if number % 10 == 0:
+        lines.append(f"@media (max-width: {rng.choice([480, 600])}px) {{ {rule(number)} }}")
+
+files = {"in.css": "\n".join(lines), **{f"{number}.html": message() for number in range(10)}}
+for name, text in files.items():
+    with open(name, "w") as file:
+        file.write(text)
+
+command = [os.environ["PROGRAM"], *files, "-w", "320", "-w", "600", "-w", "1024", "-o", "out.css"]
+report = subprocess.run(command, check=True, stdout=subprocess.PIPE, text=True).stdout
+print(report)
+original, old, new = (int(size.replace(",", "")) for size in re.findall(r"([\d,]+) bytes", report))
+with open("out.css") as file:
+    shorter = file.read()
+
+assert (original, new) == (len(files["in.css"]), len(shorter))
+assert new < 0.6 * old, "the search should save far more than merging does"
+assert re.findall(r"/\* keep \*/[^}]*}", shorter) == marked
