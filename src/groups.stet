@@ -130,14 +130,16 @@ fn Group.donor(self, draft: Draft, at: Size) -> Donor? {
 // each conflicting pair still in order. Returns none if neither will do.
 fn ways_out(draft: Draft, shared: [Term], settings: [Term]) -> (Bool, Bool)? {
   var can_precede = true, can_follow = true
-  for at, later in settings {
-    for earlier in settings[..at] {
-      if not draft.terms.conflict(earlier, later) { continue }
-      match (shared.find(earlier), shared.find(later)) {
-        (some(first), some(second)) => if first > second { return none }
-        (some(_), none) => can_follow = false
-        (none, some(_)) => can_precede = false
-        (none, none) => {}
+  for rank, term in shared {
+    place = settings.find(term) else panic("a donor has all of its group's terms")
+    for at, other in settings {
+      if not draft.terms.conflict(term, other) { continue }
+      if shared.find(other) is some(other_rank) {
+        if (other_rank < rank) != (at < place) { return none }
+      } else if at < place {
+        can_precede = false
+      } else {
+        can_follow = false
       }
     }
   }
