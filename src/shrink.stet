@@ -19,14 +19,16 @@ pub fn shrink(original: Str, messages: [Message], widths: [Int]) -> Outcome {
   }
 
   rules = reader.read(original)
-  (targets, element_count) = find_targets(rules, messages)
+  views = messages + messages.filter_map(as_outlook_reads)
+  targets = find_targets(rules, views)
   old_text = OldModule.merge(original)
   var text = sheet.write(search.regroup(rules, targets))
   if text.size > old_text.size { text = improve_on(old_text, targets) }
 
-  for message in messages { compare_styles(original, text, message, widths) }
+  for view in views { compare_styles(original, text, view, widths) }
   Requirements { original: rules, targets, widths, old_size: old_text.size }.check(text)
 
+  element_count = messages.map(message => OldModule.elements(message.html, []).size).sum()
   untouchable_count = rules.count(rule => rule.untouchable_text is not none)
   Outcome { text, old_size: old_text.size, element_count, untouchable_count }
 }
@@ -39,17 +41,22 @@ fn improve_on(old_text: Str, targets: [Target]) -> Text {
   if text.size < old_text.size { text } else { old_text }
 }
 
-// Returns one target for all the elements that the same selectors pick, and the number of elements.
-fn find_targets(rules: [Rule], messages: [Message]) -> (List<Target>, Int) {
+// Outlook shows the elements inside a comment such as <!--[if mso]>, so a message that has one is
+// read a second time, with its conditional comments opened.
+fn as_outlook_reads(message: Message) -> Message? {
+  if not message.html.contains("<!--[if") { return none }
+  Message { ..message, html: message.html.replace("<!--[if", "<![if") }
+}
+
+// Returns one target for all the elements that the same selectors pick.
+fn find_targets(rules: [Rule], messages: [Message]) -> List<Target> {
   selectors = Set.of(rules.flat_map(rule => rule.selectors)).keys()
-  var distinct = Set<List<Text>>(), count = 0
+  var distinct = Set<List<Text>>()
   for message in messages {
-    elements = OldModule.elements(message.html, selectors)
-    count += elements.size
-    for element in elements { distinct.add(element.selectors) }
+    for element in OldModule.elements(message.html, selectors) { distinct.add(element.selectors) }
   }
 
-  (distinct.map(picks => Target { picked_by: Set.of(picks) }), count)
+  distinct.map(picks => Target { picked_by: Set.of(picks) })
 }
 
 fn compare_styles(original: Str, shorter: Str, message: Message, widths: [Int]) {

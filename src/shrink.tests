@@ -44,6 +44,14 @@ test "where the greedy search loses to plain merging, the merged sheet is used" 
   messages = [Message { name: "cards", html: page_of_cards }]
   (rules, merged) = (reader.read(text), OldModule.merge(text))
 
-  expect sheet.write(search.regroup(rules, find_targets(rules, messages).0)).size > merged.size
+  expect sheet.write(search.regroup(rules, find_targets(rules, messages))).size > merged.size
   expect shrink(text, messages, [600]).text == merged
+}
+
+test "elements that only Outlook shows keep their settings too" {
+  text = `.a{color:red}.b{color:blue}.c{color:red}`
+  plain = `<p class=a><p class=b><p class=c>`
+  html = plain + `<!--[if mso]><p class="a b"><p class="b c"><![endif]-->`
+  expect shrink(text, [Message { name: "plain", html: plain }], [600]).text.size < text.size
+  expect shrink(text, [Message { name: "conditional", html }], [600]).text == text
 }
