@@ -20,7 +20,7 @@ claim never uses files except [files.read, io.save]
 data Options {
   sheet: cli.File,
   messages: Messages,
-  widths: Widths,  // a screen width to compare the styles at; repeat it for more
+  widths: Widths,  // a screen width to compare the styles at
   out: cli.File,   // where to write the shorter sheet
 }
 
