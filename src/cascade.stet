@@ -47,13 +47,7 @@ fn apply(settings: [Setting], edit style: Map<Text, Text>) {
     style.get(name) == (last_value(settings, name) else (old style).get(name))
   }
 
-  for at, setting in settings {
-    invariant every name: Text {
-      style.get(name) == (last_value(settings[..at], name) else (old style).get(name))
-    }
-
-    style[setting.name] = setting.value
-  }
+  for setting in settings { style[setting.name] = setting.value }
 }
 
 pub spec fn same_settings(a: [Rule], b: [Rule], targets: [Target], widths: [Int]) -> Bool {
