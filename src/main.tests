@@ -1,6 +1,6 @@
 // These tests run the real main, and the real old module, on a simulated disk.
 import system { FakeDisk, FakeEnv, FakeLog, FakeStdout }
-import ./old_module { OldModule }
+import ./old_module { OldModule, Style }
 
 fn inputs() -> FakeDisk {
   var disk = FakeDisk.new()
@@ -9,6 +9,7 @@ fn inputs() -> FakeDisk {
   disk.files["bad.css"] = copy "a \{\n  color red }".bytes
   disk.files["a.html"] = copy "<div>\n<p class=a>Hi</p></div>".bytes
   disk.files["b.html"] = copy "<p class=b>".bytes
+  disk.files["outlook.html"] = copy "<!--[if mso]><u class=b><![endif]-->".bytes
   disk.files["latin1.html"] = [0xa3]
   disk.files["out.css"] = copy "earlier".bytes
   disk
@@ -80,4 +81,53 @@ test "nothing is written if the old module's shorter sheet is wrong" {
   )
   OldModule.merge.answer_next(merged)
   expect_refusal("in.css a.html -w 600 -o out.css", 1, "no sheet was written, because {reason}")
+}
+
+// The old module, except that in one place it finds no settings at all under the new sheet.
+type Dissenter { in_html: Text, at_width: Int }
+
+Dissenter is OldModule {
+  forward merge, elements
+
+  fn resolve(self, sheet: Str, message: Str, width: Int) -> List<Style> fails glue.LibraryError {
+    is_new = sheet.starts_with(".a,.b")
+    differs = is_new and message.contains(@in_html) and width == @at_width
+    OldModule.resolve(if differs { "" } else { sheet }, message, width)
+  }
+}
+
+test "the old module has to agree about every message, at every width" {
+  (in_html, element) = each(
+    ("<p class=a>", "<p> at a.html:2"),
+    ("<p class=b>", "<p> at b.html:1"),
+    ("<![if mso]>", "<u> at outlook.html:1"),
+  )
+  at_width = each(320, 600, 800)
+  with OldModule = Dissenter { in_html, at_width } {
+    expect_refusal(
+      "in.css a.html b.html outlook.html -w 320 -w 600 -w 800 -o out.css",
+      1,
+      "no sheet was written, because it changes the {element}, at width {at_width}",
+    )
+  }
+}
+
+type Broken {}
+
+Broken is OldModule {
+  forward merge, elements
+
+  fn resolve(self, _sheet: Str, _message: Str, _width: Int) -> List<Style> fails glue.LibraryError {
+    fail glue.LibraryError { message: "out of order" }
+  }
+}
+
+test "nothing is written if the old module fails" {
+  with OldModule = Broken {} {
+    expect_refusal(
+      "in.css a.html -w 600 -o out.css",
+      1,
+      "no sheet was written, because the old module failed: out of order",
+    )
+  }
 }

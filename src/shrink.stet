@@ -13,19 +13,44 @@ pub data Outcome { text: Text, old_size: Size, element_count: Int, untouchable_c
 // An element that the old module styles differently under the new sheet.
 pub data Difference { message: Text, element: Element, width: Int }
 
+// The old module was asked about both sheets, and gave the same styles for them.
+spec fn resolves_alike(original: Str, text: Str, html: Str, width: Int) -> Bool {
+  any OldModule.resolve(first, first_html, first_width) returned before {
+    first == original
+      and first_html == html
+      and first_width == width
+      and any OldModule.resolve(second, second_html, second_width) returned after {
+        second == text and second_html == html and second_width == width and after == before
+      }
+  }
+}
+
 pub fn shrink(original: Str, messages: [Message], widths: [Int]) -> Outcome {
   claim if succeeds {
     any Requirements.check(_, checked) returned _ { checked == result.text }
   }
 
+  claim if succeeds {
+    every view in views_of(messages) {
+      every width in widths { resolves_alike(original, result.text, view.html, width) }
+    }
+  }
+
   rules = reader.read(original)
-  views = messages + messages.filter_map(as_outlook_reads)
+  views = views_of(messages)
   targets = find_targets(rules, views)
   old_text = OldModule.merge(original)
   var text = sheet.write(search.regroup(rules, targets))
   if text.size > old_text.size { text = improve_on(old_text, targets) }
 
-  for view in views { compare_styles(original, text, view, widths) }
+  for at, view in views {
+    invariant every done in views[..at] {
+      every width in widths { resolves_alike(original, text, done.html, width) }
+    }
+
+    compare_styles(original, text, view, widths)
+  }
+
   Requirements { original: rules, targets, widths, old_size: old_text.size }.check(text)
 
   element_count = messages.map(message => OldModule.elements(message.html, []).size).sum()
@@ -39,6 +64,15 @@ fn improve_on(old_text: Str, targets: [Target]) -> Text {
   old_rules = reader.read(old_text) catch _ { fail Fault.unreadable }
   text = sheet.write(search.regroup(old_rules, targets))
   if text.size < old_text.size { text } else { old_text }
+}
+
+// Returns each way that a mail client may read the messages.
+pub fn views_of(messages: [Message]) -> List<Message> {
+  claim every message in messages {
+    result.has(message) and if as_outlook_reads(message) is some(opened) { result.has(opened) }
+  }
+
+  messages + messages.filter_map(as_outlook_reads)
 }
 
 // Outlook shows the elements inside a comment such as <!--[if mso]>, so a message that has one is
@@ -60,14 +94,20 @@ fn find_targets(rules: [Rule], messages: [Message]) -> List<Target> {
 }
 
 fn compare_styles(original: Str, shorter: Str, message: Message, widths: [Int]) {
+  claim if succeeds {
+    every width in widths { resolves_alike(original, shorter, message.html, width) }
+  }
+
   for width in widths {
     before = OldModule.resolve(original, message.html, width)
     after = OldModule.resolve(shorter, message.html, width)
-    for at, style in before {
-      if style != after[at] {
-        element = OldModule.elements(message.html, [])[at]
+    if after == before { continue }
+    for at, element in OldModule.elements(message.html, []) {
+      if after.get(at) != before.get(at) {
         fail Difference { message: message.name, element, width }
       }
     }
+
+    panic("the old module gives one style for each element")
   }
 }
