@@ -6,6 +6,7 @@ import ./sheet { Rule }
 
 pub data Requirements {
   original: List<Rule>,
+  selectors: List<Text>,  // The targets can only tell whether these pick them.
   targets: List<Target>,
   widths: List<Int>,
   old_size: Size,  // The bytes in the old module's output.
@@ -15,6 +16,7 @@ pub table Fault       | message: Str {
   too_long            | "it's longer than the old module's"
   unreadable          | "it can't be read back"
   untouchable_changed | "it changes an untouchable rule"
+  selector_added      | "it has a selector that the original doesn't"
   style_changed       | "it changes an element's settings"
 }
 
@@ -26,17 +28,29 @@ spec fn untouchables(rules: [Rule]) -> [Rule] {
   rules.filter(rule => rule.untouchable_text is not none)
 }
 
+pub spec fn has_selectors_among(rules: [Rule], known: [Text]) -> Bool {
+  every rule in rules {
+    every selector in rule.selectors { known.has(selector) }
+  }
+}
+
 pub fn Requirements.check(self, text: Str) {
   claim succeeds
     == (text.size <= @old_size
       and read_back(text) is some(new)
       and untouchables(new) == untouchables(@original)
+      and has_selectors_among(new, @selectors)
       and cascade.same_settings(@original, new, @targets, @widths))
 
   if text.size > @old_size { fail Fault.too_long }
   rules = read_back(text) else fail Fault.unreadable
   if rules.filter(is_untouchable) != @original.filter(is_untouchable) {
     fail Fault.untouchable_changed
+  }
+
+  known = Set.of(@selectors)
+  if not rules.all(rule => rule.selectors.all(selector => known.has(selector))) {
+    fail Fault.selector_added
   }
 
   if not cascade.look_alike(@original, rules, @targets, @widths) { fail Fault.style_changed }

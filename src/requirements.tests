@@ -1,6 +1,7 @@
 fn requirements(original: Str, old_size: Size = 999) -> Requirements {
   Requirements {
     original: reader.read(original),
+    selectors: ["a", "b", "i", "u"],
     targets: [Target { picked_by: Set.of(["a", "b"]) }],
     widths: [320, 800],
     old_size,
@@ -30,4 +31,10 @@ test "a setting can't be changed, lost or added at any listed width" {
   text =
     each(`b{top:1}a{top:0}`, "", `b{top:1;left:0}`, `b{top:1}@media (min-width:800px){a{top:0}}`)
   expect requirements(`a{top:0}b{top:1}`).check(text) fails :style_changed
+}
+
+// No target is known to be a `p`, so comparing their settings wouldn't show this.
+test "a selector that the messages weren't searched for is refused" {
+  text = each(`a,p{top:0}`, `a{top:0}p{top:1}`)
+  expect requirements(`a{top:0}`).check(text) fails :selector_added
 }

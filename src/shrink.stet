@@ -38,7 +38,8 @@ pub fn shrink(original: Str, messages: [Message], widths: [Int]) -> Outcome {
 
   rules = reader.read(original)
   views = views_of(messages)
-  targets = find_targets(rules, views)
+  selectors = selectors_in(rules)
+  targets = find_targets(selectors, views)
   old_text = OldModule.merge(original)
   var text = sheet.write(search.regroup(rules, targets))
   if text.size > old_text.size { text = improve_on(old_text, targets) }
@@ -51,7 +52,7 @@ pub fn shrink(original: Str, messages: [Message], widths: [Int]) -> Outcome {
     compare_styles(original, text, view, widths)
   }
 
-  Requirements { original: rules, targets, widths, old_size: old_text.size }.check(text)
+  Requirements { original: rules, selectors, targets, widths, old_size: old_text.size }.check(text)
 
   element_count = messages.map(message => OldModule.elements(message.html, []).size).sum()
   untouchable_count = rules.count(rule => rule.untouchable_text is not none)
@@ -82,9 +83,12 @@ fn as_outlook_reads(message: Message) -> Message? {
   Message { ..message, html: message.html.replace("<!--[if", "<![if") }
 }
 
+fn selectors_in(rules: [Rule]) -> List<Text> {
+  Set.of(rules.flat_map(rule => rule.selectors)).keys()
+}
+
 // Returns one target for all the elements that the same selectors pick.
-fn find_targets(rules: [Rule], messages: [Message]) -> List<Target> {
-  selectors = Set.of(rules.flat_map(rule => rule.selectors)).keys()
+fn find_targets(selectors: [Text], messages: [Message]) -> List<Target> {
   var distinct = Set<List<Text>>()
   for message in messages {
     for element in OldModule.elements(message.html, selectors) { distinct.add(element.selectors) }
