@@ -131,3 +131,30 @@ test "nothing is written if the old module fails" {
     )
   }
 }
+
+// An old module that gives this sheet, and whose own comparison never sees a difference.
+type Careless { merged: Text }
+
+Careless is OldModule {
+  forward elements
+
+  fn merge(self, _sheet: Str) -> Text fails glue.LibraryError { @merged }
+
+  fn resolve(self, _sheet: Str, _message: Str, _width: Int) -> List<Style> fails glue.LibraryError {
+    []
+  }
+}
+
+test "our own check covers every message at every width, without the old module's comparison" {
+  selector = each("div", "p.b", "u")
+  width = each(320, 600, 800)
+  Fs.files["in.css"] =
+    copy "@media (min-width:{width}px) and (max-width:{width}px)\{{selector}\{top:0}}".bytes
+  with OldModule = Careless { merged: "" } {
+    expect run_with("in.css a.html b.html outlook.html -w 320 -w 600 -w 800 -o out.css") == 1
+  }
+
+  expect Log.lines[0].trim()
+    == "smaller-styles: no sheet was written, because it changes an element's settings"
+  expect Fs.files["out.css"] == "earlier".bytes
+}

@@ -20,11 +20,11 @@ pub table Fault       | message: Str {
   style_changed       | "it changes an element's settings"
 }
 
-fn read_back(text: Str) -> List<Rule>? {
+pub fn read_back(text: Str) -> List<Rule>? {
   reader.read(text) catch _ { return none }
 }
 
-spec fn untouchables(rules: [Rule]) -> [Rule] {
+pub spec fn untouchables(rules: [Rule]) -> [Rule] {
   rules.filter(rule => rule.untouchable_text is not none)
 }
 

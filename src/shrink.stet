@@ -1,8 +1,9 @@
 // Makes the shorter sheet, and has both the old module and our own check confirm it.
 import ./cascade { Target }
 import ./old_module { Element, OldModule }
+import ./promises { resolves_alike }
 import ./reader
-import ./requirements { Fault, Requirements }
+import ./requirements { Fault, Requirements, has_selectors_among }
 import ./search
 import ./sheet { Rule }
 
@@ -13,28 +14,12 @@ pub data Outcome { text: Text, old_size: Size, element_count: Int, untouchable_c
 // An element that the old module styles differently under the new sheet.
 pub data Difference { message: Text, element: Element, width: Int }
 
-// The old module was asked about both sheets, and gave the same styles for them.
-spec fn resolves_alike(original: Str, text: Str, html: Str, width: Int) -> Bool {
-  any OldModule.resolve(first, first_html, first_width) returned before {
-    first == original
-      and first_html == html
-      and first_width == width
-      and any OldModule.resolve(second, second_html, second_width) returned after {
-        second == text and second_html == html and second_width == width and after == before
-      }
-  }
-}
-
 pub fn shrink(original: Str, messages: [Message], widths: [Int]) -> Outcome {
   claim if succeeds {
     any Requirements.check(_, checked) returned _ { checked == result.text }
   }
 
-  claim if succeeds {
-    every view in views_of(messages) {
-      every width in widths { resolves_alike(original, result.text, view.html, width) }
-    }
-  }
+  claim if succeeds { promises.are_kept(original, result.text, messages, widths) }
 
   rules = reader.read(original)
   views = views_of(messages)
@@ -84,13 +69,37 @@ fn as_outlook_reads(message: Message) -> Message? {
 }
 
 fn selectors_in(rules: [Rule]) -> List<Text> {
+  claim has_selectors_among(rules, result)
+
   Set.of(rules.flat_map(rule => rule.selectors)).keys()
+}
+
+spec fn has_targets_for(targets: [Target], selectors: [Text], html: Str) -> Bool {
+  any OldModule.elements(searched, asked) returned elements {
+    searched == html and asked == selectors and every element in elements {
+      any target in targets {
+        identical(target, Target { picked_by: Set.of(element.selectors) })
+      }
+    }
+  }
 }
 
 // Returns one target for all the elements that the same selectors pick.
 fn find_targets(selectors: [Text], messages: [Message]) -> List<Target> {
+  claim if succeeds {
+    every message in messages { has_targets_for(result, selectors, message.html) }
+  }
+
   var distinct = Set<List<Text>>()
-  for message in messages {
+  for at, message in messages {
+    invariant every done in messages[..at] {
+      any OldModule.elements(searched, asked) returned elements {
+        searched == done.html
+          and asked == selectors
+          and every element in elements { distinct.has(element.selectors) }
+      }
+    }
+
     for element in OldModule.elements(message.html, selectors) { distinct.add(element.selectors) }
   }
 

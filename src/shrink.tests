@@ -49,6 +49,12 @@ test "where the greedy search loses to plain merging, the merged sheet is used" 
   expect shrink(text, messages, [600]).text == merged
 }
 
+// The search never drops a setting, so it can't match this by itself.
+test "an old module that drops overridden settings still sets the limit" {
+  OldModule.merge.answer_next(`p{top:1}`)
+  expect shrink_page(`p{top:0;top:1}`).text == `p{top:1}`
+}
+
 test "elements that only Outlook shows keep their settings too" {
   text = `.a{color:red}.b{color:blue}.c{color:red}`
   plain = `<p class=a><p class=b><p class=c>`
