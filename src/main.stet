@@ -6,6 +6,7 @@ import glue
 import io
 import scan
 import system
+import ./promises
 import ./requirements { Fault, Requirements }
 import ./shrink { Difference, Message, Outcome }
 
@@ -14,7 +15,40 @@ claim before io.save(_, bytes, _) {
   any Requirements.check(_, checked) returned _ { checked.bytes == bytes }
 }
 
+// It keeps the promises for the sheet, the messages and the widths on the command line.
+claim before io.save(_, bytes, _) {
+  any cli.read<Options>(_, _, _, _, _) returned options {
+    any shrink.shrink(original, messages, _) returned outcome {
+      outcome.text.bytes == bytes
+        and was_read(options.sheet, original)
+        and were_read(options.messages, messages)
+        and promises.are_kept(original, outcome.text, messages, options.widths)
+    }
+  }
+}
+
+// It goes to --out, which isn't one of the inputs.
+claim before io.save(path, _, _) {
+  any cli.read<Options>(_, _, _, _, _) returned options {
+    path == options.out.path()
+      and is_apart(options.sheet, path)
+      and every file in options.messages { is_apart(file, path) }
+  }
+}
+
 claim never uses files except [files.read, io.save]
+
+spec fn was_read(file: cli.File, text: Str) -> Bool {
+  any io.read_text(path, _) returned contents { path == file.path() and contents == text }
+}
+
+spec fn were_read(files: [cli.File], messages: [Message]) -> Bool {
+  messages.size == files.size and every at, file in files { was_read(file, messages[at].html) }
+}
+
+spec fn is_apart(file: cli.File, out: Path) -> Bool {
+  io.is_same_file(file.path(), out) returned false
+}
 
 // Regroups an email's style rules into fewer bytes, without changing any element's settings.
 data Options {
@@ -40,6 +74,8 @@ table Trouble | exit_code: u8 {
 type Failure { trouble: Trouble, message: Text }
 
 fn read_input(file: cli.File, out: cli.File) -> Text {
+  claim if succeeds { was_read(file, result) and is_apart(file, out.path()) }
+
   (text, is_output) = (
     io.read_text(file.path()),
     io.is_same_file(file.path(), out.path()),
@@ -54,14 +90,29 @@ fn read_input(file: cli.File, out: cli.File) -> Text {
   text
 }
 
+fn read_messages(files: [cli.File], out: cli.File) -> List<Message> {
+  claim if succeeds {
+    were_read(files, result) and every file in files { is_apart(file, out.path()) }
+  }
+
+  var messages = List<Message>()
+  for at, file in files {
+    invariant were_read(files[..at], messages)
+      and every done in files[..at] { is_apart(done, out.path()) }
+
+    messages.push(Message { name: file.text(), html: read_input(file, out) })
+  }
+
+  messages
+}
+
 fn unconfirmed(reason: Str) -> Failure {
   Failure { trouble: :unconfirmed, message: "no sheet was written, because {reason}" }
 }
 
 fn run(options: Options) {
   original = read_input(options.sheet, options.out)
-  messages =
-    options.messages.map(file => Message { name: file.text(), html: read_input(file, options.out) })
+  messages = read_messages(options.messages, options.out)
   outcome = shrink.shrink(original, messages, options.widths) catch e {
     fail match e {
       scan.ParseError(mistake) => Failure {

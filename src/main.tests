@@ -65,7 +65,7 @@ test "input that can't be read is named" {
 }
 
 test "an input is never overwritten" {
-  name = each("in.css", "b.html")
+  name = each("in.css", "a.html", "b.html")
   expect_refusal("in.css a.html b.html -w 600 -o ./{name}", 2, "--out would overwrite {name}")
 }
 
