@@ -36,6 +36,9 @@ claim before io.save(path, _, _) {
   }
 }
 
+// The report says that the styles are the same, so it has to wait until the sheet is saved.
+claim before io.write_stdout(_) { io.save returned _ }
+
 claim never uses files except [files.read, io.save]
 
 spec fn was_read(file: cli.File, text: Str) -> Bool {
@@ -149,6 +152,10 @@ fn report(original_size: Size, outcome: Outcome, options: Options) -> Text {
 }
 
 fn main() -> u8 {
+  claim if result == 0 { io.save returned _ }
+  claim if result is 1 | 2 { io.save never called }
+  claim if result != 0 { io.report called or cli.report called }
+
   options = cli.read<Options>("smaller-styles") catch e { return cli.report(e) }
   run(options) catch failure {
     return io.report(
