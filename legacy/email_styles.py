@@ -4,7 +4,8 @@ import math
 import re
 from collections import defaultdict
 from dataclasses import dataclass, field
-from html.parser import HTMLParser
+
+import email_html
 
 SPACES = " \t\r\n\f"
 TOKEN = re.compile(
@@ -26,17 +27,6 @@ FAMILIES = {
         "width": "height min max inline block",
     }.items()
     for word in words.split()
-}
-
-VOID_TAGS = set("area base br col embed hr img input link meta source track wbr".split())
-SECTIONS = {"tbody", "thead", "tfoot"}
-BLOCKS = "blockquote center div h1 h2 h3 h4 h5 h6 hr ol p table ul".split()
-
-# The open elements that a start tag closes, for HTML that leaves out its end tags.
-CLOSES = {
-    "td": {"p", "td", "th"}, "th": {"p", "td", "th"}, "tr": {"p", "td", "th", "tr"}, "li": {"p", "li"},
-    **{tag: {"p", "td", "th", "tr", *SECTIONS} for tag in SECTIONS},
-    **{tag: {"p"} for tag in BLOCKS},
 }
 
 
@@ -182,54 +172,18 @@ def find_twin(merged, rule, families):
     return None
 
 
-@dataclass
-class Element:
-    tag: str
-    line: int
-    parent: int | None
-
-
-class Message(HTMLParser):
+class Message:
     """An email's elements, numbered in the order that they open."""
 
     def __init__(self, html):
-        super().__init__()
-        self.elements = []
+        self.elements = email_html.read(html)
+        numbers = {element: number for number, element in enumerate(self.elements)}
+        self.parents = [numbers.get(element.parent) for element in self.elements]
         self.named = defaultdict(set)  # The elements that each of "*", "td", ".class" and "#id" picks.
-        self.open = []
+        for element, number in numbers.items():
+            for name in element.names():
+                self.named[name].add(number)
         self.select = functools.cache(self.select)
-        self.feed(html)
-        self.close()
-
-    def innermost_tag(self):
-        return self.elements[self.open[-1]].tag if self.open else None
-
-    def handle_starttag(self, tag, attrs):
-        while self.innermost_tag() in CLOSES.get(tag, ()):
-            self.open.pop()
-        if tag == "tr" and self.innermost_tag() == "table":
-            self.handle_starttag("tbody", [])
-
-        number = len(self.elements)
-        self.elements.append(Element(tag, self.getpos()[0], self.open[-1] if self.open else None))
-        values = {name: value or "" for name, value in reversed(attrs)}  # The first of a name counts.
-        classes = [f".{name}" for name in values.get("class", "").split()]
-        for name in ["*", tag, f"#{values.get('id', '')}", *classes]:
-            self.named[name].add(number)
-        if tag not in VOID_TAGS:
-            self.open.append(number)
-
-    def handle_startendtag(self, tag, attrs):
-        self.handle_starttag(tag, attrs)  # In HTML, the slash in <div/> closes nothing.
-
-    def handle_endtag(self, tag):
-        for depth in reversed(range(len(self.open))):
-            if self.elements[self.open[depth]].tag == tag:
-                del self.open[depth:]
-                return
-
-    def parse_marked_section(self, i, report=1):
-        return self.parse_bogus_comment(i, report)  # HTMLParser would raise on an unknown <![word]>.
 
     def select(self, selector):
         """Returns the numbers of the elements that a selector picks: none, if it's outside the language."""
@@ -240,7 +194,7 @@ class Message(HTMLParser):
             names = [name if name[0] in ".#" else name.lower() for name in re.findall("[.#]?[^.#]+", step)]
             named = set.intersection(*(self.named[name] for name in names))
             if joint == ">":
-                picked = {number for number in named if self.elements[number].parent in picked}
+                picked = {number for number in named if self.parents[number] in picked}
             elif joint == " ":
                 picked = {number for number in named if not picked.isdisjoint(self.ancestors(number))}
             else:
@@ -248,7 +202,7 @@ class Message(HTMLParser):
         return picked
 
     def ancestors(self, number):
-        while (number := self.elements[number].parent) is not None:
+        while (number := self.parents[number]) is not None:
             yield number
 
 

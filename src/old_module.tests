@@ -1,3 +1,5 @@
+import random
+import ./drawn_messages { draw_message, draw_selector, path_to }
 import ./reader
 import ./sheet
 
@@ -109,6 +111,40 @@ test "tags that HTML leaves out are supplied" {
   expect picked(message, "table>tbody>tr>*") == "td th td"
   expect picked(message, "td>p") == "p p"
   expect picked(message, "div>*") == "i"
+}
+
+test "comments, titles and SVG end where a browser ends them" {
+  message = each(
+    `<div><!--><i></i><!-- -->`,
+    `<div><!-- --!><i></i><!-- -->`,
+    `<div><!-- -- ><b> --><i>`,
+    `<div><textarea><b></textarea><i>`,
+    `<div><title></div></title><i>`,
+    `<div><svg/><i>`,
+  )
+  expect picked(message, "div>i") == "i" and picked(message, "b") == ""
+}
+
+test "a no-break space doesn't separate classes" {
+  expect picked(`<p class="a&nbsp;b"><i class="a&#32;b">`, ".a") == "i"
+}
+
+test "a drawn message has just the elements that were drawn, and selectors pick the right ones" (
+  seed: u64,
+) {
+  var rng = random.new(seed)
+  drawn = draw_message(edit rng)
+  known = drawn.elements
+  selectors = List.filled_by(known.size, at => path_to(known, at))
+    + List.filled_by(30, _ => draw_selector(edit rng, known))
+
+  found = OldModule.elements(drawn.html, selectors.map(selector => selector.text()))
+  expect found.map(element => element.tag) == known.map(element => element.tag)
+  for at, element in found {
+    expect element.line == known[at].line
+    expect element.selectors
+      == selectors.filter(selector => selector.picks(known, at)).map(selector => selector.text())
+  }
 }
 
 test "later rules win, at the widths where they apply" {

@@ -1,0 +1,202 @@
+// Draws a tree of elements, and only then writes it as HTML, in any of the ways that the HTML
+// standard reads as that tree. So tests know a message's elements without asking a reader.
+import random { Rng }
+
+// `names` has what picks the element: "*", its tag, each ".class" and any "#id".
+pub data Known { tag: Text, names: List<Text>, parent: Size?, line: Int }
+
+pub data Drawn { html: Text, elements: List<Known> }
+
+data Node { tag: Text, attributes: List<Text>, children: List<Node> }
+
+const inline = "span span b font a img br textarea svg"
+const flow = "{inline} p p p div div table table table ul dl h1 center section hr style"
+
+// The tags that an element may hold.
+fn contents(tag: Str) -> Str {
+  match tag {
+    "head" => "meta title style"
+    "body" | "div" | "td" | "th" | "li" | "dd" | "center" | "section" | "foreignobject" => flow
+    "p" | "h1" | "dt" | "caption" | "span" | "b" | "font" | "a" => inline
+    "table" => "caption colgroup thead tbody tbody tbody tfoot"
+    "colgroup" => "col"
+    "thead" | "tbody" | "tfoot" => "tr"
+    "tr" => "td td th"
+    "ul" => "li"
+    "dl" => "dt dd"
+    "svg" | "g" => "g path foreignobject"
+    else => ""
+  }
+}
+
+fn is_void(tag: Str) -> Bool { tag is "img" | "br" | "hr" | "meta" | "col" }
+fn holds_only_text(tag: Str) -> Bool { tag is "title" | "style" | "textarea" }
+
+pub fn one_of(edit rng: Rng, choices: [Str]) -> Text { copy choices[rng.below(choices.size)] }
+
+// `room` is about how many elements there may be inside it.
+fn draw_node(edit rng: Rng, tag: Str, room: Int, is_in_link: Bool) -> Node {
+  var attributes = List<Text>(), children = List<Node>()
+  if rng.below(2) == 0 {
+    attributes = rng.sample<Text>([".a", ".b", ".c", ".A", "#d"], 1 + rng.below(3))
+  }
+
+  allowed = contents(tag).words().filter(child => not (child == "a" and is_in_link))
+  if tag == "html" {
+    children = [draw_node(edit rng, "head", 2, false), draw_node(edit rng, "body", room, false)]
+  } else if room > 0 and not allowed.is_empty() {
+    count = 1 + rng.below(min(room, 3))
+    for _ in 0..count {
+      child = one_of(edit rng, allowed)
+      children.push(draw_node(edit rng, child, (room - 1) / count, is_in_link or child == "a"))
+    }
+  }
+
+  Node { tag, attributes, children }
+}
+
+type Writer { rng: Rng, html: Text = "", elements: List<Known> = [] }
+
+pub fn draw_message(edit rng: Rng) -> Drawn {
+  root = draw_node(edit rng, "html", rng.below(120), false)
+  var writer = Writer { rng: random.new(rng.next()) }
+  writer.add_one_of(["", "<!DOCTYPE html>\n", "\u{feff}<!doctype html>"])
+  writer.write(root, none)
+  Drawn { html: writer.html, elements: writer.elements }
+}
+
+fn Writer.add_one_of(edit self, choices: [Str]) { @html.add(one_of(edit @rng, choices)) }
+
+fn Writer.add_in_any_case(edit self, word: Str) { @add_one_of([word, word, word.upper_ascii()]) }
+
+fn Writer.write(edit self, node: Node, parent: Size?) {
+  number = @elements.size
+  names = ["*", node.tag] + node.attributes
+  @elements.push(Known { tag: node.tag, names, parent, line: 1 + @html.count("\n") })
+
+  // A slash only closes an element of SVG.
+  is_svg = node.tag is "svg" | "g" | "path"
+  closes_itself = is_svg and node.children.is_empty() and @rng.below(2) == 0
+  @write_start_tag(
+    node,
+    closes_itself or (not is_svg and node.tag != "foreignobject" and @rng.below(6) == 0),
+  )
+  if closes_itself or is_void(node.tag) { return }
+
+  if holds_only_text(node.tag) {
+    @add_one_of(["", "a > b", "<p class=a>", "</div></styles><!--"])
+  } else {
+    for child in node.children {
+      @write_filler(node.tag)
+      @write(child, number)
+    }
+
+    @write_filler(node.tag)
+  }
+
+  @html.add("</")
+  @add_in_any_case(node.tag)
+  @add_one_of([">", ">", "\n>"])
+}
+
+fn Writer.write_start_tag(edit self, node: Node, has_slash: Bool) {
+  @html.add("<")
+  @add_in_any_case(node.tag)
+  @add_one_of(["", "", " nowrap", ` title="a > b class=c"`, " data-class=a", ` alt='<p id="d">'`])
+  for (attribute, sign) in [("class", "."), ("id", "#")] {
+    var values = node.attributes.filter_map(name => name.strip_prefix(sign).map(rest => copy rest))
+    if values.is_empty() { continue }
+
+    // A no-break space doesn't separate classes, so that's one class, which no selector can name.
+    if attribute == "class" and @rng.below(4) == 0 { values.push("b\u{a0}c&nbsp;a") }
+    gap = one_of(edit @rng, [" ", "  ", "\t", "\r\n", "&#32;"])
+    quote = one_of(edit @rng, [`"`, "'", if values.size == 1 { "" } else { `"` }])
+    @add_one_of([" ", "\n  "])
+    @add_in_any_case(attribute)
+    @add_one_of(["=", "=", " = "])
+    @html.add("{quote}{values.join(gap)}{quote}")
+    @add_one_of(["", "", " {attribute}=c"])  // Only the first one counts.
+  }
+
+  @add_one_of(if has_slash { [" />", "\n/>"] } else { [">", " >"] })
+}
+
+// Writes something that isn't an element.
+fn Writer.write_filler(edit self, parent: Str) {
+  match @rng.below(6) {
+    0 => @add_one_of([
+      "<!-- <p class=a> -->",
+      "<!-->",
+      "<!--->",
+      "<!-- -- ><p> -->",
+      "<!-- --!>",
+      "<?php ?>",
+      "<![odd]>",
+    ])
+    1 | 2 if contents(parent).starts_with(inline) => @add_one_of(["Hi", "1 < 2", "&lt;p&gt;", "é"])
+    else => @add_one_of(["", "", " ", "\n"])
+  }
+}
+
+// An element has to have all of these names, and to be a child or else any descendant of the last
+// step's.
+pub data Step { names: List<Text>, is_child: Bool }
+
+pub data Selector { steps: List<Step> }
+
+// Follows some element's ancestors, with the odd wrong turn, so that it often just hits or just
+// misses.
+pub fn draw_selector(edit rng: Rng, elements: [Known]) -> Selector {
+  var steps = List<Step>(), at = rng.below(elements.size)
+  loop {
+    if rng.below(8) == 0 { at = rng.below(elements.size) }
+    element = elements[at]
+    var names = rng.sample(element.names[2..], rng.below(element.names.size - 1))
+    if names.is_empty() or rng.below(2) == 0 {
+      names.insert(0, element.names[min(rng.below(4), 1)])
+    }
+
+    steps.insert(0, Step { names, is_child: rng.below(2) == 0 })
+    at = element.parent else break
+    if rng.below(3) == 0 { at = elements[at].parent else break }
+    if steps.size == 4 or rng.below(3) == 0 { break }
+  }
+
+  Selector { steps }
+}
+
+// Spells out every step from the root, so it only picks the element if each parent is right.
+pub fn path_to(elements: [Known], at: Size) -> Selector {
+  above = elements[at].parent.map(parent => path_to(elements, parent).steps) else []
+  Selector { steps: above + [Step { names: copy elements[at].names[1..], is_child: true }] }
+}
+
+pub fn Selector.text(self) -> Text {
+  var text = ""
+  for at, step in @steps {
+    if at > 0 {
+      text.add(if step.is_child { ">" } else { " " })
+    }
+
+    text.add(step.names.join(""))
+  }
+
+  text
+}
+
+pub fn Selector.picks(self, elements: [Known], at: Size) -> Bool { leads_to(@steps, elements, at) }
+
+fn leads_to(steps: [Step], elements: [Known], at: Size) -> Bool {
+  last = steps[steps.size - 1]
+  if not last.names.all(name => elements[at].names.has(name)) { return false }
+  if steps.size == 1 { return true }
+
+  var above = elements[at].parent
+  while above is some(ancestor) {
+    if leads_to(steps[..steps.size - 1], elements, ancestor) { return true }
+    if last.is_child { break }
+    above = elements[ancestor].parent
+  }
+
+  false
+}
