@@ -1,6 +1,7 @@
 // Makes the shorter sheet, and has both the old module and our own check confirm it.
 import ./cascade { Target }
 import ./old_module { Element, OldModule }
+import ./outlook
 import ./promises { resolves_alike }
 import ./reader
 import ./requirements { Fault, Requirements, has_selectors_among }
@@ -61,11 +62,8 @@ pub fn views_of(messages: [Message]) -> List<Message> {
   messages + messages.filter_map(as_outlook_reads)
 }
 
-// Outlook shows the elements inside a comment such as <!--[if mso]>, so a message that has one is
-// read a second time, with its conditional comments opened.
 fn as_outlook_reads(message: Message) -> Message? {
-  if not message.html.contains("<!--[if") { return none }
-  Message { ..message, html: message.html.replace("<!--[if", "<![if") }
+  Message { ..message, html: try outlook.reading(message.html) }
 }
 
 fn selectors_in(rules: [Rule]) -> List<Text> {

@@ -62,3 +62,12 @@ test "elements that only Outlook shows keep their settings too" {
   expect shrink(text, [Message { name: "plain", html: plain }], [600]).text.size < text.size
   expect shrink(text, [Message { name: "conditional", html }], [600]).text == text
 }
+
+// Only in Outlook are the last two paragraphs children of the <div>.
+test "an element keeps its settings where Outlook skips its parent" {
+  text = `.a{color:red}div>.b{color:blue}.c{color:red}`
+  plain = `<div><p class=b></p><center><p class="a b"></p><p class="b c"></p></center></div>`
+  html = plain.replace("<center>", "<!--[if !mso]><!-- --><center><!--<![endif]-->")
+  expect shrink(text, [Message { name: "plain", html: plain }], [600]).text.size < text.size
+  expect shrink(text, [Message { name: "conditional", html }], [600]).text == text
+}
