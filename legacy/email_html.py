@@ -17,19 +17,34 @@ def tags(words):
     return frozenset(words.split())
 
 
-VOID = tags("area base br col embed hr img input link meta source track wbr")
+VOID = tags("area base basefont bgsound br col embed hr img input keygen link meta param source track wbr")
 RAW_TEXT = tags("iframe noembed noframes script style textarea title xmp")
-SECTIONS = tags("tbody thead tfoot")
-BLOCKS = tags("blockquote center div h1 h2 h3 h4 h5 h6 hr ol p table ul")
+FOR_HEAD = tags("base basefont bgsound link meta noframes noscript script style title")
+HEADINGS = tags("h1 h2 h3 h4 h5 h6")
+
+# Each of these ends an open paragraph.
+BLOCKS = HEADINGS | tags("""address article aside blockquote center dd details dialog dir div dl dt fieldset
+    figcaption figure footer form header hgroup hr li listing main menu nav ol p pre search section summary
+    table ul xmp""")
+
+# Where each part of a table belongs. If none of those is open, the first is supplied.
+HOLDERS = {
+    **dict.fromkeys(["caption", "colgroup", "tbody", "tfoot", "thead"], ["table"]),
+    "col": ["colgroup"], "tr": ["tbody", "tfoot", "thead"], "td": ["tr"], "th": ["tr"],
+}
 
 # The elements of SVG and MathML that hold HTML again.
 HOLDS_HTML = tags("foreignobject desc title mi mo mn ms mtext")
 
-# The open elements that a start tag closes, for HTML that leaves out its end tags.
+# A tag inside one of these can't close anything outside it.
+SCOPE = HOLDS_HTML | tags("applet caption html marquee object table td template th")
+
+# The standard's "special" elements, leaving out those that never stay open.
+SPECIAL = SCOPE | BLOCKS | tags("body button noscript select").union(HOLDERS)
+
+# The elements that a start tag closes, if one of them is the innermost.
 CLOSES = {
-    "td": {"p", "td", "th"}, "th": {"p", "td", "th"}, "tr": {"p", "td", "th", "tr"}, "li": {"p", "li"},
-    **{tag: {"p", "td", "th", "tr", *SECTIONS} for tag in SECTIONS},
-    **{tag: {"p"} for tag in BLOCKS},
+    "option": ["option"], "optgroup": ["option", "optgroup"], "rp": ["rb", "rp", "rt"], "rt": ["rb", "rp", "rt"],
 }
 
 
@@ -39,6 +54,7 @@ class Element:
     attributes: dict
     line: int
     parent: "Element | None"
+    is_left_out: bool = False  # Its start tag isn't in the message.
     is_foreign: bool = False  # It's part of SVG or MathML.
 
     def names(self):
@@ -65,8 +81,11 @@ def read(html):
             tree.start_tag(tag, read_attributes(token["attributes"]), has_slash=token["close"] == "/>")
             if tag in RAW_TEXT and not tree.elements[-1].is_foreign:
                 end = re.compile(rf"(?=</{tag}[\s/>])|\Z", FLAGS).search(html, end).end()
+        elif token["text"]:
+            tree.text(token["text"])
         tree.line += html.count("\n", at, end)
         at = end
+    tree.supply("body")
     return tree.elements
 
 
@@ -74,28 +93,81 @@ class Tree:
     def __init__(self):
         self.elements = []
         self.open = []
+        self.frame = {}  # The html, head and body elements, so far as they've begun.
         self.line = 1
 
-    def innermost_tag(self):
-        return self.open[-1].tag if self.open else None
+    def add(self, tag, attributes, is_foreign=False):
+        """Opens an element. `attributes` is None if its start tag was left out."""
+        parent = self.open[-1] if self.open else None
+        self.open.append(Element(tag, attributes or {}, self.line, parent, attributes is None, is_foreign))
+        self.elements.append(self.open[-1])
+        return self.open[-1]
+
+    def find(self, wanted, scope):
+        """Returns the depth of the innermost open element with a wanted tag, looking no further out than `scope`."""
+        for depth in reversed(range(len(self.open))):
+            if self.open[depth].tag in wanted:
+                return depth
+            if self.open[depth].tag in scope:
+                break
+        return None
+
+    def close_from(self, depth):
+        del self.open[depth:]
+
+    def close(self, wanted, scope):
+        if (depth := self.find(wanted, scope)) is not None:
+            self.close_from(depth)
 
     def is_in_foreign(self):
         return bool(self.open) and self.open[-1].is_foreign and self.open[-1].tag not in HOLDS_HTML
 
-    def start_tag(self, tag, attributes, has_slash=False):
-        while self.innermost_tag() in CLOSES.get(tag, ()):
-            self.open.pop()
-        if tag == "tr" and self.innermost_tag() == "table":
-            self.start_tag("tbody", {})
+    def supply(self, tag):
+        """Returns the html, head or body element, after beginning it if need be."""
+        if tag not in self.frame:
+            if tag != "html":
+                self.supply("head" if tag == "body" else "html")
+                self.close_from(1)
+            self.frame[tag] = self.add(tag, None)
+        return self.frame[tag]
+
+    def text(self, text):
+        if re.search(r"\S", text, re.ASCII):
+            self.supply("body")
+
+    def start_tag(self, tag, attributes, has_slash):
+        if tag in ("html", "head", "body"):
+            element = self.supply(tag)
+            element.attributes, element.is_left_out = attributes | element.attributes, False
+            return
 
         is_foreign = tag in ("svg", "math") or self.is_in_foreign()
-        element = Element(tag, attributes, self.line, self.open[-1] if self.open else None, is_foreign)
-        self.elements.append(element)
-        if not (has_slash if is_foreign else tag in VOID):  # In HTML, the slash in <div/> closes nothing.
-            self.open.append(element)
+        if tag in FOR_HEAD and "body" not in self.frame:
+            self.supply("head")
+        elif not self.is_in_foreign():
+            self.supply("body")
+            self.make_way_for(tag)
+
+        self.add(tag, attributes, is_foreign)
+        if has_slash if is_foreign else tag in VOID:  # In HTML, the slash in <div/> closes nothing.
+            self.open.pop()
+
+    def make_way_for(self, tag):
+        """Closes the elements whose end tags were left out, and opens those whose start tags were."""
+        if tag in HOLDERS and self.find(["table"], ()) is not None:
+            if (depth := self.find(HOLDERS[tag], ["table"])) is not None:
+                self.close_from(depth + 1)
+            else:
+                self.make_way_for(HOLDERS[tag][0])
+                self.add(HOLDERS[tag][0], None)
+        if tag in ("li", "dd", "dt"):
+            self.close(["li"] if tag == "li" else ["dd", "dt"], SPECIAL - {"address", "div", "p"})
+        if tag in BLOCKS:
+            self.close(["p"], SCOPE | {"button"})
+        while self.open[-1].tag in CLOSES.get(tag, ()):
+            self.open.pop()
 
     def end_tag(self, tag):
-        for depth in reversed(range(len(self.open))):
-            if self.open[depth].tag == tag:
-                del self.open[depth:]
-                return
+        # These stay open, since a browser puts whatever follows them inside them.
+        if tag not in ("html", "head", "body"):
+            self.close([tag], ())

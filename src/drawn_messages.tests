@@ -2,8 +2,9 @@
 // standard reads as that tree. So tests know a message's elements without asking a reader.
 import random { Rng }
 
-// `names` has what picks the element: "*", its tag, each ".class" and any "#id".
-pub data Known { tag: Text, names: List<Text>, parent: Size?, line: Int }
+// `names` has what picks the element: "*", its tag, each ".class" and any "#id". It has no line if
+// its start tag was left out.
+pub data Known { tag: Text, names: List<Text>, parent: Size?, line: Int? }
 
 pub data Drawn { html: Text, elements: List<Known> }
 
@@ -55,13 +56,38 @@ fn draw_node(edit rng: Rng, tag: Str, room: Int, is_in_link: Bool) -> Node {
   Node { tag, attributes, children }
 }
 
+// Where an element stands, which decides the tags that it may leave out.
+data Place { parent: Size? = none, next_tag: Text? = none, follows_unclosed: Bool = false }
+
+// These two follow "Optional tags" in the standard, apart from <tr>, which its parser supplies too.
+fn may_omit_start(node: Node, place: Place) -> Bool {
+  node.attributes.is_empty() and match node.tag {
+    "html" | "head" => true
+    "body" => node.children.first()?.tag != "style"
+    "tbody" | "colgroup" | "tr" => not node.children.is_empty() and not place.follows_unclosed
+    else => false
+  }
+}
+
+fn may_omit_end(tag: Str, parent_tag: Str, next_tag: Str?) -> Bool {
+  match tag {
+    "html" | "head" | "body" | "li" | "dt" | "dd" => true
+    "caption" | "colgroup" | "thead" | "tbody" | "tfoot" | "tr" | "td" | "th" => true
+    "p" => match next_tag {
+      some(next) => next is "p" | "div" | "table" | "ul" | "dl" | "h1" | "center" | "section" | "hr"
+      none => parent_tag != "foreignobject"
+    }
+    else => false
+  }
+}
+
 type Writer { rng: Rng, html: Text = "", elements: List<Known> = [] }
 
 pub fn draw_message(edit rng: Rng) -> Drawn {
   root = draw_node(edit rng, "html", rng.below(120), false)
   var writer = Writer { rng: random.new(rng.next()) }
   writer.add_one_of(["", "<!DOCTYPE html>\n", "\u{feff}<!doctype html>"])
-  writer.write(root, none)
+  _ = writer.write(root, Place {})
   Drawn { html: writer.html, elements: writer.elements }
 }
 
@@ -69,34 +95,46 @@ fn Writer.add_one_of(edit self, choices: [Str]) { @html.add(one_of(edit @rng, ch
 
 fn Writer.add_in_any_case(edit self, word: Str) { @add_one_of([word, word, word.upper_ascii()]) }
 
-fn Writer.write(edit self, node: Node, parent: Size?) {
+// Returns whether it left out the end tag.
+fn Writer.write(edit self, node: Node, place: Place) -> Bool {
   number = @elements.size
-  names = ["*", node.tag] + node.attributes
-  @elements.push(Known { tag: node.tag, names, parent, line: 1 + @html.count("\n") })
+  omits_start = may_omit_start(node, place) and @rng.below(2) == 0
+  @elements.push(Known {
+    tag: node.tag,
+    names: ["*", node.tag] + node.attributes,
+    parent: place.parent,
+    line: if omits_start { none } else { 1 + @html.count("\n") },
+  })
 
   // A slash only closes an element of SVG.
-  is_svg = node.tag is "svg" | "g" | "path"
-  closes_itself = is_svg and node.children.is_empty() and @rng.below(2) == 0
-  @write_start_tag(
-    node,
-    closes_itself or (not is_svg and node.tag != "foreignobject" and @rng.below(6) == 0),
-  )
-  if closes_itself or is_void(node.tag) { return }
+  is_svg = node.tag is "svg" | "g" | "path" | "foreignobject"
+  has_slash = @rng.below(4) == 0 and (not is_svg or node.children.is_empty())
+  if not omits_start { @write_start_tag(node, has_slash) }
+  if is_void(node.tag) or (is_svg and has_slash) { return false }
 
   if holds_only_text(node.tag) {
     @add_one_of(["", "a > b", "<p class=a>", "</div></styles><!--"])
   } else {
-    for child in node.children {
-      @write_filler(node.tag)
-      @write(child, number)
-    }
-
-    @write_filler(node.tag)
+    @write_children(node, number)
   }
 
+  parent_tag = place.parent.map(parent => copy @elements[parent].tag) else ""
+  if may_omit_end(node.tag, parent_tag, place.next_tag) and @rng.below(2) == 0 { return true }
   @html.add("</")
   @add_in_any_case(node.tag)
   @add_one_of([">", ">", "\n>"])
+  false
+}
+
+fn Writer.write_children(edit self, node: Node, number: Size) {
+  var follows_unclosed = false
+  for at, child in node.children {
+    @write_filler(node.tag)
+    next_tag = node.children.get(at + 1).map(next => copy next.tag)
+    follows_unclosed = @write(child, Place { parent: number, next_tag, follows_unclosed })
+  }
+
+  @write_filler(node.tag)
 }
 
 fn Writer.write_start_tag(edit self, node: Node, has_slash: Bool) {

@@ -19,7 +19,10 @@ def elements(message, selectors):
     for selector in selectors:
         for number in parsed.select(selector):
             picked_by[number].append(selector)
-    return [Element(element.tag, element.line, picks) for element, picks in zip(parsed.elements, picked_by)]
+    return [
+        Element(element.tag, element.line, element.is_left_out, picks)
+        for element, picks in zip(parsed.elements, picked_by)
+    ]
 
 
 def resolve(sheet, message, width):

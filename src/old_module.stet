@@ -3,7 +3,12 @@
 import glue
 
 // An element of a message, with those of the sheet's selectors that pick it.
-pub data Element { tag: Text, line: Int, selectors: List<Text> }
+pub data Element {
+  tag: Text,
+  line: Int,
+  is_left_out: Bool,  // It has no start tag in the message, but a mail client supplies one.
+  selectors: List<Text>,
+}
 
 // An element's settings: a value for each property.
 pub type Style = Map<Text, Text>

@@ -97,7 +97,7 @@ fn picked(message: Str, selector: Text) -> Text {
 test "selectors pick elements by tag, class, id and ancestry" {
   message =
     `<div id=top class="a  b"><p class=a><br><B class=b></B></p><i class></i></div><u class=A>`
-  expect picked(message, "*") == "div p br b i u"
+  expect picked(message, "*") == "html head body div p br b i u"
   expect picked(message, ".a") == "div p"
   expect picked(message, "DIV#top.b.a") == "div"
   expect picked(message, ".a .b") == "b"
@@ -111,6 +111,28 @@ test "tags that HTML leaves out are supplied" {
   expect picked(message, "table>tbody>tr>*") == "td th td"
   expect picked(message, "td>p") == "p p"
   expect picked(message, "div>*") == "i"
+}
+
+test "an element is in the right place when the tags around it are left out" {
+  (message, selector) = each(
+    (`<i>`, "html>body>i"),
+    (`<head><title>Hi</title><body><i>`, "html>body>i"),
+    (`Hi<body class=a><i></i></body></html>`, "body.a>i"),
+    (`<body></body></html><i>`, "body>i"),
+    (`<table><td><i>`, "table>tbody>tr>td>i"),
+    (`<table><col><caption><i>`, "table>caption>i"),
+    (`<p><article><i>`, "body>article>i"),
+    (`<dl><dt><dd><i>`, "dl>dd>i"),
+    (`<ul><li><ul><li><i>`, "ul>li>ul>li>i"),
+    (`<ruby><rp><rt><i>`, "ruby>rt>i"),
+  )
+  expect picked(message, selector) == "i"
+}
+
+test "the choices in a list may leave out their end tags" {
+  message = `<select><option><optgroup><option><option><optgroup></select>`
+  expect picked(message, "select>*") == "option optgroup optgroup"
+  expect picked(message, "optgroup>*") == "option option"
 }
 
 test "comments, titles and SVG end where a browser ends them" {
@@ -141,7 +163,8 @@ test "a drawn message has just the elements that were drawn, and selectors pick 
   found = OldModule.elements(drawn.html, selectors.map(selector => selector.text()))
   expect found.map(element => element.tag) == known.map(element => element.tag)
   for at, element in found {
-    expect element.line == known[at].line
+    expect element.is_left_out == (known[at].line is none)
+    if known[at].line is some(line) { expect element.line == line }
     expect element.selectors
       == selectors.filter(selector => selector.picks(known, at)).map(selector => selector.text())
   }
@@ -151,6 +174,6 @@ test "later rules win, at the widths where they apply" {
   text = `#x{color:red;top:0}p{color:blue}@media (min-width:300px) and (max-width:600px){p{top:1}}`
   for (width, top) in [(299, "0"), (300, "1"), (600, "1"), (601, "0")] {
     expect OldModule.resolve(text, "<p id=x><b>", width)
-      == [Map.of_pairs([("color", "blue"), ("top", top)]), Map()]
+      == [Map(), Map(), Map(), Map.of_pairs([("color", "blue"), ("top", top)]), Map()]
   }
 }

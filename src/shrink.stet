@@ -40,9 +40,15 @@ pub fn shrink(original: Str, messages: [Message], widths: [Int]) -> Outcome {
 
   Requirements { original: rules, selectors, targets, widths, old_size: old_text.size }.check(text)
 
-  element_count = messages.map(message => OldModule.elements(message.html, []).size).sum()
+  element_count =
+    messages.map(message => OldModule.elements(message.html, []).count(is_reported)).sum()
   untouchable_count = rules.count(rule => rule.untouchable_text is not none)
   Outcome { text, old_size: old_text.size, element_count, untouchable_count }
+}
+
+// Every message has these three, so they're only counted where the user wrote them.
+fn is_reported(element: Element) -> Bool {
+  not (element.is_left_out and element.tag is "html" | "head" | "body")
 }
 
 // The search is greedy, so it can be led away from merges that the old module finds. Then it starts
