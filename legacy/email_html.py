@@ -33,11 +33,19 @@ HOLDERS = {
     "col": ["colgroup"], "tr": ["tbody", "tfoot", "thead"], "td": ["tr"], "th": ["tr"],
 }
 
+# These hold only a table's parts. Anything else in them is moved out, to stand beside the table.
+GRID = tags("colgroup table tbody tfoot thead tr")
+
+# Each of these ends any SVG or MathML that it's in.
+ONLY_HTML = HEADINGS | tags("""b big blockquote body br center code dd div dl dt em embed head hr i img li listing
+    menu meta nobr ol p pre ruby s small span strike strong sub sup table tt u ul var""")
+
 # The elements of SVG and MathML that hold HTML again.
 HOLDS_HTML = tags("foreignobject desc title mi mo mn ms mtext")
 
 # A tag inside one of these can't close anything outside it.
 SCOPE = HOLDS_HTML | tags("applet caption html marquee object table td template th")
+PARAGRAPH_SCOPE = SCOPE | {"button"}
 
 # The standard's "special" elements, leaving out those that never stay open.
 SPECIAL = SCOPE | BLOCKS | tags("body button noscript select").union(HOLDERS)
@@ -45,6 +53,7 @@ SPECIAL = SCOPE | BLOCKS | tags("body button noscript select").union(HOLDERS)
 # The elements that a start tag closes, if one of them is the innermost.
 CLOSES = {
     "option": ["option"], "optgroup": ["option", "optgroup"], "rp": ["rb", "rp", "rt"], "rt": ["rb", "rp", "rt"],
+    **dict.fromkeys(HEADINGS, HEADINGS),
 }
 
 
@@ -66,6 +75,12 @@ class Element:
 def read_attributes(text):
     found = reversed(ATTRIBUTE.findall(text))  # The first of a name counts.
     return {name.lower(): unescape("".join(values)) for name, *values in found}
+
+
+def may_be_in_grid(tag, attributes):
+    if tag == "input":
+        return attributes.get("type", "").lower() == "hidden"
+    return tag in HOLDERS or tag in ("form", "script", "style", "template")
 
 
 def read(html):
@@ -99,6 +114,8 @@ class Tree:
     def add(self, tag, attributes, is_foreign=False):
         """Opens an element. `attributes` is None if its start tag was left out."""
         parent = self.open[-1] if self.open else None
+        if parent and parent.tag in GRID and not parent.is_foreign and not may_be_in_grid(tag, attributes):
+            parent = self.open[self.find(["table"], ())].parent
         self.open.append(Element(tag, attributes or {}, self.line, parent, attributes is None, is_foreign))
         self.elements.append(self.open[-1])
         return self.open[-1]
@@ -135,7 +152,17 @@ class Tree:
         if re.search(r"\S", text, re.ASCII):
             self.supply("body")
 
+    def leave_foreign(self):
+        while self.is_in_foreign():
+            self.open.pop()
+
+    def is_in_grid(self):
+        """Says whether this place is in a table, but not in one of its cells."""
+        return self.find(["table"], ["caption", "td", "th"]) is not None
+
     def start_tag(self, tag, attributes, has_slash):
+        if tag in ONLY_HTML:
+            self.leave_foreign()
         if tag in ("html", "head", "body"):
             element = self.supply(tag)
             element.attributes, element.is_left_out = attributes | element.attributes, False
@@ -146,28 +173,63 @@ class Tree:
             self.supply("head")
         elif not self.is_in_foreign():
             self.supply("body")
+            if tag in HOLDERS and self.find(["table"], ()) is None:
+                return
             self.make_way_for(tag)
 
         self.add(tag, attributes, is_foreign)
-        if has_slash if is_foreign else tag in VOID:  # In HTML, the slash in <div/> closes nothing.
+        is_empty = tag in VOID or (tag == "form" and self.is_in_grid())
+        if has_slash if is_foreign else is_empty:  # In HTML, the slash in <div/> closes nothing.
             self.open.pop()
 
     def make_way_for(self, tag):
         """Closes the elements whose end tags were left out, and opens those whose start tags were."""
-        if tag in HOLDERS and self.find(["table"], ()) is not None:
+        if tag in HOLDERS:
             if (depth := self.find(HOLDERS[tag], ["table"])) is not None:
                 self.close_from(depth + 1)
             else:
                 self.make_way_for(HOLDERS[tag][0])
                 self.add(HOLDERS[tag][0], None)
+            return
+
+        if tag == "table" and self.is_in_grid():
+            self.close(["table"], ())
         if tag in ("li", "dd", "dt"):
             self.close(["li"] if tag == "li" else ["dd", "dt"], SPECIAL - {"address", "div", "p"})
+        if tag == "button":
+            self.close(["button"], SCOPE)
         if tag in BLOCKS:
-            self.close(["p"], SCOPE | {"button"})
-        while self.open[-1].tag in CLOSES.get(tag, ()):
+            self.close(["p"], PARAGRAPH_SCOPE)
+        while self.open[-1].tag in ("colgroup", *CLOSES.get(tag, ())):
             self.open.pop()
 
     def end_tag(self, tag):
-        # These stay open, since a browser puts whatever follows them inside them.
-        if tag not in ("html", "head", "body"):
-            self.close([tag], ())
+        if tag in ("br", "p"):
+            self.leave_foreign()
+        if self.close_foreign(tag) or tag in ("html", "head", "body"):
+            return  # Those three stay open, since a browser puts whatever follows them inside them.
+
+        if tag == "br":
+            self.start_tag("br", {}, has_slash=False)
+        elif tag == "p":
+            if "body" in self.frame and self.find(["p"], PARAGRAPH_SCOPE) is None:
+                self.start_tag("p", {}, has_slash=False)
+            self.close(["p"], PARAGRAPH_SCOPE)
+        elif tag == "table" or tag in HOLDERS:
+            self.close([tag], ["table"])
+        elif tag == "li":
+            self.close([tag], SCOPE | {"ol", "ul"})
+        elif tag in HEADINGS:
+            self.close(HEADINGS, SCOPE)
+        else:
+            self.close([tag], SCOPE if tag in SPECIAL else SPECIAL)
+
+    def close_foreign(self, tag):
+        """Returns whether the end tag is for an element of the SVG or MathML that it's in."""
+        for depth in reversed(range(len(self.open))):
+            if not self.open[depth].is_foreign:
+                break
+            if self.open[depth].tag == tag:
+                self.close_from(depth)
+                return True
+        return False

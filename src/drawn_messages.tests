@@ -57,7 +57,12 @@ fn draw_node(edit rng: Rng, tag: Str, room: Int, is_in_link: Bool) -> Node {
 }
 
 // Where an element stands, which decides the tags that it may leave out.
-data Place { parent: Size? = none, next_tag: Text? = none, follows_unclosed: Bool = false }
+data Place {
+  parent: Size? = none,
+  next_tag: Text? = none,
+  follows_unclosed: Bool = false,
+  ends_cell: Bool = false,  // No tag is written between its end and the end of a table's cell.
+}
 
 // These two follow "Optional tags" in the standard, apart from <tr>, which its parser supplies too.
 fn may_omit_start(node: Node, place: Place) -> Bool {
@@ -79,6 +84,15 @@ fn may_omit_end(tag: Str, parent_tag: Str, next_tag: Str?) -> Bool {
     }
     else => false
   }
+}
+
+// Leaving these out is a mistake, but a common one, and the standard says what comes of it.
+fn may_forget_end(tag: Str, parent_tag: Str, place: Place) -> Bool {
+  if place.ends_cell {
+    return tag is "span" | "b" | "font" | "a" | "div" | "center" | "section" | "ul" | "h1"
+  }
+
+  tag == "span" and place.next_tag is none and parent_tag is "p" | "li" | "dd" | "div" | "h1"
 }
 
 type Writer { rng: Rng, html: Text = "", elements: List<Known> = [] }
@@ -112,29 +126,37 @@ fn Writer.write(edit self, node: Node, place: Place) -> Bool {
   if not omits_start { @write_start_tag(node, has_slash) }
   if is_void(node.tag) or (is_svg and has_slash) { return false }
 
+  parent_tag = place.parent.map(parent => copy @elements[parent].tag) else ""
+  omits_end = @rng.below(2) == 0
+    and (may_omit_end(node.tag, parent_tag, place.next_tag)
+      or may_forget_end(node.tag, parent_tag, place))
   if holds_only_text(node.tag) {
     @add_one_of(["", "a > b", "<p class=a>", "</div></styles><!--"])
   } else {
-    @write_children(node, number)
+    @write_children(node, number, node.tag is "td" | "th" or (place.ends_cell and omits_end))
   }
 
-  parent_tag = place.parent.map(parent => copy @elements[parent].tag) else ""
-  if may_omit_end(node.tag, parent_tag, place.next_tag) and @rng.below(2) == 0 { return true }
+  if omits_end { return true }
   @html.add("</")
   @add_in_any_case(node.tag)
   @add_one_of([">", ">", "\n>"])
   false
 }
 
-fn Writer.write_children(edit self, node: Node, number: Size) {
+fn Writer.write_children(edit self, node: Node, number: Size, ends_cell: Bool) {
   var follows_unclosed = false
   for at, child in node.children {
-    @write_filler(node.tag)
+    @write_filler(number)
     next_tag = node.children.get(at + 1).map(next => copy next.tag)
-    follows_unclosed = @write(child, Place { parent: number, next_tag, follows_unclosed })
+    follows_unclosed = @write(child, Place {
+      parent: number,
+      next_tag,
+      follows_unclosed,
+      ends_cell: ends_cell and next_tag is none,
+    })
   }
 
-  @write_filler(node.tag)
+  @write_filler(number)
 }
 
 fn Writer.write_start_tag(edit self, node: Node, has_slash: Bool) {
@@ -160,8 +182,8 @@ fn Writer.write_start_tag(edit self, node: Node, has_slash: Bool) {
 }
 
 // Writes something that isn't an element.
-fn Writer.write_filler(edit self, parent: Str) {
-  match @rng.below(6) {
+fn Writer.write_filler(edit self, parent: Size) {
+  match @rng.below(7) {
     0 => @add_one_of([
       "<!-- <p class=a> -->",
       "<!-->",
@@ -171,9 +193,21 @@ fn Writer.write_filler(edit self, parent: Str) {
       "<?php ?>",
       "<![odd]>",
     ])
-    1 | 2 if contents(parent).starts_with(inline) => @add_one_of(["Hi", "1 < 2", "&lt;p&gt;", "é"])
+    1 | 2 if contents(@elements[parent].tag).starts_with(inline) =>
+      @add_one_of(["Hi", "1 < 2", "&lt;p&gt;", "é"])
+    3 => {
+      stray = one_of(edit @rng, ["div", "span", "font", "li", "center", "img"])
+      if not @could_close(stray, parent) { @html.add("</{stray}>") }
+    }
     else => @add_one_of(["", "", " ", "\n"])
   }
+}
+
+// An end tag closes nothing outside its own table.
+fn Writer.could_close(self, tag: Str, inside: Size) -> Bool {
+  element = @elements[inside]
+  element.tag == tag
+    or (element.tag != "table" and element.parent is some(parent) and @could_close(tag, parent))
 }
 
 // An element has to have all of these names, and to be a child or else any descendant of the last

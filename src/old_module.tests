@@ -129,6 +129,32 @@ test "an element is in the right place when the tags around it are left out" {
   expect picked(message, selector) == "i"
 }
 
+test "an end tag that's forgotten, or has nothing to close, is read as a browser reads it" {
+  (message, selector) = each(
+    (`<table><tr><td><font><td><i>`, "tr>td>i"),
+    (`<ul><li><span><li><i>`, "ul>li>i"),
+    (`<div><table><tr><td></div><i>`, "td>i"),
+    (`<span><div></span><i>`, "span>div>i"),
+    (`<li><ul></li><i>`, "ul>i"),
+    (`<h1></h2><i>`, "body>i"),
+    (`<h1><h2><i>`, "body>h2>i"),
+    (`<button><button><i>`, "body>button>i"),
+    (`<svg><g><i>`, "body>i"),
+    (`<div><svg><g></div><i>`, "body>i"),
+  )
+  expect picked(message, selector) == "i"
+  expect picked(`<p><div></div></p></br>`, "body>*") == "p div p br"
+}
+
+test "what's out of place in or around a table is read as a browser reads it" {
+  expect picked(`<div><tr><td><i>`, "div>*") == "i"
+  expect picked(`<div><table><col><p></p><tr><img><td>`, "div>*") == "table p img"
+  expect picked(`<div><table><p><i></i><tr><td>`, "p>*") == "i"
+  expect picked(`<div><table><tr><table>`, "div>*") == "table table"
+  expect picked(`<table><style></style><form><input type=hidden><tr>`, "table>*")
+    == "style form input tbody"
+}
+
 test "the choices in a list may leave out their end tags" {
   message = `<select><option><optgroup><option><option><optgroup></select>`
   expect picked(message, "select>*") == "option optgroup optgroup"
