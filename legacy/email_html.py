@@ -1,7 +1,8 @@
 """Reads a message into a tree of elements, by the parsing rules of the HTML standard."""
 import re
-from dataclasses import dataclass
+from dataclasses import dataclass, replace
 from html import unescape
+from itertools import takewhile
 
 # With re.ASCII, \s leaves out the no-break space, as HTML does.
 FLAGS = re.VERBOSE | re.DOTALL | re.IGNORECASE | re.ASCII
@@ -36,6 +37,15 @@ HOLDERS = {
 # These hold only a table's parts. Anything else in them is moved out, to stand beside the table.
 GRID = tags("colgroup table tbody tfoot thead tr")
 
+# If one of these is closed along with something around it, a copy carries on in what follows.
+FORMATTING = tags("a b big code em font i nobr s small strike strong tt u")
+
+# The copy isn't opened for one of these, but waits for some text or another tag.
+UNFORMATTED = (BLOCKS | FOR_HEAD | RAW_TEXT | tags("param rp rt source track")).union(HOLDERS) - {"noscript", "xmp"}
+
+# No formatting is carried into or out of these.
+CELLS = tags("applet caption marquee object td template th")
+
 # Each of these ends any SVG or MathML that it's in.
 ONLY_HTML = HEADINGS | tags("""b big blockquote body br center code dd div dl dt em embed head hr i img li listing
     menu meta nobr ol p pre ruby s small span strike strong sub sup table tt u ul var""")
@@ -65,6 +75,9 @@ class Element:
     parent: "Element | None"
     is_left_out: bool = False  # Its start tag isn't in the message.
     is_foreign: bool = False  # It's part of SVG or MathML.
+
+    def is_a(self, html_tags):
+        return self.tag in html_tags and not self.is_foreign
 
     def names(self):
         """Returns the simple selectors that pick it."""
@@ -108,17 +121,26 @@ class Tree:
     def __init__(self):
         self.elements = []
         self.open = []
+        self.formatting = [[]]  # The formatting that no end tag has ended: a list for the body, and each open cell.
         self.frame = {}  # The html, head and body elements, so far as they've begun.
         self.line = 1
 
     def add(self, tag, attributes, is_foreign=False):
         """Opens an element. `attributes` is None if its start tag was left out."""
-        parent = self.open[-1] if self.open else None
-        if parent and parent.tag in GRID and not parent.is_foreign and not may_be_in_grid(tag, attributes):
-            parent = self.open[self.find(["table"], ())].parent
-        self.open.append(Element(tag, attributes or {}, self.line, parent, attributes is None, is_foreign))
-        self.elements.append(self.open[-1])
-        return self.open[-1]
+        element = Element(tag, attributes or {}, self.line, None, attributes is None, is_foreign)
+        if self.open:
+            self.put(element, self.open[-1])
+        self.elements.append(element)
+        self.open.append(element)
+        if element.is_a(CELLS):
+            self.formatting.append([])
+        if element.is_a(FORMATTING):
+            self.remember(element)
+        return element
+
+    def put(self, element, parent):
+        is_moved_out = parent.is_a(GRID) and not may_be_in_grid(element.tag, element.attributes)
+        element.parent = self.open[self.find(["table"], ())].parent if is_moved_out else parent
 
     def find(self, wanted, scope):
         """Returns the depth of the innermost open element with a wanted tag, looking no further out than `scope`."""
@@ -130,6 +152,9 @@ class Tree:
         return None
 
     def close_from(self, depth):
+        for element in self.open[depth:]:
+            if element.is_a(CELLS):
+                self.formatting.pop()
         del self.open[depth:]
 
     def close(self, wanted, scope):
@@ -151,6 +176,10 @@ class Tree:
     def text(self, text):
         if re.search(r"\S", text, re.ASCII):
             self.supply("body")
+        elif not self.open or self.open[-1].is_a(GRID):
+            return
+        if not self.is_in_foreign():
+            self.reopen_formatting()
 
     def leave_foreign(self):
         while self.is_in_foreign():
@@ -176,6 +205,8 @@ class Tree:
             if tag in HOLDERS and self.find(["table"], ()) is None:
                 return
             self.make_way_for(tag)
+            if tag not in UNFORMATTED:
+                self.reopen_formatting()
 
         self.add(tag, attributes, is_foreign)
         is_empty = tag in VOID or (tag == "form" and self.is_in_grid())
@@ -196,6 +227,11 @@ class Tree:
             self.close(["table"], ())
         if tag in ("li", "dd", "dt"):
             self.close(["li"] if tag == "li" else ["dd", "dt"], SPECIAL - {"address", "div", "p"})
+        if tag in ("a", "nobr") and (outer := self.active(tag)):  # These can't be nested.
+            self.end_formatting(tag)
+            for listed in (self.formatting[-1], self.open):
+                if outer in listed:
+                    listed.remove(outer)
         if tag == "button":
             self.close(["button"], SCOPE)
         if tag in BLOCKS:
@@ -221,6 +257,8 @@ class Tree:
             self.close([tag], SCOPE | {"ol", "ul"})
         elif tag in HEADINGS:
             self.close(HEADINGS, SCOPE)
+        elif tag in FORMATTING:
+            self.end_formatting(tag)
         else:
             self.close([tag], SCOPE if tag in SPECIAL else SPECIAL)
 
@@ -233,3 +271,71 @@ class Tree:
                 self.close_from(depth)
                 return True
         return False
+
+    def remember(self, element):
+        """Adds to the formatting that's carried on, which has at most three of a kind."""
+        active = self.formatting[-1]
+        alike = [other for other in active if (other.tag, other.attributes) == (element.tag, element.attributes)]
+        if len(alike) == 3:
+            active.remove(alike[0])
+        active.append(element)
+
+    def active(self, tag):
+        return next((element for element in reversed(self.formatting[-1]) if element.tag == tag), None)
+
+    def copy(self, element):
+        self.elements.append(replace(element, is_left_out=True))
+        return self.elements[-1]
+
+    def reopen_formatting(self):
+        active = self.formatting[-1]
+        first = len(active)
+        while first > 0 and active[first - 1] not in self.open:
+            first -= 1
+        for at in range(first, len(active)):
+            active[at] = self.copy(active[at])
+            self.put(active[at], self.open[-1])
+            self.open.append(active[at])
+
+    def end_formatting(self, tag):
+        """Ends an element such as <b>, even across a block. This is the standard's "adoption agency algorithm"."""
+        active = self.formatting[-1]
+        if self.open and self.open[-1].tag == tag and self.open[-1] not in active:
+            self.open.pop()
+            return
+        for _ in range(8):
+            if not (element := self.active(tag)):
+                self.close([tag], SPECIAL)
+                return
+            depth = self.open.index(element) if element in self.open else len(self.open)
+            blocks = [inner for inner in self.open[depth + 1:] if inner.tag in SPECIAL]
+            if not blocks:
+                self.close_from(depth)
+                active.remove(element)
+            if not blocks or any(block.tag in SCOPE for block in blocks):
+                return
+            self.turn_inside_out(depth, blocks[0])
+
+    def turn_inside_out(self, depth, block):
+        """Moves a block out of the formatting element at `depth`, and puts a copy of that inside the block."""
+        active, element = self.formatting[-1], self.open[depth]
+        block_depth = self.open.index(block)
+
+        # The block takes copies of the nearest formatting between the two along with it.
+        moved = [block]
+        for count, between in enumerate(reversed(self.open[depth + 1:block_depth])):
+            if between in active and count < 3:
+                moved[0].parent = active[active.index(between)] = self.copy(between)
+                moved.insert(0, moved[0].parent)
+            elif between in active:
+                active.remove(between)
+        self.put(moved[0], self.open[depth - 1])
+
+        inner = self.copy(element)
+        for child in takewhile(lambda later: later is not block, reversed(self.elements)):
+            if child.parent is block:
+                child.parent = inner
+        inner.parent = block
+        active.insert(active.index(moved[-2] if len(moved) > 1 else element) + 1, inner)
+        active.remove(element)
+        self.open[depth:block_depth + 1] = [*moved, inner]

@@ -146,7 +146,7 @@ fn Writer.write(edit self, node: Node, place: Place) -> Bool {
 fn Writer.write_children(edit self, node: Node, number: Size, ends_cell: Bool) {
   var follows_unclosed = false
   for at, child in node.children {
-    @write_filler(number)
+    @write_filler(number, follows_unclosed)
     next_tag = node.children.get(at + 1).map(next => copy next.tag)
     follows_unclosed = @write(child, Place {
       parent: number,
@@ -156,7 +156,7 @@ fn Writer.write_children(edit self, node: Node, number: Size, ends_cell: Bool) {
     })
   }
 
-  @write_filler(number)
+  @write_filler(number, follows_unclosed)
 }
 
 fn Writer.write_start_tag(edit self, node: Node, has_slash: Bool) {
@@ -182,7 +182,7 @@ fn Writer.write_start_tag(edit self, node: Node, has_slash: Bool) {
 }
 
 // Writes something that isn't an element.
-fn Writer.write_filler(edit self, parent: Size) {
+fn Writer.write_filler(edit self, parent: Size, follows_unclosed: Bool) {
   match @rng.below(7) {
     0 => @add_one_of([
       "<!-- <p class=a> -->",
@@ -195,7 +195,7 @@ fn Writer.write_filler(edit self, parent: Size) {
     ])
     1 | 2 if contents(@elements[parent].tag).starts_with(inline) =>
       @add_one_of(["Hi", "1 < 2", "&lt;p&gt;", "é"])
-    3 => {
+    3 if not follows_unclosed => {
       stray = one_of(edit @rng, ["div", "span", "font", "li", "center", "img"])
       if not @could_close(stray, parent) { @html.add("</{stray}>") }
     }

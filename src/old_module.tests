@@ -1,5 +1,6 @@
+import html
 import random
-import ./drawn_messages { draw_message, draw_selector, path_to }
+import ./drawn_messages { draw_message, draw_selector, one_of, path_to }
 import ./reader
 import ./sheet
 
@@ -155,6 +156,29 @@ test "what's out of place in or around a table is read as a browser reads it" {
     == "style form input tbody"
 }
 
+// Lists each element inside the body with its parent's tag, in the order that a browser makes them.
+fn parentage(message: Str) -> Text {
+  selectors = Set.of(OldModule.elements(message, []).map(element => "{element.tag}>*")).keys()
+  inside = OldModule.elements(message, selectors).filter_map(
+    element => element.selectors.first().map(selector => selector.replace("*", element.tag))
+  )
+  inside.filter(pair => not pair.starts_with("html>")).join(" ")
+}
+
+// The first three are from "An introduction to error handling and strange cases", in the standard.
+test parentage {
+  `<p>1<b>2<i>3</b>4</i>5</p>`                    => "body>p p>b b>i p>i"
+  `<b>1<p>2</b>3</p>`                             => "body>b body>p p>b"
+  `<table><b><tr><td>aaa</td></tr>bbb</table>ccc` => "body>table body>b table>tbody tbody>tr tr>td body>b body>b"
+  `<p><font>1<p><img>`                            => "body>p p>font body>p p>font font>img"
+  `<p><b><b><b><b><p>1`                           => "body>p p>b b>b b>b b>b body>p p>b b>b b>b"
+  `<a>1<a>2`                                      => "body>a body>a"
+  `<a><div><img><p></a><br>`                      => "body>a body>div a>img div>p div>a p>a p>br"
+  `<b><i><span><p></b><br>`                       => "body>b b>i i>span i>p body>i p>b p>br"
+  `<b><table><td></b><br>`                        => "body>b b>table table>tbody tbody>tr tr>td td>br"
+  `<table><td><b></table><br>`                    => "body>table table>tbody tbody>tr tr>td td>b body>br"
+}
+
 test "the choices in a list may leave out their end tags" {
   message = `<select><option><optgroup><option><option><optgroup></select>`
   expect picked(message, "select>*") == "option optgroup optgroup"
@@ -194,6 +218,42 @@ test "a drawn message has just the elements that were drawn, and selectors pick 
     expect element.selectors
       == selectors.filter(selector => selector.picks(known, at)).map(selector => selector.text())
   }
+}
+
+const soup_tags = "html head body title noscript table caption colgroup col tbody tr td p div li ul h1 form button object select option a b i nobr span br svg desc math"
+
+test "tags in any order make one tree" (seed: u64) {
+  var rng = random.new(seed)
+  tags = rng.sample(soup_tags.words().map(word => copy word), 2 + rng.below(8))
+  message = List
+    .filled_by(rng.below(40), _ => {
+      tag = tags[rng.below(tags.size)]
+      one_of(edit rng, ["<{tag}>", "<{tag}>", "<{tag}/>", "</{tag}>", "</{tag}>", " ", "Hi"])
+    })
+    .join("")
+
+  elements = OldModule.elements(message, ["html *"])
+  expect elements[0].tag == "html" and elements[0].selectors.is_empty()
+  expect elements[1..].all(element => element.selectors == ["html *"])
+}
+
+const scraps: Text =
+  `<div|<span|<style>|</style|<title>|</TITLE>|</div|<|>|>|>|/| |<!--|-->|--|!|<?`
+    + "|\n| class=| class=a|CLASS|=|\"|'|a|&#97;|\u{a0}"
+
+// Stet's own tokenizer was written by someone else, so it doesn't share our reading of the
+// standard.
+test "broken markup has the same tags and classes as Stet's html module finds" (seed: u64) {
+  var rng = random.new(seed)
+  message = List.filled_by(rng.below(30), _ => one_of(edit rng, scraps.split('|').list())).join("")
+
+  expected = html.tokens(message).filter_map(token => {
+    :start(tag) = token else return none
+    (copy tag.name, (tag.get("class") else "").words().has("a"))
+  })
+
+  found = OldModule.elements(message, [".a"]).filter(element => not element.is_left_out)
+  expect found.map(element => (copy element.tag, element.selectors == [".a"])) == expected
 }
 
 test "later rules win, at the widths where they apply" {
