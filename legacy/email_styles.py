@@ -108,6 +108,16 @@ def parse_rule(heading, body, media):
     return rule
 
 
+def find_opening(tokens):
+    """Returns the position of the first brace that's outside all brackets, or else the end."""
+    depth = 0
+    for at, token in enumerate(tokens):
+        if token == "{" and depth == 0:
+            return at
+        depth += (token in ("(", "[")) - (token in (")", "]"))
+    return len(tokens)
+
+
 def parse_rules(tokens, media):
     *items, rest = split_after(tokens, [";", "}"])
     if tidy(rest):
@@ -115,7 +125,7 @@ def parse_rules(tokens, media):
     for item in items:
         start = next(at for at, token in enumerate(item) if is_mark(token) or not is_blank(token))
         text = "".join(item[start:])
-        opening = item.index("{") if "{" in item else len(item)
+        opening = find_opening(item)
         heading, body = item[:opening], item[opening + 1:-1]
         if not tidy(heading).startswith("@"):
             rule = parse_rule(heading, body, media)

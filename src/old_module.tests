@@ -31,6 +31,11 @@ test "the old module reads a sheet as we do" {
   expect OldModule.merge(text) == sheet.write(reader.read(text))
 }
 
+test "a brace inside brackets doesn't open a rule's settings" {
+  text = each(`(@media all{a.b{p:q}})i{r:s}`, `a,[b={c}]{top:0}`)
+  expect OldModule.merge(text) == text
+}
+
 const fragments: List<Text> = [
   "a",
   ".b",
