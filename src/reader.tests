@@ -1,3 +1,7 @@
+import random
+import ./drawn_messages { draw_message }
+import ./drawn_sheets { draw_sheet }
+
 fn compact(text: Str) -> Text { sheet.write(read(text)) }
 
 fn complaint(text: Str) -> Text {
@@ -65,4 +69,11 @@ test "a damaged sheet is refused, or reads back as it's written" (position: u8, 
   if byte is some(new) { damaged[at] = new } else { damaged.truncate(at) }
   rules = read(damaged.utf8_lossy()) catch _ { return }
   expect read(sheet.write(rules)) == rules
+}
+
+test "a drawn sheet has just the rules and marks that were drawn" (seed: u64) {
+  var rng = random.new(seed)
+  message = draw_message(edit rng)
+  drawn = draw_sheet(edit rng, [message])
+  expect read(drawn.text) == drawn.rules
 }
