@@ -1,6 +1,11 @@
 // These tests run the real main, and the real old module, on a simulated disk.
+import random
 import system { FakeDisk, FakeEnv, FakeLog, FakeStdout }
+import ./drawn_messages { Drawn, Selector, draw_message }
+import ./drawn_sheets { draw_sheet, telling_widths }
 import ./old_module { OldModule, Style }
+import ./reader
+import ./sheet { Rule }
 
 fn inputs() -> FakeDisk {
   var disk = FakeDisk.new()
@@ -157,4 +162,72 @@ test "our own check covers every message at every width, without the old module'
   expect Log.lines[0].trim()
     == "smaller-styles: no sheet was written, because it changes an element's settings"
   expect Fs.files["out.css"] == "earlier".bytes
+}
+
+// Works out each element's settings from the drawn tree, without the old module or our cascade.
+fn styles_in(
+  message: Drawn,
+  rules: [Rule],
+  selectors: Map<Text, Selector>,
+  width: Int,
+) -> List<Style> {
+  List.filled_by(message.elements.size, at => {
+    var style: Style = Map()
+    for rule in rules {
+      is_picked = rule.selectors.any(text => selectors[text].picks(message.elements, at))
+      if is_picked and rule.media.min_width <= width <= rule.media.max_width {
+        for setting in rule.settings { style[setting.name] = setting.value }
+      }
+    }
+
+    style
+  })
+}
+
+test "a drawn sheet is shortened, and keeps all three promises for its drawn messages" (seed: u64) {
+  var rng = random.new(seed)
+  messages = List.filled_by(1 + rng.below(3), _ => draw_message(edit rng))
+  original = draw_sheet(edit rng, messages)
+  widths = rng.sample(telling_widths, 1 + rng.below(3))
+
+  Fs.files["in.css"] = copy original.text.bytes
+  var arguments: Text = "in.css -o out.css"
+  for number, message in messages {
+    Fs.files["{number}.html"] = copy message.html.bytes
+    arguments.add(" {number}.html")
+  }
+
+  for width in widths { arguments.add(" -w {width}") }
+  expect run_with(arguments) == 0
+
+  text = Fs.files["out.css"].utf8_lossy()
+  rules = reader.read(text)
+  for message in messages {
+    for width in widths {
+      expect styles_in(message, rules, original.selectors, width)
+        == styles_in(message, original.rules, original.selectors, width)
+    }
+  }
+
+  marked = original.rules.filter_map(rule => rule.untouchable_text)
+  expect rules.filter_map(rule => rule.untouchable_text) == marked
+
+  old_size = OldModule.merge(original.text).size
+  expect text.size <= old_size
+  expect Stdout.out.lines()[1..4] == [
+    "Old module:  {old_size.with_noun("byte", "bytes")}",
+    "New sheet:   {text.size.with_noun("byte", "bytes")}",
+    "Untouchable: {marked.size.with_noun("rule", "rules")} kept",
+  ]
+}
+
+// `tr>td>p` only picks the second cell's paragraphs if the forgotten <font> ends with the first
+// cell.
+test "a forgotten end tag doesn't hide a rule that's in the way" {
+  text = `.a{color:red}tr>td>p{color:blue}.c{color:red}`
+  Fs.files["in.css"] = copy text.bytes
+  Fs.files["a.html"] =
+    copy `<table><tr><td><p></p><font><td><p class=a></p><p class=c></p></table>`.bytes
+  expect run_with("in.css a.html -w 600 -o out.css") == 0
+  expect Fs.files["out.css"] == text.bytes
 }
