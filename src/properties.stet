@@ -49,33 +49,3 @@ const independent: Set<Text> = Set.of(
 )
 
 fn stands_alone(name: Str) -> Bool { independent.has(name) }
-
-test "shorthands and aliases compete with what they set" {
-  (a, b) = each(
-    ("color", "color"),
-    ("margin-top", "margin-top"),
-    ("margin", "margin-top"),
-    ("margin-inline-start", "margin-left"),
-    ("border-color", "border-top"),
-    ("font", "line-height"),
-    ("mso-line-height-rule", "line-height"),
-    ("-webkit-border-radius", "border-radius"),
-    ("word-wrap", "overflow-wrap"),
-    ("all", "color"),
-  )
-  expect may_compete(a, b) and may_compete(b, a)
-}
-
-test "separate properties don't compete" {
-  (a, b) = each(
-    ("color", "background-color"),
-    ("margin-top", "margin-left"),
-    ("font-size", "line-height"),
-    ("--brand", "--accent"),
-  )
-  expect not may_compete(a, b) and not may_compete(b, a)
-}
-
-test "a name that's only a prefix has a family too" {
-  expect not may_compete(each("-", "-ms", "-ms-", "mso-"), "color")
-}

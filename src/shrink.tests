@@ -55,6 +55,11 @@ test "an old module that drops overridden settings still sets the limit" {
   expect shrink_page(`p{top:0;top:1}`).text == `p{top:1}`
 }
 
+test "the search goes on from the old module's sheet if that's shorter" {
+  OldModule.merge.answer_next(`p{top:1}i{top:1}`)
+  expect shrink_page(`p{top:0;top:2;top:1}i{top:3;top:4;top:1}`).text == `p,i{top:1}`
+}
+
 test "elements that only Outlook shows keep their settings too" {
   text = `.a{color:red}.b{color:blue}.c{color:red}`
   plain = `<p class=a><p class=b><p class=c>`
