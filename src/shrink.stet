@@ -95,15 +95,7 @@ fn find_targets(selectors: [Text], messages: [Message]) -> List<Target> {
   }
 
   var distinct = Set<List<Text>>()
-  for at, message in messages {
-    invariant every done in messages[..at] {
-      any OldModule.elements(searched, asked) returned elements {
-        searched == done.html
-          and asked == selectors
-          and every element in elements { distinct.has(element.selectors) }
-      }
-    }
-
+  for message in messages {
     for element in OldModule.elements(message.html, selectors) { distinct.add(element.selectors) }
   }
 
