@@ -16,11 +16,20 @@ pub data Outcome { text: Text, old_size: Size, element_count: Int, untouchable_c
 pub data Difference { message: Text, element: Element, width: Int }
 
 pub fn shrink(original: Str, messages: [Message], widths: [Int]) -> Outcome {
+  claim if succeeds { promises.are_kept(original, result.text, messages, widths) }
+
+  // The size that's reported for the old module, and that the check enforces, is the real one.
   claim if succeeds {
-    any Requirements.check(_, checked) returned _ { checked == result.text }
+    any OldModule.merge(given) returned merged {
+      given == original and result.old_size == merged.size
+    }
   }
 
-  claim if succeeds { promises.are_kept(original, result.text, messages, widths) }
+  claim if succeeds {
+    any Requirements.check(limits, checked) returned _ {
+      checked == result.text and limits.old_size == result.old_size
+    }
+  }
 
   rules = reader.read(original)
   views = views_of(messages)
