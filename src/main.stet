@@ -38,6 +38,7 @@ claim before io.save(path, _, _) {
 
 // The report says that the styles are the same, so it has to wait until the sheet is saved.
 claim before io.write_stdout(_) { io.save returned _ }
+claim never uses Stdout except [io.write_stdout, cli.read, cli.report]
 
 claim never uses files except [files.read, io.save]
 

@@ -225,7 +225,10 @@ test "a drawn message has just the elements that were drawn, and selectors pick 
   }
 }
 
-const soup_tags = "html head body title noscript table caption colgroup col tbody tr td p div li ul h1 form button object select option a b i nobr span br svg desc math"
+const soup_tags = """
+  html head body title noscript table caption colgroup col tbody tr td p div li ul h1 form button
+  object select option a b i nobr span br svg desc math
+  """
 
 test "tags in any order make one tree" (seed: u64) {
   var rng = random.new(seed)
