@@ -5,6 +5,8 @@
   stands in for it, written from SPEC.md's description. "Never more bytes" is measured against that.
 - **What exactly is the style language, and how is a rule marked untouchable?** SPEC.md says only
   that later rules win. We chose a subset of CSS, and the comment `/* keep */`.
+- **Whose reading of a sloppy message counts?** Mail clients repair bad HTML in different ways, and
+  SPEC.md names none. We follow the HTML standard, as browsers do, even in Outlook's reading.
 
 ## Rules that must always hold
 1. Every element in my messages ends up with exactly the same settings at every width that I list.
@@ -20,8 +22,14 @@
 - An untouchable rule keeps its mark, so the output can be shortened again. Other rules may move
   past it, but nothing moves past an untouchable at-rule.
 - A mark on a whole `@media` block in the language, or with no rule after it, is refused.
-- A message with `<!--[if …]>` comments is compared twice, the second time with those opened, as
-  Outlook reads it. The report counts only the elements of the first reading.
+- A message is read as a browser reads a page with `<!DOCTYPE html>`: left-out tags are supplied,
+  stray end tags are mostly ignored, and an unclosed `<b>` or `<font>` carries on. But `<template>`,
+  `<frameset>`, `<plaintext>`, `<image>`, `<select>` and a form that's nested or overlaps other tags
+  are read like ordinary elements.
+- A message with `<!--[if …]>` or `<![if …]>` conditions is compared twice, the second time as Outlook
+  reads it. That skips what's marked `!mso` or `!vml`, and shows all the rest, whatever its version.
+- The report counts the elements of the first reading, apart from an `<html>`, `<head>` or `<body>`
+  that the message leaves out. Those are compared all the same.
 - A message's own `<style>` blocks and `style` attributes are ignored, and messages aren't rewritten.
 - Input has to be UTF-8. Classes and ids are case-sensitive, and tags and properties aren't, apart
   from `--custom` ones.

@@ -27,24 +27,42 @@ It's a subset of CSS in which later rules win, however specific their selectors 
 - Any other selector or at-rule, such as `a:hover` or `@font-face`, is untouchable with no mark.
 
 ## What's proved, and what's tested
-**Checked on every run.** It's proved that the only file written is a text that has passed a check,
-and that the check passes exactly when:
-- the text has no more bytes than the size that it's given for the old module's sheet,
-- its untouchable rules have the same text and order as the original's, and
-- each element that it's given has the same last value for every property, at every listed width.
+**Checked on every run.** The search isn't proved, so its answer is checked. It's proved that a file
+is only written if all of this holds for the sheet, the messages and the widths on the command line:
+- It has no more bytes than the old module returned for that sheet.
+- Its untouchable rules have the same text and order as the original's.
+- Every element that's found in every message has the same last value for every property, at every
+  listed width. That includes the second reading of a message that has Outlook's conditions.
+- The old module resolved both sheets for each of those messages and widths, and its styles agree.
 
-The old module also resolves both sheets, and they have to agree there too.
+**Also proved:**
+- The check of the first three refuses a sheet only if it breaks one of them, can't be read back, or
+  has a selector that the original doesn't.
+- The only file written is `--out`, and only after the system has said that it's none of the inputs.
+  A link that's changed during the run isn't covered.
+- The report is only printed, and the exit code is only 0, once the sheet is saved (`--help` aside).
+  With 1 or 2 nothing is written, and with 1, 2 or 3 a message is printed.
 
-**Only tested:**
-- What feeds that check: reading a sheet, finding a message's elements and the selectors that pick
-  them, and all of the Python.
+**Only tested.** The proofs take the sheet's reader, Outlook's reading and all of the Python at their
+word.
+- Reading a sheet and finding its marks. That's tested on drawn sheets whose rules are known.
+- Finding a message's elements and the selectors that pick them. The search and both comparisons
+  share that reader, so no check on a run would notice its mistakes. It's tested on drawn messages
+  whose trees are known, with tags left out, forgotten or stray, and on broken markup against Stet's
+  own tokenizer. Overlapping tags, content that's out of place in a table, and Outlook's conditions
+  have only fixed examples. It hasn't been compared with a real browser or mail client.
+- The whole command, on drawn sheets and messages, against styles worked out from the drawn trees.
 - That the search always finds a sheet that passes, and how much it saves.
 - That the search is also safe at unlisted widths, and in a client that knows specificity,
   `!important`, shorthands and fallback values. That's tested against a model, and not real clients.
-- That an input file is never overwritten.
+- Parsing the command line, and the words and figures in the report and the messages.
 
 ## Where things are
+- src/promises.stet states the promises, and the claims at the top of src/main.stet tie them to the
+  command line.
 - src/shrink.stet runs the steps, and src/requirements.stet and src/cascade.stet are the check.
 - src/search.stet picks among the changes that src/groups.stet and src/runs.stet plan.
   src/draft.stet says where a rule can stand.
-- legacy/email_styles.py is the old module. src/old_module.py calls it, in a sandbox.
+- legacy/email_styles.py is the old module, and legacy/email_html.py is its HTML reader.
+  src/old_module.py calls it, in a sandbox.
+- src/drawn_messages.tests and src/drawn_sheets.tests draw the tests' inputs.
