@@ -231,3 +231,11 @@ test "a forgotten end tag doesn't hide a rule that's in the way" {
   expect run_with("in.css a.html -w 600 -o out.css") == 0
   expect Fs.files["out.css"] == text.bytes
 }
+
+// Text that's pasted from a web page or a word processor often has no-break spaces.
+test "a mark counts whatever kind of space is around its word" {
+  text = "/*\u{a0}keep\u{a0}*/ .a \{ color: red }.b\{color:red}"
+  Fs.files["in.css"] = copy text.bytes
+  expect run_with("in.css a.html b.html -w 600 -o out.css") == 0
+  expect Fs.files["out.css"].utf8_lossy() == text
+}
