@@ -85,7 +85,13 @@ fn DrawnSheet.add_rule(edit self, edit rng: Rng, media: Media) {
   body = settings.map(setting => loose_setting(edit rng, setting)).join(";")
     + one_of(edit rng, ["", ";"])
 
-  mark = one_of(edit rng, ["/* keep */", "/*KEEP*/", "/*\n Keep\n*/", "/* keep */ /* keep */"])
+  mark = one_of(edit rng, [
+    "/* keep */",
+    "/*KEEP*/",
+    "/*\n Keep\n*/",
+    "/* keep */ /* keep */",
+    "/*\u{a0}keep\u{2003}*/",
+  ])
   (text, is_marked) = match rng.below(16) {
     0 => ("{mark}{heading}\{{body}}", true)
     1 => ("{selectors.join(" , ")} \{{body} {mark}}", true)

@@ -92,7 +92,7 @@ test "nothing is written if the old module's shorter sheet is wrong" {
 type Dissenter { in_html: Text, at_width: Int }
 
 Dissenter is OldModule {
-  forward merge, elements
+  forward merge, untouchables, elements
 
   fn resolve(self, sheet: Str, message: Str, width: Int) -> List<Style> fails glue.LibraryError {
     is_new = sheet.starts_with(".a,.b")
@@ -120,7 +120,7 @@ test "the old module has to agree about every message, at every width" {
 type Broken {}
 
 Broken is OldModule {
-  forward merge, elements
+  forward merge, untouchables, elements
 
   fn resolve(self, _sheet: Str, _message: Str, _width: Int) -> List<Style> fails glue.LibraryError {
     fail glue.LibraryError { message: "out of order" }
@@ -141,7 +141,7 @@ test "nothing is written if the old module fails" {
 type Careless { merged: Text }
 
 Careless is OldModule {
-  forward elements
+  forward untouchables, elements
 
   fn merge(self, _sheet: Str) -> Text fails glue.LibraryError { @merged }
 

@@ -13,6 +13,10 @@ def merge(sheet):
     return email_styles.merge(sheet)
 
 
+def untouchables(sheet):
+    return [rule.untouchable_text for rule in parse_sheet(sheet) if rule.untouchable_text]
+
+
 def elements(message, selectors):
     parsed = parse_message(message)
     picked_by = [[] for _ in parsed.elements]

@@ -17,6 +17,9 @@ pub port OldModule {
   // Returns the sheet as the old module would shorten it.
   merge(sheet: Str) readonly -> Text fails glue.LibraryError
 
+  // Lists the text of each untouchable rule, in order.
+  untouchables(sheet: Str) readonly -> List<Text> fails glue.LibraryError
+
   // Lists a message's elements in the order that they open.
   elements(message: Str, selectors: [Text]) readonly -> List<Element> fails glue.LibraryError
 
