@@ -30,7 +30,8 @@ It's a subset of CSS in which later rules win, however specific their selectors 
 **Checked on every run.** The search isn't proved, so its answer is checked. It's proved that a file
 is only written if all of this holds for the sheet, the messages and the widths on the command line:
 - It has no more bytes than the old module returned for that sheet.
-- Its untouchable rules have the same text and order as the original's.
+- Its untouchable rules have the same text and order as the original's, both as we find them and as
+  the old module does.
 - Every element that's found in every message has the same last value for every property, at every
   listed width. That includes the second reading of a message that has Outlook's conditions.
 - The old module resolved both sheets for each of those messages and widths, and its styles agree.

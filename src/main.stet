@@ -27,6 +27,17 @@ claim before io.save(_, bytes, _) {
   }
 }
 
+// The old module agrees about that sheet's untouchable rules.
+claim before io.save(_, bytes, _) {
+  any cli.read<Options>(_, _, _, _, _) returned options {
+    any shrink.shrink(original, _, _) returned outcome {
+      outcome.text.bytes == bytes
+        and was_read(options.sheet, original)
+        and promises.lists_same_untouchables(original, outcome.text)
+    }
+  }
+}
+
 // It goes to --out, which isn't one of the inputs.
 claim before io.save(path, _, _) {
   any cli.read<Options>(_, _, _, _, _) returned options {

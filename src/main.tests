@@ -117,6 +117,15 @@ test "the old module has to agree about every message, at every width" {
   }
 }
 
+test "the old module has to agree about the untouchable rules" {
+  OldModule.untouchables.answer_next([])
+  expect_refusal(
+    "in.css a.html -w 600 -o out.css",
+    1,
+    "no sheet was written, because it changes an untouchable rule",
+  )
+}
+
 type Broken {}
 
 Broken is OldModule {

@@ -10,20 +10,11 @@ pub spec fn are_kept(original: Str, text: Str, messages: [Message], widths: [Int
   read_back(original) is some(before)
     and read_back(text) is some(after)
     and untouchables(after) == untouchables(before)
-    and lists_same_untouchables(original, text)
     and is_no_longer_than_merged(original, text)
     and every view in views_of(messages) {
       keeps_settings(before, after, view.html, widths)
         and every width in widths { resolves_alike(original, text, view.html, width) }
     }
-}
-
-// The old module finds the marks for itself, so this holds even if our reader misses one.
-pub spec fn lists_same_untouchables(original: Str, text: Str) -> Bool {
-  any OldModule.untouchables(first) returned before {
-    first == original
-      and any OldModule.untouchables(second) returned after { second == text and after == before }
-  }
 }
 
 spec fn is_no_longer_than_merged(original: Str, text: Str) -> Bool {
@@ -57,5 +48,13 @@ pub spec fn resolves_alike(original: Str, text: Str, html: Str, width: Int) -> B
       and any OldModule.resolve(second, second_html, second_width) returned after {
         second == text and second_html == html and second_width == width and after == before
       }
+  }
+}
+
+// The old module finds the marks for itself, so this holds even if our reader misses one.
+pub spec fn lists_same_untouchables(original: Str, text: Str) -> Bool {
+  any OldModule.untouchables(first) returned before {
+    first == original
+      and any OldModule.untouchables(second) returned after { second == text and after == before }
   }
 }

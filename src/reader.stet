@@ -1,6 +1,7 @@
 // Reads the style language that README.md describes. Selectors and at-rules that are outside it
 // can't be resolved, so they're read as untouchable.
 import scan { Scanner }
+import unicode
 import ./sheet { Media, Rule, Setting }
 import ./tokens
 
@@ -44,7 +45,7 @@ fn skip_blanks(edit scanner: Scanner) -> Size? {
 }
 
 fn is_mark(token: Str) -> Bool {
-  tokens.is_comment(token) and token[2..token.size - 2].trim().lower_ascii() == "keep"
+  tokens.is_comment(token) and unicode.trim(token[2..token.size - 2]).lower_ascii() == "keep"
 }
 
 fn read_at_rule(edit scanner: Scanner, outer: Media, mark: Size?, edit rules: List<Rule>) {

@@ -17,6 +17,7 @@ pub data Difference { message: Text, element: Element, width: Int }
 
 pub fn shrink(original: Str, messages: [Message], widths: [Int]) -> Outcome {
   claim if succeeds { promises.are_kept(original, result.text, messages, widths) }
+  claim if succeeds { promises.lists_same_untouchables(original, result.text) }
 
   // The size that's reported for the old module, and that the check enforces, is the real one.
   claim if succeeds {
@@ -48,6 +49,9 @@ pub fn shrink(original: Str, messages: [Message], widths: [Int]) -> Outcome {
   }
 
   Requirements { original: rules, selectors, targets, widths, old_size: old_text.size }.check(text)
+  if OldModule.untouchables(text) != OldModule.untouchables(original) {
+    fail Fault.untouchable_changed
+  }
 
   element_count =
     messages.map(message => OldModule.elements(message.html, []).count(is_reported)).sum()
