@@ -271,3 +271,18 @@ test "later rules win, at the widths where they apply" {
       == [Map(), Map(), Map(), Map.of_pairs([("color", "blue"), ("top", top)]), Map()]
   }
 }
+
+fn expect_compact(text: Str, compact: Str) {
+  expect sheet.write(reader.read(text)) == compact
+  expect OldModule.merge(text) == compact
+}
+
+test "dropping spaces and comments doesn't join two words" {
+  (text, compact) = each(
+    (`a{font-family:Caf\e9  Noir}`, `a{font-family:Caf\e9  Noir}`),
+    (`a{font-family:Caf\e9/**/Noir}`, `a{font-family:Caf\e9  Noir}`),
+    (`a{color:red\9 ;}`, `a{color:red\9}`),
+    (`.btn/* old */-red{top:0}`, `.btn/* old */-red{top:0}`),
+  )
+  expect_compact(text, compact)
+}
