@@ -286,3 +286,53 @@ test "dropping spaces and comments doesn't join two words" {
   )
   expect_compact(text, compact)
 }
+
+const gaps: List<Text> = [" ", "  ", "\t", "\r\n", "\n  ", "/**/", " /**/", "/**/ "]
+
+// Writes some of a word's letters as escapes, each of which takes the space after it for its own.
+fn with_escapes(edit rng: random.Rng, word: Str, next_gap: Str) -> Text {
+  var text = ""
+  for at, byte in word.bytes {
+    may_stay_open = at == word.size - 1 and next_gap.starts_with("/")
+    ending = one_of(edit rng, [" ", "\n", "\r\n", if may_stay_open { "" } else { "\t" }])
+    digits = Int(byte).hex(if rng.below(2) == 0 { 2 } else { 6 })
+    text.add(if rng.below(2) == 0 { "\\{digits}{ending}" } else { "{Char(byte)}" })
+  }
+
+  text
+}
+
+// Undoes the escapes, as CSS does.
+fn unescaped(value: Str) -> Text {
+  pieces = value.split('\\').list()
+  var text: Text = pieces[0]
+  for piece in pieces[1..] {
+    size = min(6, piece.bytes.find_where(byte => byte.to_digit(16) is none) else piece.size)
+    text.push_char(Char(u8(piece[..size].parse_digits(16) else panic("it's an escape"))))
+    text.add(piece[size..].trim_prefix(" "))
+  }
+
+  text
+}
+
+test "a drawn value keeps its words, however they're escaped and spaced" (seed: u64) {
+  var rng = random.new(seed), value = ""
+  words = List.filled_by(1 + rng.below(4), _ => one_of(edit rng, ["a", "face", "Noir"]))
+  for word in words {
+    gap = one_of(edit rng, gaps)
+    value.add(with_escapes(edit rng, word, gap) + gap)
+  }
+
+  rules = reader.read("a\{b:{value}}")
+  expect unescaped(rules[0].settings[0].value) == words.join(" ")
+  expect OldModule.merge("a\{b:{value}}") == sheet.write(rules)
+}
+
+test "a comment may stand between a selector's tokens, and one inside a token makes it untouchable" {
+  parts: List<Text> = ["td", ".", "a-1", " ", "#b_c", ">", "*", ".", "-d"]
+  selector = parts.join("")
+  at = each(0..=selector.size)
+  text = "{selector[..at]}{each("/**/", "/* a *//* b */")}{selector[at..]}\{top:0}"
+  is_between = List.filled_by(parts.size + 1, count => parts[..count].join("").size).has(at)
+  expect_compact(text, if is_between { "{selector}\{top:0}" } else { text })
+}
