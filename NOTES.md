@@ -18,6 +18,8 @@
 ## Other rules
 - Nothing is dropped for being unused or overridden, since it may be a fallback or a hook for one
   mail client. Only repeats, empty rules, comments and spare spaces go.
+- A comment in a value counts as a space. One in the middle of a selector's name, as in `.a/**/b`,
+  makes the rule untouchable.
 - A selector that picks nothing in the messages is assumed to pick anything, which costs some bytes.
 - An untouchable rule keeps its mark, so the output can be shortened again. Other rules may move
   past it, but nothing moves past an untouchable at-rule.

@@ -10,9 +10,10 @@ import email_html
 SPACES = " \t\r\n\f"
 TOKEN = re.compile(
     r"""/\*.*?\*/ | "(?:\\.|[^"\\\n])*" | '(?:\\.|[^'\\\n])*'
-    | url\((?![ \t\r\n\f]*["'])(?:\\.|[^)\\])*\) | \\. | [ \t\r\n\f]+ | .""",
+    | url\((?![ \t\r\n\f]*["'])(?:\\.|[^)\\])*\) | \\[0-9a-f]{1,6} | \\. | [ \t\r\n\f]+ | .""",
     re.VERBOSE | re.DOTALL | re.IGNORECASE | re.ASCII,
 )
+HEX_ESCAPE = re.compile(r"\\[0-9A-Fa-f]")
 NAME = r"-?[A-Za-z_][-A-Za-z0-9_]*"
 STEP = rf"(?:(?:\*|[.#]?{NAME})(?:[.#]{NAME})*)"
 SIMPLE_SELECTOR = re.compile(rf"{STEP}(?:[ >]{STEP})*")
@@ -58,13 +59,16 @@ def is_mark(token):
 
 
 def tidy(tokens):
-    words = [""]
+    text, gap, follows_hex = "", "", False
     for token in tokens:
         if is_blank(token):
-            words.append("")
-        else:
-            words[-1] += token
-    return " ".join(word for word in words if word)
+            gap += token
+            continue
+        if text and gap:  # An escape such as \e9 takes one space as its own end.
+            text += "  " if follows_hex and len(gap) > 1 and gap != "\r\n" else " "
+        text += token
+        gap, follows_hex = "", bool(HEX_ESCAPE.match(token))
+    return text
 
 
 def split_after(tokens, stops):
@@ -95,11 +99,17 @@ def parse_media(heading):
     return Media(condition, low, high)
 
 
+def parse_selector(tokens):
+    outline = "".join("/" if is_comment(token) else token for token in tokens)
+    if re.search(r"[-#\w]/+[-\w]", outline, re.ASCII):  # A comment inside a name is outside the language.
+        return "".join(tokens)
+    return re.sub(" ?> ?", ">", tidy(token for token in tokens if not is_comment(token)))
+
+
 def parse_rule(heading, body, media):
     rule = Rule(media)
     for part in split(heading, ","):
-        selector = tidy(token for token in part if not is_comment(token))
-        rule.selectors.append(re.sub(" ?> ?", ">", selector))
+        rule.selectors.append(parse_selector(part))
     for part in split(body, ";"):
         if setting := tidy(part):
             name, value = setting.split(":", 1)

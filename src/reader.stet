@@ -131,11 +131,26 @@ fn has_mark(rule_text: Str) -> Bool {
 fn read_selector(edit scanner: Scanner) -> Text {
   start = scanner.offset()
 
-  // A comment can't count as a space here, since a space means "inside".
   parts = tokens.read_until(edit scanner, ascii_set(",\{;}"))
+  if has_comment_in_name(parts) { return scanner.text_since(start) }
+
+  // A comment can't count as a space here, since a space means "inside".
   selector = tokens.tidy(parts.filter(token => not tokens.is_comment(token)))
   if selector.is_empty() { fail scanner.error_at(start, "expected a selector") }
   selector.replace(" >", ">").replace("> ", ">")
+}
+
+// A mail client ignores a selector such as `.a/**/b`, so it mustn't be tidied into `.ab`.
+fn has_comment_in_name(parts: [Text]) -> Bool {
+  var is_in_name = false, follows_comment = false
+  for token in parts {
+    is_name = name_bytes.has(token[0])
+    if is_in_name and follows_comment and is_name { return true }
+    follows_comment = tokens.is_comment(token)
+    if not follows_comment { is_in_name = is_name or token == "#" }
+  }
+
+  false
 }
 
 // Says whether a selector has only tags, classes and ids, joined by spaces or `>`. A mail client

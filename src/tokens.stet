@@ -18,11 +18,21 @@ pub fn read(edit scanner: Scanner) -> Text {
       fail scanner.error_at(start, "this string isn't closed")
     }
 
-    if first == '\\' { _ = scanner.next() }
+    if first == '\\' { eat_escaped(edit scanner) }
   }
 
   scanner.text_since(start)
 }
+
+// Reads what follows a backslash: up to six hex digits, or else one character.
+fn eat_escaped(edit scanner: Scanner) {
+  if not is_hex_digit(scanner.next()) { return }
+  for _ in 1..6 {
+    if is_hex_digit(scanner.peek()) { _ = scanner.next() }
+  }
+}
+
+fn is_hex_digit(c: Char?) -> Bool { c?.to_digit(16) is not none }
 
 fn eat_unquoted_url_opening(edit scanner: Scanner) -> Bool {
   var ahead = scanner
@@ -75,16 +85,22 @@ pub fn is_comment(token: Str) -> Bool { token.starts_with("/*") }
 
 // Joins tokens with one space for each run of spaces and comments, and none at either end.
 pub fn tidy(tokens: [Text]) -> Text {
-  var text = "", needs_space = false
+  var text = "", gap = "", previous = ""
   for token in tokens {
     if is_comment(token) or spaces.has(token[0]) {
-      needs_space = not text.is_empty()
+      gap.add(token)
     } else {
-      if needs_space { text.push(' ') }
+      if not text.is_empty() and not gap.is_empty() { text.add(shortest_gap(previous, gap)) }
       text.add(token)
-      needs_space = false
+      (previous, gap) = (token, "")
     }
   }
 
   text
+}
+
+// An escape such as \e9 takes one space as its own end, so it needs a second before the next word.
+fn shortest_gap(previous: Str, gap: Str) -> Str {
+  follows_hex = previous.starts_with("\\") and is_hex_digit(previous.char_list().get(1))
+  if follows_hex and gap.size > 1 and gap != "\r\n" { "  " } else { " " }
 }
