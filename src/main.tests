@@ -248,3 +248,14 @@ test "a mark counts whatever kind of space is around its word" {
   expect run_with("in.css a.html b.html -w 600 -o out.css") == 0
   expect Fs.files["out.css"].utf8_lossy() == text
 }
+
+// The second is what comes of joining a header to a file that starts with a byte-order mark.
+test "a sheet from a Windows editor is shortened like any other" {
+  (text, shorter) = each(
+    ("p \{ content: 'a\\\r\nb' }", "p\{content:'a\\\r\nb'}"),
+    ("/* Brand */\u{feff}p\{top:0}", "\u{feff}\u{feff}p\{top:0}"),
+  )
+  Fs.files["in.css"] = copy text.bytes
+  expect run_with("in.css a.html -w 600 -o out.css") == 0
+  expect Fs.files["out.css"] == shorter.bytes
+}
