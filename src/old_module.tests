@@ -62,6 +62,8 @@ const fragments: List<Text> = [
   "@a",
   "@media all\{",
   "x:y",
+  "\u{feff}",
+  "'\\\n'",
 ]
 
 // The sheet has no twins to merge, so any difference comes from how it's read.
@@ -92,6 +94,17 @@ test "the old module reads a sheet with odd fragments as we do" (edits: [(u8, u8
   text = parts.join("")
   rules = reader.read(text) catch _ { return }
   expect OldModule.merge(text) == sheet.write(rules)
+}
+
+test "a sheet with any odd fragment reads back as it's written, with either kind of line end" {
+  odd = fragments[each(0..fragments.size)]
+  text = each("{odd}a\{b:c}", "/**/{odd}a\{b:c}", "u\{}{odd}a\{b:c}", "a\{b:{odd}}", "@a {odd};")
+  _ = reader.read(text) catch _ { return }
+
+  saved = text.replace("\n", each("\n", "\r\n"))
+  rules = reader.read(saved)
+  expect reader.read(sheet.write(rules)) == rules
+  expect OldModule.merge(saved) == sheet.write(rules)
 }
 
 // Returns the tags that a selector picks.
