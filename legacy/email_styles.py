@@ -9,7 +9,7 @@ import email_html
 
 SPACES = " \t\r\n\f"
 TOKEN = re.compile(
-    r"""/\*.*?\*/ | "(?:\\.|[^"\\\n])*" | '(?:\\.|[^'\\\n])*'
+    r"""/\*.*?\*/ | "(?:\\\r\n|\\.|[^"\\\n])*" | '(?:\\\r\n|\\.|[^'\\\n])*'
     | url\((?![ \t\r\n\f]*["'])(?:\\.|[^)\\])*\) | \\[0-9a-f]{1,6} | \\. | [ \t\r\n\f]+ | .""",
     re.VERBOSE | re.DOTALL | re.IGNORECASE | re.ASCII,
 )
@@ -162,7 +162,8 @@ def write(rules):
             pieces.append(f"@media {condition}{{" if condition else "")
         settings = ";".join(f"{name}:{value}" for name, value in rule.settings)
         pieces.append(rule.untouchable_text or f"{','.join(rule.selectors)}{{{settings}}}")
-    return "".join(pieces) + ("}" if condition else "")
+    text = "".join(pieces) + ("}" if condition else "")
+    return "\ufeff" + text if text.startswith("\ufeff") else text  # A reader skips the first of those.
 
 
 def family(name):

@@ -38,5 +38,6 @@ pub fn write(rules: [Rule]) -> Text {
     text.add(if condition.is_empty() { body } else { "@media {condition}\{{body}}" })
   }
 
-  text
+  // A reader skips the first byte-order mark, so one that's part of a rule needs another before it.
+  if text.starts_with("\u{feff}") { "\u{feff}{text}" } else { text }
 }

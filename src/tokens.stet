@@ -49,7 +49,7 @@ fn eat_through(edit scanner: Scanner, closing: Char) -> Bool {
   while scanner.next() is some(c) {
     if c == closing { return true }
     if c == '\n' and closing != ')' { return false }
-    if c == '\\' { _ = scanner.next() }
+    if c == '\\' and not scanner.eat("\r\n") { _ = scanner.next() }
   }
 
   false
