@@ -76,3 +76,22 @@ test "an element keeps its settings where Outlook skips its parent" {
   expect shrink(text, [Message { name: "plain", html: plain }], [600]).text.size < text.size
   expect shrink(text, [Message { name: "conditional", html }], [600]).text == text
 }
+
+test "an element keeps its settings under any condition that some Outlook meets" {
+  condition = each("if (gte mso 9)&(!mso 15)", "if (mso)|(!vml)", "IF MSO")
+  text = `.a{color:red}.b{color:blue}.c{color:red}`
+  html = `<p class=a><p class=b><p class=c>`
+    + "<!--[{condition}]><p class='a b'><p class='b c'><![endif]-->"
+  expect shrink(text, [Message { name: "conditional", html }], [600]).text == text
+}
+
+test "an element keeps its settings under any condition that makes some Outlook skip its parent" {
+  center = each(
+    "<!--[if !(gte mso 9)]><!--><center><!--<![endif]-->",
+    "<!--[if false]><!--><center><!--<![endif]-->",
+    "<![if lt mso 15]><center><![endif]>",
+  )
+  text = `.a{color:red}div>.b{color:blue}.c{color:red}`
+  html = "<div><p class=b></p>{center}<p class='a b'></p><p class='b c'></p></div>"
+  expect shrink(text, [Message { name: "conditional", html }], [600]).text == text
+}
