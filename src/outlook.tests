@@ -1,4 +1,7 @@
+import random { Rng }
+import ./drawn_messages { one_of }
 import ./old_module { OldModule }
+import ./shrink { Message }
 
 // Lists each element that Outlook has in the <div>, with its line.
 fn shown(content: Str) -> Text {
@@ -32,4 +35,75 @@ test "Outlook skips what's meant for other clients, up to the end that matches" 
   )
   inside = each("", "<!-- a note -->", "<!--[if IE]><u></u><![endif]-->")
   expect shown("{opening}{inside}\n<b></b>{closing}<i>") == "i:2"
+}
+
+// Each test as it's written, and the mail clients that pass it: Outlook 2007, 2010, 2013 and 2016
+// (a to d), Outlook 2003 over Internet Explorer 6 (e), and another client over version 9 (f).
+const known_tests: List<(Text, Text)> = [
+  ("mso", "abcde"),
+  ("MSO 15", "c"),
+  ("gte mso 9", "abcde"),
+  ("gte mso 15", "cd"),
+  ("gt mso 12", "bcd"),
+  ("lt mso 14", "ae"),
+  ("lte  mso 11", "e"),
+  ("IE", "ef"),
+  ("lt IE 9", "e"),
+  ("vml", "abcdef"),
+  ("gte vml 1", "abcdef"),
+  ("true", "abcdef"),
+  ("false", ""),
+]
+
+// Returns a condition, and whether this client meets it.
+fn draw_condition(edit rng: Rng, client: Str, depth: Int) -> (Text, Bool) {
+  if depth == 0 or rng.below(3) == 0 {
+    (text, passing) = known_tests[rng.below(known_tests.size)]
+    is_met = passing.contains(client)
+    return if rng.below(4) == 0 { ("!{text}", not is_met) } else { (text, is_met) }
+  }
+
+  (left, meets_left) = draw_condition(edit rng, client, depth - 1)
+  (right, meets_right) = draw_condition(edit rng, client, depth - 1)
+  match rng.below(3) {
+    0 => ("!({left})", not meets_left)
+    1 => ("({left})&({right})", meets_left and meets_right)
+    else => ("( {left} ) | {right}", meets_left or meets_right)
+  }
+}
+
+// Returns some markup, and the tags in it that this client shows.
+fn draw_conditional(edit rng: Rng, client: Str, depth: Int) -> (Text, List<Text>) {
+  var html = "", tags = List<Text>()
+  for _ in 0..rng.below(4) {
+    tag = "x{rng.below(1000)}"
+    html.add("<{tag}></{tag}>")
+    tags.push(tag)
+    if depth == 0 { continue }
+
+    (condition, is_met) = draw_condition(edit rng, client, 2)
+    (inside, inner_tags) = draw_conditional(edit rng, client, depth - 1)
+    opening = "[{one_of(edit rng, ["if", "if", "IF"])} {condition}]>"
+    html.add(match rng.below(3) {
+      0 => "<!--{opening}{inside}<![endif]-->"
+      1 => "<!--{opening}<!-->{inside}<!--<![endif]-->"
+      else => "<!{opening}{inside}<![ENDIF]>"
+    })
+
+    if is_met { tags.append(inner_tags) }
+  }
+
+  (html, tags)
+}
+
+test "whatever a client shows of drawn conditions is one of the views that are compared" (
+  seed: u64,
+) {
+  var rng = random.new(seed)
+  client = one_of(edit rng, ["a", "b", "c", "d", "e", "f"])
+  (html, tags) = draw_conditional(edit rng, client, 2)
+  views = shrink.views_of([Message { name: "drawn", html }])
+  expect views.any(
+    view => OldModule.elements(view.html, [])[3..].map(element => element.tag) == tags
+  )
 }
