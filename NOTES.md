@@ -28,8 +28,9 @@
   stray end tags are mostly ignored, and an unclosed `<b>` or `<font>` carries on. But `<template>`,
   `<frameset>`, `<plaintext>`, `<image>`, `<select>` and a form that's nested or overlaps other tags
   are read like ordinary elements.
-- A message with `<!--[if …]>` or `<![if …]>` conditions is compared twice, the second time as Outlook
-  reads it. That skips what's marked `!mso` or `!vml`, and shows all the rest, whatever its version.
+- A message with `<!--[if …]>` or `<![if …]>` conditions is also compared as each client that obeys
+  them reads it: Outlook from `mso 9` to `mso 16`, and clients built on `IE 5` to `IE 9`. Features
+  other than `mso`, `IE` and `vml`, and conditions that can't be read, are tried all true and all false.
 - The report counts the elements of the first reading, apart from an `<html>`, `<head>` or `<body>`
   that the message leaves out. Those are compared all the same.
 - A message's own `<style>` blocks and `style` attributes are ignored, and messages aren't rewritten.

@@ -33,7 +33,7 @@ is only written if all of this holds for the sheet, the messages and the widths 
 - Its untouchable rules have the same text and order as the original's, both as we find them and as
   the old module does.
 - Every element that's found in every message has the same last value for every property, at every
-  listed width. That includes the second reading of a message that has Outlook's conditions.
+  listed width. That includes each reading that's found for a message with Outlook's conditions.
 - The old module resolved both sheets for each of those messages and widths, and its styles agree.
 
 **Also proved:**
@@ -50,8 +50,9 @@ word.
 - Finding a message's elements and the selectors that pick them. The search and both comparisons
   share that reader, so no check on a run would notice its mistakes. It's tested on drawn messages
   whose trees are known, with tags left out, forgotten or stray, and on broken markup against Stet's
-  own tokenizer. Overlapping tags, content that's out of place in a table, and Outlook's conditions
-  have only fixed examples. It hasn't been compared with a real browser or mail client.
+  own tokenizer. Overlapping tags, and content that's out of place in a table, have only fixed
+  examples. It hasn't been compared with a real browser or mail client.
+- Finding each way that Outlook reads a message. That's tested on drawn conditions, and not in Outlook.
 - The whole command, on drawn sheets and messages, against styles worked out from the drawn trees.
 - That the search always finds a sheet that passes, and how much it saves.
 - That the search is also safe at unlisted widths, and in a client that knows specificity,

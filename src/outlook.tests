@@ -5,7 +5,7 @@ import ./shrink { Message }
 
 // Lists each element that Outlook has in the <div>, with its line.
 fn shown(content: Str) -> Text {
-  html = reading("<div>{content}</div>") else panic("it has a condition")
+  html = reading("<div>{content}</div>", Client { mso: 16, ie: none, meets_unknown: true })
   OldModule.elements(html, ["div *"])
     .filter(element => not element.selectors.is_empty())
     .map(element => "{element.tag}:{element.line}")
@@ -13,7 +13,7 @@ fn shown(content: Str) -> Text {
 }
 
 test "a message with no conditions isn't read again" {
-  expect reading(`<p><!-- [a note] --><![CDATA[ ]]>`) is none
+  expect readings(`<p><!-- [a note] --><![CDATA[ ]]>`).is_empty()
 }
 
 test "Outlook shows what's meant for it" {
@@ -35,6 +35,16 @@ test "Outlook skips what's meant for other clients, up to the end that matches" 
   )
   inside = each("", "<!-- a note -->", "<!--[if IE]><u></u><![endif]-->")
   expect shown("{opening}{inside}\n<b></b>{closing}<i>") == "i:2"
+}
+
+test "clients that read a message alike share one reading" {
+  expect readings(`<!--[if mso]><b><![endif]-->`) == [`<![if mso]><b><![endif]-->`, `<![endif]-->`]
+}
+
+test "a condition that we can't work out is tried both ways" {
+  condition = each("!supportLists", "IE 5.5", "(mso", "mso &", "mso or ie", "", "(".repeat(100_000))
+  found = readings("<!--[if {condition}]><b><![endif]-->")
+  expect found.map(html => html.contains("<b>")).sorted() == [false, true]
 }
 
 // Each test as it's written, and the mail clients that pass it: Outlook 2007, 2010, 2013 and 2016

@@ -75,14 +75,14 @@ fn improve_on(old_text: Str, targets: [Target]) -> Text {
 // Returns each way that a mail client may read the messages.
 pub fn views_of(messages: [Message]) -> List<Message> {
   claim every message in messages {
-    result.has(message) and if as_outlook_reads(message) is some(opened) { result.has(opened) }
+    result.has(message) and every opened in as_outlook_reads(message) { result.has(opened) }
   }
 
-  messages + messages.filter_map(as_outlook_reads)
+  messages + messages.flat_map(as_outlook_reads)
 }
 
-fn as_outlook_reads(message: Message) -> Message? {
-  Message { ..message, html: try outlook.reading(message.html) }
+fn as_outlook_reads(message: Message) -> List<Message> {
+  outlook.readings(message.html).map(html => Message { name: message.name, html })
 }
 
 fn selectors_in(rules: [Rule]) -> List<Text> {
