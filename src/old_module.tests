@@ -197,6 +197,22 @@ test parentage {
   `<table><td><b></table><br>`                    => "body>table table>tbody tbody>tr tr>td td>b body>br"
 }
 
+test "an <image>, and a form that's nested or overlaps, are read as a browser reads them" {
+  (message, selector) = each(
+    (`<div><image src=a><i>`, "div>i"),
+    (`<svg><image><desc><i>`, "image>desc>i"),
+    (`<form><div><form><i>`, "div>i"),
+    (`<form><div></form><i>`, "form>div>i"),
+    (`<form><div></form></div><i>`, "body>i"),
+    (`<form><p></form><i>`, "body>i"),
+    (`<form></form><form><i>`, "body>form>i"),
+    (`<div><form></div><p><form><i>`, "p>i"),
+    (`<table><form><tr><td><form><i>`, "td>i"),
+    (`<form><table><td></form></table><form><i>`, "form>form>i"),
+  )
+  expect picked(message, selector) == "i"
+}
+
 test "the choices in a list may leave out their end tags" {
   message = `<select><option><optgroup><option><option><optgroup></select>`
   expect picked(message, "select>*") == "option optgroup optgroup"
