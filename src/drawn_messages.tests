@@ -11,13 +11,14 @@ pub data Drawn { html: Text, elements: List<Known> }
 data Node { tag: Text, attributes: List<Text>, children: List<Node> }
 
 const inline = "span span b font a img br textarea svg"
-const flow = "{inline} p p p div div table table table ul dl h1 center section hr style"
+const flow = "{inline} p p p div div table table table ul dl h1 center section hr style form"
 
 // The tags that an element may hold.
 fn contents(tag: Str) -> Str {
   match tag {
     "head" => "meta title style"
-    "body" | "div" | "td" | "th" | "li" | "dd" | "center" | "section" | "foreignobject" => flow
+    "body" | "div" | "td" | "th" | "li" | "dd" | "center" | "section" | "foreignobject" | "form" =>
+      flow
     "p" | "h1" | "dt" | "caption" | "span" | "b" | "font" | "a" => inline
     "table" => "caption colgroup thead tbody tbody tbody tfoot"
     "colgroup" => "col"
@@ -35,21 +36,22 @@ fn holds_only_text(tag: Str) -> Bool { tag is "title" | "style" | "textarea" }
 
 pub fn one_of(edit rng: Rng, choices: [Str]) -> Text { copy choices[rng.below(choices.size)] }
 
-// `room` is about how many elements there may be inside it.
-fn draw_node(edit rng: Rng, tag: Str, room: Int, is_in_link: Bool) -> Node {
+// `room` is about how many elements there may be inside it. `around` has its ancestors' tags.
+fn draw_node(edit rng: Rng, tag: Str, room: Int, around: [Text]) -> Node {
   var attributes = List<Text>(), children = List<Node>()
   if rng.below(2) == 0 {
     attributes = rng.sample<Text>([".a", ".b", ".c", ".A", "#d"], 1 + rng.below(3))
   }
 
-  allowed = contents(tag).words().filter(child => not (child == "a" and is_in_link))
+  open = around + [copy tag]
+  allowed = contents(tag).words().filter(child => not (child is "a" | "form" and open.has(child)))
   if tag == "html" {
-    children = [draw_node(edit rng, "head", 2, false), draw_node(edit rng, "body", room, false)]
+    children = [draw_node(edit rng, "head", 2, open), draw_node(edit rng, "body", room, open)]
   } else if room > 0 and not allowed.is_empty() {
     count = 1 + rng.below(min(room, 3))
     for _ in 0..count {
       child = one_of(edit rng, allowed)
-      children.push(draw_node(edit rng, child, (room - 1) / count, is_in_link or child == "a"))
+      children.push(draw_node(edit rng, child, (room - 1) / count, open))
     }
   }
 
@@ -80,7 +82,7 @@ fn may_omit_end(tag: Str, parent_tag: Str, next_tag: Str?) -> Bool {
     "caption" | "colgroup" | "thead" | "tbody" | "tfoot" | "tr" | "td" | "th" => true
     "p" => match next_tag {
       some(next) => next is "p" | "div" | "table" | "ul" | "dl" | "h1" | "center" | "section" | "hr"
-      none => parent_tag != "foreignobject"
+      none => parent_tag is not "foreignobject" | "form"
     }
     else => false
   }
@@ -95,10 +97,15 @@ fn may_forget_end(tag: Str, parent_tag: Str, place: Place) -> Bool {
   tag == "span" and place.next_tag is none and parent_tag is "p" | "li" | "dd" | "div" | "h1"
 }
 
-type Writer { rng: Rng, html: Text = "", elements: List<Known> = [] }
+type Writer {
+  rng: Rng,
+  html: Text = "",
+  elements: List<Known> = [],
+  is_in_unended_form: Bool = false,
+}
 
 pub fn draw_message(edit rng: Rng) -> Drawn {
-  root = draw_node(edit rng, "html", rng.below(120), false)
+  root = draw_node(edit rng, "html", rng.below(120), [])
   var writer = Writer { rng: random.new(rng.next()) }
   writer.add_one_of(["", "<!DOCTYPE html>\n", "\u{feff}<!doctype html>"])
   _ = writer.write(root, Place {})
@@ -127,6 +134,14 @@ fn Writer.write(edit self, node: Node, place: Place) -> Bool {
   if is_void(node.tag) or (is_svg and has_slash) { return false }
 
   parent_tag = place.parent.map(parent => copy @elements[parent].tag) else ""
+  if node.tag == "form" { @is_in_unended_form = true }
+
+  // A form's end tag may come early, inside its last child, which stays open.
+  if parent_tag == "form" and node.tag == "div" and place.next_tag is none and @rng.below(2) == 0 {
+    @html.add("</form>")
+    @is_in_unended_form = false
+  }
+
   omits_end = @rng.below(2) == 0
     and (may_omit_end(node.tag, parent_tag, place.next_tag)
       or may_forget_end(node.tag, parent_tag, place))
@@ -137,6 +152,7 @@ fn Writer.write(edit self, node: Node, place: Place) -> Bool {
   }
 
   if omits_end { return true }
+  if node.tag == "form" and not replace(edit @is_in_unended_form, false) { return false }
   @html.add("</")
   @add_in_any_case(node.tag)
   @add_one_of([">", ">", "\n>"])
@@ -161,7 +177,7 @@ fn Writer.write_children(edit self, node: Node, number: Size, ends_cell: Bool) {
 
 fn Writer.write_start_tag(edit self, node: Node, has_slash: Bool) {
   @html.add("<")
-  @add_in_any_case(node.tag)
+  @add_in_any_case(if node.tag == "img" and @rng.below(2) == 0 { "image" } else { node.tag })
   @add_one_of(["", "", " nowrap", ` title="a > b class=c"`, " data-class=a", ` alt='<p id="d">'`])
   for (attribute, sign) in [("class", "."), ("id", "#")] {
     var values = node.attributes.filter_map(name => name.strip_prefix(sign).map(rest => copy rest))
@@ -199,6 +215,8 @@ fn Writer.write_filler(edit self, parent: Size, follows_unclosed: Bool) {
       stray = one_of(edit @rng, ["div", "span", "font", "li", "center", "img"])
       if not @could_close(stray, parent) { @html.add("</{stray}>") }
     }
+    4 if @is_in_unended_form and contents(@elements[parent].tag).starts_with(inline) =>
+      @html.add("<form class=a>")
     else => @add_one_of(["", "", " ", "\n"])
   }
 }
