@@ -26,8 +26,7 @@
 - A mark on a whole `@media` block in the language, or with no rule after it, is refused.
 - A message is read as a browser reads a page with `<!DOCTYPE html>`: left-out tags are supplied,
   stray end tags are mostly ignored, and an unclosed `<b>` or `<font>` carries on. But `<template>`,
-  `<frameset>`, `<plaintext>`, `<image>`, `<select>` and a form that's nested or overlaps other tags
-  are read like ordinary elements.
+  `<frameset>`, `<plaintext>` and `<select>` are read like ordinary elements.
 - A message with `<!--[if …]>` or `<![if …]>` conditions is also compared as each client that obeys
   them reads it: Outlook from `mso 9` to `mso 16`, and clients built on `IE 5` to `IE 9`. Features
   other than `mso`, `IE` and `vml`, and conditions that can't be read, are tried all true and all false.

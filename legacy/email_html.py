@@ -60,6 +60,9 @@ PARAGRAPH_SCOPE = SCOPE | {"button"}
 # The standard's "special" elements, leaving out those that never stay open.
 SPECIAL = SCOPE | BLOCKS | tags("body button noscript select").union(HOLDERS)
 
+# The standard's "implied end tags".
+ENDS_BY_ITSELF = tags("dd dt li optgroup option p rb rp rt rtc")
+
 # The elements that a start tag closes, if one of them is the innermost.
 CLOSES = {
     "option": ["option"], "optgroup": ["option", "optgroup"], "rp": ["rb", "rp", "rt"], "rt": ["rb", "rp", "rt"],
@@ -123,6 +126,7 @@ class Tree:
         self.open = []
         self.formatting = [[]]  # The formatting that no end tag has ended: a list for the body, and each open cell.
         self.frame = {}  # The html, head and body elements, so far as they've begun.
+        self.form = None  # The form that no end tag has ended. Until one does, no other can begin.
         self.line = 1
 
     def add(self, tag, attributes, is_foreign=False):
@@ -136,6 +140,8 @@ class Tree:
             self.formatting.append([])
         if element.is_a(FORMATTING):
             self.remember(element)
+        if element.is_a(["form"]):
+            self.form = element
         return element
 
     def put(self, element, parent):
@@ -202,8 +208,9 @@ class Tree:
             self.supply("head")
         elif not self.is_in_foreign():
             self.supply("body")
-            if tag in HOLDERS and self.find(["table"], ()) is None:
+            if (tag in HOLDERS and self.find(["table"], ()) is None) or (tag == "form" and self.form):
                 return
+            tag = "img" if tag == "image" else tag
             self.make_way_for(tag)
             if tag not in UNFORMATTED:
                 self.reopen_formatting()
@@ -255,12 +262,22 @@ class Tree:
             self.close([tag], ["table"])
         elif tag == "li":
             self.close([tag], SCOPE | {"ol", "ul"})
+        elif tag == "form":
+            self.end_form()
         elif tag in HEADINGS:
             self.close(HEADINGS, SCOPE)
         elif tag in FORMATTING:
             self.end_formatting(tag)
         else:
             self.close([tag], SCOPE if tag in SPECIAL else SPECIAL)
+
+    def end_form(self):
+        """Ends the form, but leaves what's open inside it open, unless that needs no end tag."""
+        form, self.form = self.form, None
+        if (depth := self.find(["form"], SCOPE)) is not None and self.open[depth] is form:
+            while self.open[-1].is_a(ENDS_BY_ITSELF):
+                self.open.pop()
+            self.open.remove(form)
 
     def close_foreign(self, tag):
         """Returns whether the end tag is for an element of the SVG or MathML that it's in."""
