@@ -12,6 +12,11 @@ def many(pattern, count):
 
 SHAPES = {
     "one selector, overridden again and again": (many("p{top:Npx}", 3000), "<p>"),
+    "identical rules": (many(".cN{top:0;left:0}", 3000), many("<p class=cN>", 3000)),
+    "selectors that pick nothing": (many(".cN{top:0}.dN{top:1px}", 1000), "<p>"),
+    "one rule with many properties": ("p{" + many("--vN:0;", 3000) + "}", "<p>"),
+    "a block for each rule": (many(".cN{top:0}@media all{.cN{top:Npx}}", 1000), many("<p class=cN>", 1000)),
+    "end tags that were all forgotten": (many(".cN p{top:Npx}", 300), many("<div class=cN><p>Hi</p>", 4000)),
 }
 
 for name, (sheet, message) in SHAPES.items():
