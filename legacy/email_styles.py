@@ -200,6 +200,9 @@ class Message:
         self.elements = email_html.read(html)
         numbers = {element: number for number, element in enumerate(self.elements)}
         self.parents = [numbers.get(element.parent) for element in self.elements]
+        self.children = defaultdict(list)
+        for number, parent in enumerate(self.parents):
+            self.children[parent].append(number)
         self.named = defaultdict(set)  # The elements that each of "*", "td", ".class" and "#id" picks.
         for element, number in numbers.items():
             for name in element.names():
@@ -217,14 +220,18 @@ class Message:
             if joint == ">":
                 picked = {number for number in named if self.parents[number] in picked}
             elif joint == " ":
-                picked = {number for number in named if not picked.isdisjoint(self.ancestors(number))}
+                picked = named & self.descendants(picked)
             else:
                 picked = named
         return picked
 
-    def ancestors(self, number):
-        while (number := self.parents[number]) is not None:
-            yield number
+    def descendants(self, numbers):
+        found, waiting = set(), list(numbers)
+        while waiting:
+            new = [child for child in self.children[waiting.pop()] if child not in found]
+            found.update(new)
+            waiting += new
+        return found
 
 
 def resolve(rules, message, width):

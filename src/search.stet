@@ -47,9 +47,10 @@ fn combine_groups(edit draft: Draft) -> Bool {
     if saving > 0 and saving >= (queue.peek()?.0 else 0) {
       draft.apply(change)
       has_changed = true
-    } else {
-      enqueue(edit queue, saving, at)
     }
+
+    // A group that was just combined goes back too, since its other blocks may meet somewhere else.
+    enqueue(edit queue, saving, at)
   }
 
   has_changed
