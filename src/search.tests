@@ -1,4 +1,5 @@
 import random
+import ./old_module { OldModule }
 import ./reader
 import ./sheet
 
@@ -55,8 +56,19 @@ const values: List<Text> = [
 ]
 
 const conditions: List<Text> = [
-  "", "", "", "(max-width:600px)", "(min-width:600px)", "(min-width:601px)",
+  "",
+  "",
+  "",
+  "(max-width:600px)",
+  "(min-width:600px)",
+  "(min-width:601px)",
+  unknown_condition,
 ]
+
+// This is outside the style language, so no check on a run looks inside its blocks. A client does.
+const unknown_condition = "(min-width:0em)"
+
+fn as_client_reads(text: Str) -> List<Rule> { reader.read(text.replace(unknown_condition, "all")) }
 
 // A client that has `understands_all` false skips the value "unknown()".
 fn shown(rules: [Rule], element: [Selector], width: Int, understands_all: Bool) -> Map<Text, Text> {
@@ -100,24 +112,26 @@ fn random_rule(edit rng: random.Rng, variety: Int) -> Text {
 test "a real mail client shows every element as it did, at every width" (seed: u64) {
   var rng = random.new(seed)
   variety = 1 + rng.below(values.size)
-  before =
-    reader.read(List.filled_by(2 + rng.below(16), _ => random_rule(edit rng, variety)).join("\n"))
+  original = List.filled_by(2 + rng.below(16), _ => random_rule(edit rng, variety)).join("\n")
+  rules = reader.read(original)
   elements = List.filled_by(5, _ => rng.sample(Selector.all[..5], 1 + rng.below(2)))
   targets = elements.map(element => Target {
     picked_by: Set.of(element.map(selector => copy selector.text)),
   })
 
-  text = sheet.write(regroup(before, targets))
-  after = reader.read(text)
+  // The old module's sheet is sometimes the one that's written.
+  for text in [sheet.write(regroup(rules, targets)), OldModule.merge(original)] {
+    expect text.size <= sheet.write(rules).size
+    expect reader.read(text).filter_map(rule => rule.untouchable_text)
+      == rules.filter_map(rule => rule.untouchable_text)
 
-  expect text.size <= sheet.write(before).size
-  expect after.filter_map(rule => rule.untouchable_text)
-    == before.filter_map(rule => rule.untouchable_text)
-  for element in elements + elements.map(element => element + [Selector.hover]) {
-    for width in [599, 600, 601] {
-      for understands_all in [false, true] {
-        expect shown(after, element, width, understands_all)
-          == shown(before, element, width, understands_all)
+    (before, after) = (as_client_reads(original), as_client_reads(text))
+    for element in elements + elements.map(element => element + [Selector.hover]) {
+      for width in [599, 600, 601] {
+        for understands_all in [false, true] {
+          expect shown(after, element, width, understands_all)
+            == shown(before, element, width, understands_all)
+        }
       }
     }
   }
