@@ -7,6 +7,15 @@
   that later rules win. We chose a subset of CSS, and the comment `/* keep */`.
 - **Whose reading of a sloppy message counts?** Mail clients repair bad HTML in different ways, and
   SPEC.md names none. We follow the HTML standard, as browsers do, even in Outlook's reading.
+- **Should a message with no doctype also be compared in quirks mode?** We read every message as if it
+  had `<!DOCTYPE html>`. Without one, a browser lets `.b` pick `class="B"`, and keeps a `<table>` inside
+  an open `<p>`, so such an element can change while the report says "the same". The alternative is
+  one more reading of those messages, which could cost some bytes, or refusing them.
+- **Do your messages use `<template>`, `<select>`, `<frameset>` or `<plaintext>`?** We read them like
+  ordinary elements. If tags in or around them are left unclosed, later elements can get the wrong
+  parent, with the same harm. The alternative is to refuse such a message.
+- **Should old hacks be accepted?** A sheet with `*zoom: 1`, a `;` between rules, or `<!-- -->` around
+  it is refused, with the place. The alternative is to keep those parts as untouchable.
 
 ## Rules that must always hold
 1. Every element in my messages ends up with exactly the same settings at every width that I list.
@@ -33,6 +42,7 @@
 - The report counts the elements of the first reading, apart from an `<html>`, `<head>` or `<body>`
   that the message leaves out. Those are compared all the same.
 - A message's own `<style>` blocks and `style` attributes are ignored, and messages aren't rewritten.
+- If only the report can't be printed, the exit code is 3, but the sheet has been saved.
 - Input has to be UTF-8. Classes and ids are case-sensitive, and tags and properties aren't, apart
   from `--custom` ones.
 - "The old module's bytes" are those of its compact output, so removing spaces earns no credit.

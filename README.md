@@ -17,7 +17,9 @@ messages gets both, so run it again when a message changes.
 
 It exits with 1 if the new sheet can't be confirmed, with 2 for a mistake in the options or the
 input, and with 3 if the output can't be written. A 160 KB sheet with 15,000 elements takes about 3
-seconds, and a 430 KB one about 16. The result is short, but not always the shortest possible.
+seconds, and a 430 KB one about 12. If most rules have a dozen settings that overlap in many ways,
+160 KB takes about 10 seconds, and 330 KB a minute. The result is short, but not always the shortest
+possible.
 
 ## The style language
 It's a subset of CSS in which later rules win, however specific their selectors are.
@@ -33,7 +35,8 @@ is only written if all of this holds for the sheet, the messages and the widths 
 - Its untouchable rules have the same text and order as the original's, both as we find them and as
   the old module does.
 - Every element that's found in every message has the same last value for every property, at every
-  listed width. That includes each reading that's found for a message with Outlook's conditions.
+  listed width. That includes each reading that's found for a message with Outlook's conditions. It
+  leaves out selectors and at-rules that are outside the style language, as if they picked nothing.
 - The old module resolved both sheets for each of those messages and widths, and its styles agree.
 
 **Also proved:**
@@ -54,6 +57,8 @@ word.
   examples. It hasn't been compared with a real browser or mail client.
 - Finding each way that Outlook reads a message. That's tested on drawn conditions, and not in Outlook.
 - The whole command, on drawn sheets and messages, against styles worked out from the drawn trees.
+- That no rule is moved past a selector or an at-rule outside the language, such as `a:hover` or
+  `@media (max-width: 30em)`, where that would change an element. No check on a run would notice.
 - That the search always finds a sheet that passes, and how much it saves.
 - That the search is also safe at unlisted widths, and in a client that knows specificity,
   `!important`, shorthands and fallback values. That's tested against a model, and not real clients.
@@ -65,6 +70,7 @@ word.
 - src/shrink.stet runs the steps, and src/requirements.stet and src/cascade.stet are the check.
 - src/search.stet picks among the changes that src/groups.stet and src/runs.stet plan.
   src/draft.stet says where a rule can stand.
+- src/outlook.stet and src/conditions.stet find the ways that Outlook reads a message.
 - legacy/email_styles.py is the old module, and legacy/email_html.py is its HTML reader.
   src/old_module.py calls it, in a sandbox.
 - src/drawn_messages.tests and src/drawn_sheets.tests draw the tests' inputs.
