@@ -1,12 +1,6 @@
 # Notes
 
 ## Open questions
-- **Where is the old module?** SPEC.md speaks of one, but none was supplied. legacy/email_styles.py
-  stands in for it, written from SPEC.md's description. "Never more bytes" is measured against that.
-- **What exactly is the style language, and how is a rule marked untouchable?** SPEC.md says only
-  that later rules win. We chose a subset of CSS, and the comment `/* keep */`.
-- **Whose reading of a sloppy message counts?** Mail clients repair bad HTML in different ways, and
-  SPEC.md names none. We follow the HTML standard, as browsers do, even in Outlook's reading.
 - **Should a message with no doctype also be compared in quirks mode?** We read every message as if it
   had `<!DOCTYPE html>`. Without one, a browser lets `.b` pick `class="B"`, and keeps a `<table>` inside
   an open `<p>`, so such an element can change while the report says "the same". The alternative is
@@ -14,8 +8,6 @@
 - **Do your messages use `<template>`, `<select>`, `<frameset>` or `<plaintext>`?** We read them like
   ordinary elements. If tags in or around them are left unclosed, later elements can get the wrong
   parent, with the same harm. The alternative is to refuse such a message.
-- **Should old hacks be accepted?** A sheet with `*zoom: 1`, a `;` between rules, or `<!-- -->` around
-  it is refused, with the place. The alternative is to keep those parts as untouchable.
 
 ## Rules that must always hold
 1. Every element in my messages ends up with exactly the same settings at every width that I list.
@@ -32,6 +24,8 @@
 - A selector that picks nothing in the messages is assumed to pick anything, which costs some bytes.
 - An untouchable rule keeps its mark, so the output can be shortened again. Other rules may move
   past it, but nothing moves past an untouchable at-rule.
+- Old hacks are refused, with their place: `*zoom: 1`, a `;` between rules, and `<!-- -->` around
+  the sheet.
 - A mark on a whole `@media` block in the language, or with no rule after it, is refused.
 - A message is read as a browser reads a page with `<!DOCTYPE html>`: left-out tags are supplied,
   stray end tags are mostly ignored, and an unclosed `<b>` or `<font>` carries on. But `<template>`,
