@@ -259,3 +259,44 @@ test "a sheet from a Windows editor is shortened like any other" {
   expect run_with("in.css a.html -w 600 -o out.css") == 0
   expect Fs.files["out.css"] == shorter.bytes
 }
+
+fn run_on(sheet: Str, message: Str, width: Int = 600) -> u8 {
+  Fs.files["s.css"] = copy sheet.bytes
+  Fs.files["m.html"] = copy message.bytes
+  run_with("s.css m.html -w {width} -o out.css")
+}
+
+// For a sheet that the old module can't shorten.
+fn expect_saved(sheet: Str, saved: Str, untouchable: Str, elements: Int, width: Int = 600) {
+  expect Fs.files["out.css"].utf8_lossy() == saved
+  expect Stdout.out == """
+    Original:    {sheet.size} bytes
+    Old module:  {sheet.size} bytes
+    New sheet:   {saved.size} bytes
+    Untouchable: {untouchable} kept
+    Styles:      the same for {elements} elements in 1 message, at {width}px
+
+    """
+}
+
+test "a class that only matches in quirks mode keeps two rules apart, whatever the doctype" {
+  sheet = `.a{color:red}.b{color:blue}.c{color:red}`
+  doctype = each("", "<!DOCTYPE html>")
+  expect run_on(sheet, doctype + `<p class="b">1</p><p class="a B">2</p><p class="B c">3</p>`) == 0
+  expect_saved(sheet, sheet, "0 rules", elements: 3)
+}
+
+test "a table that's only inside a paragraph in quirks mode keeps two rules apart" {
+  sheet = `.a{color:red}p .b{color:blue}.c{color:red}`
+  message = `<!DOCTYPE html><p><b class="b">1</b>`
+    + `<table><tr><td class="a b">2</td><td class="b c">3</td></tr></table>`
+  expect run_on(sheet, message) == 0
+  expect_saved(sheet, sheet, "0 rules", elements: 7)
+}
+
+test "Outlook's reading is compared in quirks mode too" {
+  sheet = `.a{color:red}#b{color:blue}.c{color:red}`
+  message = `<p id=b><p><!--[if mso]><p class=a id=B><p class=c id=B><![endif]-->`
+  expect run_on(sheet, message) == 0
+  expect_saved(sheet, sheet, "0 rules", elements: 2)
+}
