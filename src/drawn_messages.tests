@@ -1,12 +1,15 @@
 // Draws a tree of elements, and only then writes it as HTML, in any of the ways that the HTML
 // standard reads as that tree. So tests know a message's elements without asking a reader.
 import random { Rng }
+import ./old_module { Mode }
 
 // `names` has what picks the element: "*", its tag, each ".class" and any "#id". It has no line if
 // its start tag was left out.
 pub data Known { tag: Text, names: List<Text>, parent: Size?, line: Int? }
 
-pub data Drawn { html: Text, elements: List<Known> }
+// The elements are those that a mail client finds in this mode, which the doctype doesn't give
+// away.
+pub data Drawn { html: Text, mode: Mode, elements: List<Known> }
 
 data Node { tag: Text, attributes: List<Text>, children: List<Node> }
 
@@ -37,21 +40,27 @@ fn holds_only_text(tag: Str) -> Bool { tag is "title" | "style" | "textarea" }
 pub fn one_of(edit rng: Rng, choices: [Str]) -> Text { copy choices[rng.below(choices.size)] }
 
 // `room` is about how many elements there may be inside it. `around` has its ancestors' tags.
-fn draw_node(edit rng: Rng, tag: Str, room: Int, around: [Text]) -> Node {
+fn draw_node(edit rng: Rng, mode: Mode, tag: Str, room: Int, around: [Text]) -> Node {
   var attributes = List<Text>(), children = List<Node>()
   if rng.below(2) == 0 {
-    attributes = rng.sample<Text>([".a", ".b", ".c", ".A", "#d"], 1 + rng.below(3))
+    id = one_of(edit rng, ["#d", "#D"])
+    attributes = rng.sample<Text>([".a", ".b", ".c", ".A", ".B", id], 1 + rng.below(3))
   }
 
   open = around + [copy tag]
-  allowed = contents(tag).words().filter(child => not (child is "a" | "form" and open.has(child)))
+  var allowed =
+    contents(tag).words().filter(child => not (child is "a" | "form" and open.has(child)))
+  if tag == "p" and mode == :quirks { allowed.grow_by(4, "table") }
   if tag == "html" {
-    children = [draw_node(edit rng, "head", 2, open), draw_node(edit rng, "body", room, open)]
+    children = [
+      draw_node(edit rng, mode, "head", 2, open),
+      draw_node(edit rng, mode, "body", room, open),
+    ]
   } else if room > 0 and not allowed.is_empty() {
     count = 1 + rng.below(min(room, 3))
     for _ in 0..count {
       child = one_of(edit rng, allowed)
-      children.push(draw_node(edit rng, child, (room - 1) / count, open))
+      children.push(draw_node(edit rng, mode, child, (room - 1) / count, open))
     }
   }
 
@@ -76,12 +85,13 @@ fn may_omit_start(node: Node, place: Place) -> Bool {
   }
 }
 
-fn may_omit_end(tag: Str, parent_tag: Str, next_tag: Str?) -> Bool {
+fn may_omit_end(tag: Str, parent_tag: Str, next_tag: Str?, mode: Mode) -> Bool {
   match tag {
     "html" | "head" | "body" | "li" | "dt" | "dd" => true
     "caption" | "colgroup" | "thead" | "tbody" | "tfoot" | "tr" | "td" | "th" => true
     "p" => match next_tag {
-      some(next) => next is "p" | "div" | "table" | "ul" | "dl" | "h1" | "center" | "section" | "hr"
+      some("table") => mode == :standards
+      some(next) => next is "p" | "div" | "ul" | "dl" | "h1" | "center" | "section" | "hr"
       none => parent_tag is not "foreignobject" | "form"
     }
     else => false
@@ -99,17 +109,19 @@ fn may_forget_end(tag: Str, parent_tag: Str, place: Place) -> Bool {
 
 type Writer {
   rng: Rng,
+  mode: Mode,
   html: Text = "",
   elements: List<Known> = [],
   is_in_unended_form: Bool = false,
 }
 
 pub fn draw_message(edit rng: Rng) -> Drawn {
-  root = draw_node(edit rng, "html", rng.below(120), [])
-  var writer = Writer { rng: random.new(rng.next()) }
+  mode = Mode.all[rng.below(Mode.all.size)]
+  root = draw_node(edit rng, mode, "html", rng.below(120), [])
+  var writer = Writer { rng: random.new(rng.next()), mode }
   writer.add_one_of(["", "<!DOCTYPE html>\n", "\u{feff}<!doctype html>"])
   _ = writer.write(root, Place {})
-  Drawn { html: writer.html, elements: writer.elements }
+  Drawn { html: writer.html, mode, elements: writer.elements }
 }
 
 fn Writer.add_one_of(edit self, choices: [Str]) { @html.add(one_of(edit @rng, choices)) }
@@ -143,7 +155,7 @@ fn Writer.write(edit self, node: Node, place: Place) -> Bool {
   }
 
   omits_end = @rng.below(2) == 0
-    and (may_omit_end(node.tag, parent_tag, place.next_tag)
+    and (may_omit_end(node.tag, parent_tag, place.next_tag, @mode)
       or may_forget_end(node.tag, parent_tag, place))
   if holds_only_text(node.tag) {
     @add_one_of(["", "a > b", "<p class=a>", "</div></styles><!--"])
@@ -274,16 +286,24 @@ pub fn Selector.text(self) -> Text {
   text
 }
 
-pub fn Selector.picks(self, elements: [Known], at: Size) -> Bool { leads_to(@steps, elements, at) }
+pub fn Selector.picks(self, message: Drawn, at: Size) -> Bool { leads_to(@steps, message, at) }
 
-fn leads_to(steps: [Step], elements: [Known], at: Size) -> Bool {
+fn Known.has_name(self, name: Str, mode: Mode) -> Bool {
+  match mode {
+    :standards => @names.has(name)
+    :quirks => @names.any(own => own.equals_no_case_ascii(name))
+  }
+}
+
+fn leads_to(steps: [Step], message: Drawn, at: Size) -> Bool {
   last = steps[steps.size - 1]
-  if not last.names.all(name => elements[at].names.has(name)) { return false }
+  elements = message.elements
+  if not last.names.all(name => elements[at].has_name(name, message.mode)) { return false }
   if steps.size == 1 { return true }
 
   var above = elements[at].parent
   while above is some(ancestor) {
-    if leads_to(steps[..steps.size - 1], elements, ancestor) { return true }
+    if leads_to(steps[..steps.size - 1], message, ancestor) { return true }
     if last.is_child { break }
     above = elements[ancestor].parent
   }

@@ -183,7 +183,7 @@ fn styles_in(
   List.filled_by(message.elements.size, at => {
     var style: Style = Map()
     for rule in rules {
-      is_picked = rule.selectors.any(text => selectors[text].picks(message.elements, at))
+      is_picked = rule.selectors.any(text => selectors[text].picks(message, at))
       if is_picked and rule.media.min_width <= width <= rule.media.max_width {
         for setting in rule.settings { style[setting.name] = setting.value }
       }

@@ -2,6 +2,10 @@
 // them.
 import glue
 
+// In quirks mode, classes and ids ignore the case of ASCII letters, and a <table> doesn't end an
+// open <p>. Mail clients drop or replace a doctype as they please, so any message may get either.
+pub type Mode = standards | quirks
+
 // An element of a message, with those of the sheet's selectors that pick it.
 pub data Element {
   tag: Text,

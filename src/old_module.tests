@@ -250,7 +250,7 @@ test "a drawn message has just the elements that were drawn, and selectors pick 
     expect element.is_left_out == (known[at].line is none)
     if known[at].line is some(line) { expect element.line == line }
     expect element.selectors
-      == selectors.filter(selector => selector.picks(known, at)).map(selector => selector.text())
+      == selectors.filter(selector => selector.picks(drawn, at)).map(selector => selector.text())
   }
 }
 
