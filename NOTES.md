@@ -1,16 +1,13 @@
 # Notes
 
 ## Open questions
-- **Should a message with no doctype also be compared in quirks mode?** We read every message as if it
-  had `<!DOCTYPE html>`. Without one, a browser lets `.b` pick `class="B"`, and keeps a `<table>` inside
-  an open `<p>`, so such an element can change while the report says "the same". The alternative is
-  one more reading of those messages, which could cost some bytes, or refusing them.
 - **Do your messages use `<template>`, `<select>`, `<frameset>` or `<plaintext>`?** We read them like
   ordinary elements. If tags in or around them are left unclosed, later elements can get the wrong
   parent, with the same harm. The alternative is to refuse such a message.
 
 ## Rules that must always hold
-1. Every element in my messages ends up with exactly the same settings at every width that I list.
+1. Every element in my messages ends up with exactly the same settings at every width that I list,
+   in standards mode and in quirks mode.
 2. The rules that I mark untouchable keep their text and their order.
 3. The new sheet never has more bytes than the old module's.
 4. If any of those can't be confirmed, no sheet is written, and I'm told why.
@@ -21,22 +18,24 @@
   mail client. Only repeats, empty rules, comments and spare spaces go.
 - A comment in a value counts as a space. One in the middle of a selector's name, as in `.a/**/b`,
   makes the rule untouchable.
-- A selector that picks nothing in the messages is assumed to pick anything, which costs some bytes.
+- A selector that picks nothing in any reading of the messages is assumed to pick anything, which
+  costs some bytes.
 - An untouchable rule keeps its mark, so the output can be shortened again. Other rules may move
   past it, but nothing moves past an untouchable at-rule.
 - Old hacks are refused, with their place: `*zoom: 1`, a `;` between rules, and `<!-- -->` around
   the sheet.
 - A mark on a whole `@media` block in the language, or with no rule after it, is refused.
-- A message is read as a browser reads a page with `<!DOCTYPE html>`: left-out tags are supplied,
-  stray end tags are mostly ignored, and an unclosed `<b>` or `<font>` carries on. But `<template>`,
-  `<frameset>`, `<plaintext>` and `<select>` are read like ordinary elements.
+- A message is read by the HTML standard, for Outlook too: left-out tags are supplied, stray end tags
+  are mostly ignored, and an unclosed `<b>` or `<font>` carries on. But `<template>`, `<frameset>`,
+  `<plaintext>` and `<select>` are read like ordinary elements.
+- Whatever its doctype, every reading is compared in both modes. In quirks mode, classes and ids ignore
+  the case of ASCII letters, and a `<table>` doesn't end an open `<p>`.
 - A message with `<!--[if …]>` or `<![if …]>` conditions is also compared as each client that obeys
   them reads it: Outlook from `mso 9` to `mso 16`, and clients built on `IE 5` to `IE 9`. Features
   other than `mso`, `IE` and `vml`, and conditions that can't be read, are tried all true and all false.
-- The report counts the elements of the first reading, apart from an `<html>`, `<head>` or `<body>`
-  that the message leaves out. Those are compared all the same.
+- The report counts the elements of the first reading in standards mode, apart from an `<html>`,
+  `<head>` or `<body>` that the message leaves out. Those are compared all the same.
 - A message's own `<style>` blocks and `style` attributes are ignored, and messages aren't rewritten.
 - If only the report can't be printed, the exit code is 3, but the sheet has been saved.
-- Input has to be UTF-8. Classes and ids are case-sensitive, and tags and properties aren't, apart
-  from `--custom` ones.
+- Input has to be UTF-8. Tags and properties ignore case, apart from `--custom` ones.
 - "The old module's bytes" are those of its compact output, so removing spaces earns no credit.

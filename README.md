@@ -35,8 +35,8 @@ is only written if all of this holds for the sheet, the messages and the widths 
 - Its untouchable rules have the same text and order as the original's, both as we find them and as
   the old module does.
 - Every element that's found in every message has the same last value for every property, at every
-  listed width. That includes each reading that's found for a message with Outlook's conditions. It
-  leaves out selectors and at-rules that are outside the style language, as if they picked nothing.
+  listed width, in standards mode and in quirks mode. That includes each reading that's found for a
+  message with Outlook's conditions. It leaves out selectors and at-rules that are outside the style language, as if they picked nothing.
 - The old module resolved both sheets for each of those messages and widths, and its styles agree.
 
 **Also proved:**

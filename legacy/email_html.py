@@ -23,7 +23,7 @@ RAW_TEXT = tags("iframe noembed noframes script style textarea title xmp")
 FOR_HEAD = tags("base basefont bgsound link meta noframes noscript script style title")
 HEADINGS = tags("h1 h2 h3 h4 h5 h6")
 
-# Each of these ends an open paragraph.
+# Each of these ends an open paragraph, apart from a table in quirks mode.
 BLOCKS = HEADINGS | tags("""address article aside blockquote center dd details dialog dir div dl dt fieldset
     figcaption figure footer form header hgroup hr li listing main menu nav ol p pre search section summary
     table ul xmp""")
@@ -99,10 +99,10 @@ def may_be_in_grid(tag, attributes):
     return tag in HOLDERS or tag in ("form", "script", "style", "template")
 
 
-def read(html):
+def read(html, is_quirks):
     """Returns the elements in the order that they open."""
     html = html.removeprefix("\ufeff")
-    tree, at = Tree(), 0
+    tree, at = Tree(is_quirks), 0
     while token := TOKEN.match(html, at):
         end = token.end()
         if token["close"] and token["end"]:
@@ -121,7 +121,8 @@ def read(html):
 
 
 class Tree:
-    def __init__(self):
+    def __init__(self, is_quirks):
+        self.is_quirks = is_quirks
         self.elements = []
         self.open = []
         self.formatting = [[]]  # The formatting that no end tag has ended: a list for the body, and each open cell.
@@ -241,7 +242,7 @@ class Tree:
                     listed.remove(outer)
         if tag == "button":
             self.close(["button"], SCOPE)
-        if tag in BLOCKS:
+        if tag in BLOCKS and not (tag == "table" and self.is_quirks):
             self.close(["p"], PARAGRAPH_SCOPE)
         while self.open[-1].tag in ("colgroup", *CLOSES.get(tag, ())):
             self.open.pop()

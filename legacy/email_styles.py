@@ -2,6 +2,7 @@
 import functools
 import math
 import re
+import string
 from collections import defaultdict
 from dataclasses import dataclass, field
 
@@ -18,6 +19,7 @@ NAME = r"-?[A-Za-z_][-A-Za-z0-9_]*"
 STEP = rf"(?:(?:\*|[.#]?{NAME})(?:[.#]{NAME})*)"
 SIMPLE_SELECTOR = re.compile(rf"{STEP}(?:[ >]{STEP})*")
 WIDTH_LIMIT = re.compile(r"\((min|max)-width:([0-9]+)px\)")
+LOWER_ASCII = str.maketrans(string.ascii_uppercase, string.ascii_lowercase)
 
 # Properties belong to the family of their first word, apart from these.
 FAMILIES = {
@@ -196,8 +198,9 @@ def find_twin(merged, rule, families):
 class Message:
     """An email's elements, numbered in the order that they open."""
 
-    def __init__(self, html):
-        self.elements = email_html.read(html)
+    def __init__(self, html, is_quirks):
+        self.is_quirks = is_quirks
+        self.elements = email_html.read(html, is_quirks)
         numbers = {element: number for number, element in enumerate(self.elements)}
         self.parents = [numbers.get(element.parent) for element in self.elements]
         self.children = defaultdict(list)
@@ -206,8 +209,12 @@ class Message:
         self.named = defaultdict(set)  # The elements that each of "*", "td", ".class" and "#id" picks.
         for element, number in numbers.items():
             for name in element.names():
-                self.named[name].add(number)
+                self.named[self.key(name)].add(number)
         self.select = functools.cache(self.select)
+
+    def key(self, name):
+        """Returns a name as it's compared. The case of a class or an id counts, except in quirks mode."""
+        return name if name[0] in ".#" and not self.is_quirks else name.translate(LOWER_ASCII)
 
     def select(self, selector):
         """Returns the numbers of the elements that a selector picks: none, if it's outside the language."""
@@ -215,7 +222,7 @@ class Message:
             return set()
         picked = set()
         for joint, step in re.findall("([ >]?)([^ >]+)", selector):
-            names = [name if name[0] in ".#" else name.lower() for name in re.findall("[.#]?[^.#]+", step)]
+            names = map(self.key, re.findall("[.#]?[^.#]+", step))
             named = set.intersection(*(self.named[name] for name in names))
             if joint == ">":
                 picked = {number for number in named if self.parents[number] in picked}

@@ -3,7 +3,7 @@ import random
 import system { FakeDisk, FakeEnv, FakeLog, FakeStdout }
 import ./drawn_messages { Drawn, Selector, draw_message }
 import ./drawn_sheets { draw_sheet, telling_widths }
-import ./old_module { OldModule, Style }
+import ./old_module { Mode, OldModule, Style }
 import ./reader
 import ./sheet { Rule }
 
@@ -89,26 +89,27 @@ test "nothing is written if the old module's shorter sheet is wrong" {
 }
 
 // The old module, except that in one place it finds no settings at all under the new sheet.
-type Dissenter { in_html: Text, at_width: Int }
+type Dissenter { in_html: Text, in_mode: Mode, at_width: Int }
 
 Dissenter is OldModule {
   forward merge, untouchables, elements
 
-  fn resolve(self, sheet: Str, message: Str, width: Int) -> List<Style> fails glue.LibraryError {
+  fn resolve(self, sheet: Str, message: Str, mode: Mode, width: Int) -> List<Style>
+      fails glue.LibraryError {
     is_new = sheet.starts_with(".a,.b")
-    differs = is_new and message.contains(@in_html) and width == @at_width
-    OldModule.resolve(if differs { "" } else { sheet }, message, width)
+    differs = is_new and message.contains(@in_html) and mode == @in_mode and width == @at_width
+    OldModule.resolve(if differs { "" } else { sheet }, message, mode, width)
   }
 }
 
-test "the old module has to agree about every message, at every width" {
+test "the old module has to agree about every message, in both modes, at every width" {
   (in_html, element) = each(
     ("<p class=a>", "<p> at a.html:2"),
     ("<p class=b>", "<p> at b.html:1"),
     ("<![if mso]>", "<u> at outlook.html:1"),
   )
   at_width = each(320, 600, 800)
-  with OldModule = Dissenter { in_html, at_width } {
+  with OldModule = Dissenter { in_html, in_mode: each(Mode.all), at_width } {
     expect_refusal(
       "in.css a.html b.html outlook.html -w 320 -w 600 -w 800 -o out.css",
       1,
@@ -131,7 +132,8 @@ type Broken {}
 Broken is OldModule {
   forward merge, untouchables, elements
 
-  fn resolve(self, _sheet: Str, _message: Str, _width: Int) -> List<Style> fails glue.LibraryError {
+  fn resolve(self, _sheet: Str, _message: Str, _mode: Mode, _width: Int) -> List<Style>
+      fails glue.LibraryError {
     fail glue.LibraryError { message: "out of order" }
   }
 }
@@ -154,13 +156,14 @@ Careless is OldModule {
 
   fn merge(self, _sheet: Str) -> Text fails glue.LibraryError { @merged }
 
-  fn resolve(self, _sheet: Str, _message: Str, _width: Int) -> List<Style> fails glue.LibraryError {
+  fn resolve(self, _sheet: Str, _message: Str, _mode: Mode, _width: Int) -> List<Style>
+      fails glue.LibraryError {
     []
   }
 }
 
 test "our own check covers every message at every width, without the old module's comparison" {
-  selector = each("div", "p.b", "u")
+  selector = each("div", "p.b", "u", ".B")
   width = each(320, 600, 800)
   Fs.files["in.css"] =
     copy "@media (min-width:{width}px) and (max-width:{width}px)\{{selector}\{top:0}}".bytes
@@ -299,4 +302,18 @@ test "Outlook's reading is compared in quirks mode too" {
   message = `<p id=b><p><!--[if mso]><p class=a id=B><p class=c id=B><![endif]-->`
   expect run_on(sheet, message) == 0
   expect_saved(sheet, sheet, "0 rules", elements: 2)
+}
+
+test "rules still combine where that's safe in both modes" {
+  sheet = `.a{color:red}.b{color:blue}.c{color:red}`
+  message = `<!-- no <template> here --><p class="A">1</p><p class="a">2</p><select class="b">`
+    + `<optgroup label="x"><option>3<option>4</optgroup></select><p class="c">5</p>`
+  expect run_on(sheet, message) == 0
+  expect_saved(sheet, `.a,.c{color:red}.b{color:blue}`, "0 rules", elements: 7)
+}
+
+// In standards mode the </p> has nothing to close, so it makes a second paragraph.
+test "the report counts the elements of standards mode" {
+  expect run_on(`table{top:0}`, `<p><table></table></p>`) == 0
+  expect_saved(`table{top:0}`, `table{top:0}`, "0 rules", elements: 3)
 }

@@ -2,11 +2,15 @@
 import functools
 
 import email_styles
-from stet import Element
+from stet import Element, Mode
 
 # Two sheets are resolved against one message at a time, at each width in turn.
 parse_sheet = functools.lru_cache(maxsize=2)(email_styles.parse)
-parse_message = functools.lru_cache(maxsize=1)(email_styles.Message)
+
+
+@functools.lru_cache(maxsize=1)
+def parse_message(message, mode):
+    return email_styles.Message(message, is_quirks=mode == Mode.quirks)
 
 
 def merge(sheet):
@@ -17,8 +21,8 @@ def untouchables(sheet):
     return [rule.untouchable_text for rule in parse_sheet(sheet) if rule.untouchable_text]
 
 
-def elements(message, selectors):
-    parsed = parse_message(message)
+def elements(message, mode, selectors):
+    parsed = parse_message(message, mode)
     picked_by = [[] for _ in parsed.elements]
     for selector in selectors:
         for number in parsed.select(selector):
@@ -29,5 +33,5 @@ def elements(message, selectors):
     ]
 
 
-def resolve(sheet, message, width):
-    return email_styles.resolve(parse_sheet(sheet), parse_message(message), width)
+def resolve(sheet, message, mode, width):
+    return email_styles.resolve(parse_sheet(sheet), parse_message(message, mode), width)

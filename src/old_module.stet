@@ -25,8 +25,10 @@ pub port OldModule {
   untouchables(sheet: Str) readonly -> List<Text> fails glue.LibraryError
 
   // Lists a message's elements in the order that they open.
-  elements(message: Str, selectors: [Text]) readonly -> List<Element> fails glue.LibraryError
+  elements(message: Str, mode: Mode, selectors: [Text]) readonly -> List<Element>
+    fails glue.LibraryError
 
   // Returns a style for each of those elements.
-  resolve(sheet: Str, message: Str, width: Int) readonly -> List<Style> fails glue.LibraryError
+  resolve(sheet: Str, message: Str, mode: Mode, width: Int) readonly -> List<Style>
+    fails glue.LibraryError
 }

@@ -108,8 +108,8 @@ test "a sheet with any odd fragment reads back as it's written, with either kind
 }
 
 // Returns the tags that a selector picks.
-fn picked(message: Str, selector: Text) -> Text {
-  elements = OldModule.elements(message, [selector])
+fn picked(message: Str, selector: Text, mode: Mode = :standards) -> Text {
+  elements = OldModule.elements(message, mode, [selector])
   elements.filter(element => element.selectors == [selector]).map(element => element.tag).join(" ")
 }
 
@@ -123,6 +123,19 @@ test "selectors pick elements by tag, class, id and ancestry" {
   expect picked(message, "#top>*") == "p i"
   expect picked(message, "div>.a>*") == "br b"
   expect picked(message, each("br *", "p i", "div>b", "p:hover")) == ""
+}
+
+// The Kelvin sign's lower case is k, but it isn't an ASCII letter.
+test "in quirks mode, classes and ids ignore the case of ASCII letters, and of no others" {
+  message = "<p class=k><b class=K><i id=K><u class=\u{212a} id=\u{212a}>"
+  expect picked(message, each(".k", ".K"), :quirks) == "p b"
+  expect picked(message, each("#k", "#K"), :quirks) == "i"
+}
+
+test "in quirks mode, a table and what follows it stay in an open paragraph" {
+  message = `<p><table></table><i></i><div>`
+  expect picked(message, "p>*", :quirks) == "table i"
+  expect picked(message, "p>*", :standards) == ""
 }
 
 test "tags that HTML leaves out are supplied" {
@@ -176,8 +189,9 @@ test "what's out of place in or around a table is read as a browser reads it" {
 
 // Lists each element inside the body with its parent's tag, in the order that a browser makes them.
 fn parentage(message: Str) -> Text {
-  selectors = Set.of(OldModule.elements(message, []).map(element => "{element.tag}>*")).keys()
-  inside = OldModule.elements(message, selectors).filter_map(
+  selectors =
+    Set.of(OldModule.elements(message, :standards, []).map(element => "{element.tag}>*")).keys()
+  inside = OldModule.elements(message, :standards, selectors).filter_map(
     element => element.selectors.first().map(selector => selector.replace("*", element.tag))
   )
   inside.filter(pair => not pair.starts_with("html>")).join(" ")
@@ -244,7 +258,7 @@ test "a drawn message has just the elements that were drawn, and selectors pick 
   selectors = List.filled_by(known.size, at => path_to(known, at))
     + List.filled_by(30, _ => draw_selector(edit rng, known))
 
-  found = OldModule.elements(drawn.html, selectors.map(selector => selector.text()))
+  found = OldModule.elements(drawn.html, drawn.mode, selectors.map(selector => selector.text()))
   expect found.map(element => element.tag) == known.map(element => element.tag)
   for at, element in found {
     expect element.is_left_out == (known[at].line is none)
@@ -269,7 +283,7 @@ test "tags in any order make one tree" (seed: u64) {
     })
     .join("")
 
-  elements = OldModule.elements(message, ["html *"])
+  elements = OldModule.elements(message, each(Mode.all), ["html *"])
   expect elements[0].tag == "html" and elements[0].selectors.is_empty()
   expect elements[1..].all(element => element.selectors == ["html *"])
 }
@@ -289,14 +303,14 @@ test "broken markup has the same tags and classes as Stet's html module finds" (
     (copy tag.name, (tag.get("class") else "").words().has("a"))
   })
 
-  found = OldModule.elements(message, [".a"]).filter(element => not element.is_left_out)
+  found = OldModule.elements(message, :standards, [".a"]).filter(element => not element.is_left_out)
   expect found.map(element => (copy element.tag, element.selectors == [".a"])) == expected
 }
 
 test "later rules win, at the widths where they apply" {
   text = `#x{color:red;top:0}p{color:blue}@media (min-width:300px) and (max-width:600px){p{top:1}}`
   for (width, top) in [(299, "0"), (300, "1"), (600, "1"), (601, "0")] {
-    expect OldModule.resolve(text, "<p id=x><b>", width)
+    expect OldModule.resolve(text, "<p id=x><b>", :standards, width)
       == [Map(), Map(), Map(), Map.of_pairs([("color", "blue"), ("top", top)]), Map()]
   }
 }

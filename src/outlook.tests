@@ -1,12 +1,12 @@
 import random { Rng }
 import ./drawn_messages { one_of }
-import ./old_module { OldModule }
+import ./old_module { Mode, OldModule }
 import ./shrink { Message }
 
 // Lists each element that Outlook has in the <div>, with its line.
 fn shown(content: Str) -> Text {
   html = reading("<div>{content}</div>", Client { mso: 16, ie: none, meets_unknown: true })
-  OldModule.elements(html, ["div *"])
+  OldModule.elements(html, :standards, ["div *"])
     .filter(element => not element.selectors.is_empty())
     .map(element => "{element.tag}:{element.line}")
     .join(" ")
@@ -113,7 +113,9 @@ test "whatever a client shows of drawn conditions is one of the views that are c
   client = one_of(edit rng, ["a", "b", "c", "d", "e", "f"])
   (html, tags) = draw_conditional(edit rng, client, 2)
   views = shrink.views_of([Message { name: "drawn", html }])
-  expect views.any(
-    view => OldModule.elements(view.html, [])[3..].map(element => element.tag) == tags
-  )
+  for mode in Mode.all {
+    expect views
+      .filter(view => view.mode == mode)
+      .any(view => OldModule.elements(view.html, mode, [])[3..].map(element => element.tag) == tags)
+  }
 }

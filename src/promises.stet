@@ -4,7 +4,7 @@ import ./cascade { Target }
 import ./old_module { OldModule }
 import ./requirements { has_selectors_among, read_back, untouchables }
 import ./sheet { Rule }
-import ./shrink { Message, views_of }
+import ./shrink { Message, View, views_of }
 
 pub spec fn are_kept(original: Str, text: Str, messages: [Message], widths: [Int]) -> Bool {
   read_back(original) is some(before)
@@ -12,8 +12,8 @@ pub spec fn are_kept(original: Str, text: Str, messages: [Message], widths: [Int
     and untouchables(after) == untouchables(before)
     and is_no_longer_than_merged(original, text)
     and every view in views_of(messages) {
-      keeps_settings(before, after, view.html, widths)
-        and every width in widths { resolves_alike(original, text, view.html, width) }
+      keeps_settings(before, after, view, widths)
+        and every width in widths { resolves_alike(original, text, view, width) }
     }
 }
 
@@ -23,9 +23,10 @@ spec fn is_no_longer_than_merged(original: Str, text: Str) -> Bool {
 
 // The message was searched for every selector in either sheet, and each of its elements ends up
 // with the same settings under both.
-spec fn keeps_settings(before: [Rule], after: [Rule], html: Str, widths: [Int]) -> Bool {
-  any OldModule.elements(searched, selectors) returned elements {
-    searched == html
+spec fn keeps_settings(before: [Rule], after: [Rule], view: View, widths: [Int]) -> Bool {
+  any OldModule.elements(html, mode, selectors) returned elements {
+    html == view.html
+      and mode == view.mode
       and has_selectors_among(before, selectors)
       and has_selectors_among(after, selectors)
       and every element in elements {
@@ -40,13 +41,18 @@ spec fn keeps_settings(before: [Rule], after: [Rule], html: Str, widths: [Int]) 
 }
 
 // The old module resolved both sheets, and gave the same styles for them.
-pub spec fn resolves_alike(original: Str, text: Str, html: Str, width: Int) -> Bool {
-  any OldModule.resolve(first, first_html, first_width) returned before {
+pub spec fn resolves_alike(original: Str, text: Str, view: View, width: Int) -> Bool {
+  any OldModule.resolve(first, first_html, first_mode, first_width) returned before {
     first == original
-      and first_html == html
+      and first_html == view.html
+      and first_mode == view.mode
       and first_width == width
-      and any OldModule.resolve(second, second_html, second_width) returned after {
-        second == text and second_html == html and second_width == width and after == before
+      and any OldModule.resolve(second, second_html, second_mode, second_width) returned after {
+        second == text
+          and second_html == view.html
+          and second_mode == view.mode
+          and second_width == width
+          and after == before
       }
   }
 }

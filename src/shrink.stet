@@ -1,6 +1,6 @@
 // Makes the shorter sheet, and has both the old module and our own check confirm it.
 import ./cascade { Target }
-import ./old_module { Element, OldModule }
+import ./old_module { Element, Mode, OldModule }
 import ./outlook
 import ./promises { resolves_alike }
 import ./reader
@@ -9,6 +9,9 @@ import ./search
 import ./sheet { Rule }
 
 pub data Message { name: Text, html: Text }
+
+// One way that a mail client may read a message.
+pub data View { name: Text, html: Text, mode: Mode }
 
 pub data Outcome { text: Text, old_size: Size, element_count: Int, untouchable_count: Int }
 
@@ -42,7 +45,7 @@ pub fn shrink(original: Str, messages: [Message], widths: [Int]) -> Outcome {
 
   for at, view in views {
     invariant every done in views[..at] {
-      every width in widths { resolves_alike(original, text, done.html, width) }
+      every width in widths { resolves_alike(original, text, done, width) }
     }
 
     compare_styles(original, text, view, widths)
@@ -53,8 +56,9 @@ pub fn shrink(original: Str, messages: [Message], widths: [Int]) -> Outcome {
     fail Fault.untouchable_changed
   }
 
-  element_count =
-    messages.map(message => OldModule.elements(message.html, []).count(is_reported)).sum()
+  element_count = messages
+    .map(message => OldModule.elements(message.html, :standards, []).count(is_reported))
+    .sum()
   untouchable_count = rules.count(rule => rule.untouchable_text is not none)
   Outcome { text, old_size: old_text.size, element_count, untouchable_count }
 }
@@ -72,14 +76,19 @@ fn improve_on(old_text: Str, targets: [Target]) -> Text {
   if text.size < old_text.size { text } else { old_text }
 }
 
-// Returns each way that a mail client may read the messages.
-pub fn views_of(messages: [Message]) -> List<Message> {
+pub fn views_of(messages: [Message]) -> List<View> {
   claim every message in messages {
-    result.has(message) and every opened in as_outlook_reads(message) { result.has(opened) }
+    every mode: Mode {
+      result.has(message.view(mode))
+        and every opened in as_outlook_reads(message) { result.has(opened.view(mode)) }
+    }
   }
 
-  messages + messages.flat_map(as_outlook_reads)
+  readings = messages + messages.flat_map(as_outlook_reads)
+  readings.map(reading => reading.view(:standards)) + readings.map(reading => reading.view(:quirks))
 }
+
+fn Message.view(self, mode: Mode) -> View { View { name: @name, html: @html, mode } }
 
 fn as_outlook_reads(message: Message) -> List<Message> {
   outlook.readings(message.html).map(html => Message { name: message.name, html })
@@ -91,9 +100,9 @@ fn selectors_in(rules: [Rule]) -> List<Text> {
   Set.of(rules.flat_map(rule => rule.selectors)).keys()
 }
 
-spec fn has_targets_for(targets: [Target], selectors: [Text], html: Str) -> Bool {
-  any OldModule.elements(searched, asked) returned elements {
-    searched == html and asked == selectors and every element in elements {
+spec fn has_targets_for(targets: [Target], selectors: [Text], view: View) -> Bool {
+  any OldModule.elements(html, mode, asked) returned elements {
+    html == view.html and mode == view.mode and asked == selectors and every element in elements {
       any target in targets {
         identical(target, Target { picked_by: Set.of(element.selectors) })
       }
@@ -102,32 +111,32 @@ spec fn has_targets_for(targets: [Target], selectors: [Text], html: Str) -> Bool
 }
 
 // Returns one target for all the elements that the same selectors pick.
-fn find_targets(selectors: [Text], messages: [Message]) -> List<Target> {
+fn find_targets(selectors: [Text], views: [View]) -> List<Target> {
   claim if succeeds {
-    every message in messages { has_targets_for(result, selectors, message.html) }
+    every view in views { has_targets_for(result, selectors, view) }
   }
 
   var distinct = Set<List<Text>>()
-  for message in messages {
-    for element in OldModule.elements(message.html, selectors) { distinct.add(element.selectors) }
+  for view in views {
+    for element in OldModule.elements(view.html, view.mode, selectors) {
+      distinct.add(element.selectors)
+    }
   }
 
   distinct.map(picks => Target { picked_by: Set.of(picks) })
 }
 
-fn compare_styles(original: Str, shorter: Str, message: Message, widths: [Int]) {
+fn compare_styles(original: Str, shorter: Str, view: View, widths: [Int]) {
   claim if succeeds {
-    every width in widths { resolves_alike(original, shorter, message.html, width) }
+    every width in widths { resolves_alike(original, shorter, view, width) }
   }
 
   for width in widths {
-    before = OldModule.resolve(original, message.html, width)
-    after = OldModule.resolve(shorter, message.html, width)
+    before = OldModule.resolve(original, view.html, view.mode, width)
+    after = OldModule.resolve(shorter, view.html, view.mode, width)
     if after == before { continue }
-    for at, element in OldModule.elements(message.html, []) {
-      if after.get(at) != before.get(at) {
-        fail Difference { message: message.name, element, width }
-      }
+    for at, element in OldModule.elements(view.html, view.mode, []) {
+      if after.get(at) != before.get(at) { fail Difference { message: view.name, element, width } }
     }
 
     panic("the old module gives one style for each element")

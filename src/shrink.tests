@@ -44,8 +44,9 @@ test "where the greedy search loses to plain merging, the merged sheet is used" 
   messages = [Message { name: "cards", html: page_of_cards }]
   (rules, merged) = (reader.read(text), OldModule.merge(text))
 
-  expect sheet.write(search.regroup(rules, find_targets(selectors_in(rules), messages))).size
-    > merged.size
+  expect sheet.write(
+    search.regroup(rules, find_targets(selectors_in(rules), views_of(messages)))
+  ).size > merged.size
   expect shrink(text, messages, [600]).text == merged
 }
 
