@@ -317,3 +317,30 @@ test "the report counts the elements of standards mode" {
   expect run_on(`table{top:0}`, `<p><table></table></p>`) == 0
   expect_saved(`table{top:0}`, `table{top:0}`, "0 rules", elements: 3)
 }
+
+fn expect_no_sheet(message: Str) {
+  expect Log.lines.map(line => copy line.trim()) == ["smaller-styles: {message}"]
+  expect Fs.files["out.css"] == "earlier".bytes and Stdout.out == ""
+}
+
+fn expect_unsupported(tag: Str, line: Int) {
+  hint = if tag == "select" {
+    ": it needs a </select>, with only <option> and <optgroup> tags before that"
+  } else {
+    ""
+  }
+
+  expect_no_sheet(
+    "no sheet was written, because the <{tag}> at m.html:{line} can't be checked{hint}"
+  )
+}
+
+test "a message is refused where an unclosed tag could give later elements the wrong parent" {
+  (rest, tag) = each(
+    (`<template><table></template><p class="a b">2</p><p class="b c">3</p></div>`, "template"),
+    (`<select><option>2<input class="a b"><p class="b c">3</p></div>`, "select"),
+  )
+  message = "<!DOCTYPE html><div><i class=\"b\">1</i>\n{rest}"
+  expect run_on(`.a{color:red}div>.b{color:blue}.c{color:red}`, message) == 1
+  expect_unsupported(tag, line: 2)
+}
