@@ -9,11 +9,16 @@ pub data Known { tag: Text, names: List<Text>, parent: Size?, line: Int? }
 
 // The elements are those that a mail client finds in this mode, which the doctype doesn't give
 // away.
-pub data Drawn { html: Text, mode: Mode, elements: List<Known> }
+pub data Drawn {
+  html: Text,
+  mode: Mode,
+  elements: List<Known>,
+  tag_places: List<Size>,  // Offsets where one more tag would count, and not be inside a <select>.
+}
 
 data Node { tag: Text, attributes: List<Text>, children: List<Node> }
 
-const inline = "span span b font a img br textarea svg"
+const inline = "span span b font a img br textarea svg select"
 const flow = "{inline} p p p div div table table table ul dl h1 center section hr style form"
 
 // The tags that an element may hold.
@@ -29,6 +34,8 @@ fn contents(tag: Str) -> Str {
     "tr" => "td td th"
     "ul" => "li"
     "dl" => "dt dd"
+    "select" => "option optgroup"
+    "optgroup" => "option"
     "svg" | "g" => "g path foreignobject"
     else => ""
   }
@@ -87,7 +94,8 @@ fn may_omit_start(node: Node, place: Place) -> Bool {
 
 fn may_omit_end(tag: Str, parent_tag: Str, next_tag: Str?, mode: Mode) -> Bool {
   match tag {
-    "html" | "head" | "body" | "li" | "dt" | "dd" => true
+    "html" | "head" | "body" | "li" | "dt" | "dd" | "option" => true
+    "optgroup" => next_tag != "option"
     "caption" | "colgroup" | "thead" | "tbody" | "tfoot" | "tr" | "td" | "th" => true
     "p" => match next_tag {
       some("table") => mode == :standards
@@ -112,6 +120,7 @@ type Writer {
   mode: Mode,
   html: Text = "",
   elements: List<Known> = [],
+  tag_places: List<Size> = [],
   is_in_unended_form: Bool = false,
 }
 
@@ -121,7 +130,7 @@ pub fn draw_message(edit rng: Rng) -> Drawn {
   var writer = Writer { rng: random.new(rng.next()), mode }
   writer.add_one_of(["", "<!DOCTYPE html>\n", "\u{feff}<!doctype html>"])
   _ = writer.write(root, Place {})
-  Drawn { html: writer.html, mode, elements: writer.elements }
+  Drawn { html: writer.html, mode, elements: writer.elements, tag_places: writer.tag_places }
 }
 
 fn Writer.add_one_of(edit self, choices: [Str]) { @html.add(one_of(edit @rng, choices)) }
@@ -158,7 +167,7 @@ fn Writer.write(edit self, node: Node, place: Place) -> Bool {
     and (may_omit_end(node.tag, parent_tag, place.next_tag, @mode)
       or may_forget_end(node.tag, parent_tag, place))
   if holds_only_text(node.tag) {
-    @add_one_of(["", "a > b", "<p class=a>", "</div></styles><!--"])
+    @add_one_of(["", "a > b", "<p class=a>", "<template>", "</div></styles><!--"])
   } else {
     @write_children(node, number, node.tag is "td" | "th" or (place.ends_cell and omits_end))
   }
@@ -190,7 +199,15 @@ fn Writer.write_children(edit self, node: Node, number: Size, ends_cell: Bool) {
 fn Writer.write_start_tag(edit self, node: Node, has_slash: Bool) {
   @html.add("<")
   @add_in_any_case(if node.tag == "img" and @rng.below(2) == 0 { "image" } else { node.tag })
-  @add_one_of(["", "", " nowrap", ` title="a > b class=c"`, " data-class=a", ` alt='<p id="d">'`])
+  @add_one_of([
+    "",
+    "",
+    " nowrap",
+    ` title="a > b class=c"`,
+    " data-class=a",
+    ` alt='<p id="d">'`,
+    ` alt="> <select>"`,
+  ])
   for (attribute, sign) in [("class", "."), ("id", "#")] {
     var values = node.attributes.filter_map(name => name.strip_prefix(sign).map(rest => copy rest))
     if values.is_empty() { continue }
@@ -211,9 +228,12 @@ fn Writer.write_start_tag(edit self, node: Node, has_slash: Bool) {
 
 // Writes something that isn't an element.
 fn Writer.write_filler(edit self, parent: Size, follows_unclosed: Bool) {
+  is_in_select = @elements[parent].tag is "select" | "optgroup" | "option"
+  if not is_in_select { @tag_places.push(@html.size) }
   match @rng.below(7) {
     0 => @add_one_of([
       "<!-- <p class=a> -->",
+      "<!-- <b> <template> <frameset> <plaintext> <select> </select> -->",
       "<!-->",
       "<!--->",
       "<!-- -- ><p> -->",
@@ -223,8 +243,9 @@ fn Writer.write_filler(edit self, parent: Size, follows_unclosed: Bool) {
     ])
     1 | 2 if contents(@elements[parent].tag).starts_with(inline) =>
       @add_one_of(["Hi", "1 < 2", "&lt;p&gt;", "é"])
-    3 if not follows_unclosed => {
-      stray = one_of(edit @rng, ["div", "span", "font", "li", "center", "img"])
+    3 if not follows_unclosed and not is_in_select => {
+      stray =
+        one_of(edit @rng, ["div", "span", "font", "li", "center", "img", "template", "select"])
       if not @could_close(stray, parent) { @html.add("</{stray}>") }
     }
     4 if @is_in_unended_form and contents(@elements[parent].tag).starts_with(inline) =>

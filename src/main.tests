@@ -1,7 +1,7 @@
 // These tests run the real main, and the real old module, on a simulated disk.
 import random
 import system { FakeDisk, FakeEnv, FakeLog, FakeStdout }
-import ./drawn_messages { Drawn, Selector, draw_message }
+import ./drawn_messages { Drawn, Selector, draw_message, one_of }
 import ./drawn_sheets { draw_sheet, telling_widths }
 import ./old_module { Mode, OldModule, Style }
 import ./reader
@@ -343,4 +343,51 @@ test "a message is refused where an unclosed tag could give later elements the w
   message = "<!DOCTYPE html><div><i class=\"b\">1</i>\n{rest}"
   expect run_on(`.a{color:red}div>.b{color:blue}.c{color:red}`, message) == 1
   expect_unsupported(tag, line: 2)
+}
+
+// Returns an element's tag, and markup that begins with it and that can't be checked.
+fn draw_unsupported(edit rng: random.Rng) -> (Text, Text) {
+  tag = one_of(edit rng, ["template", "frameset", "plaintext", "select", "select", "select"])
+  name = one_of(edit rng, [tag, tag.upper_ascii()])
+  start = "<{name}{one_of(edit rng, ["", "/", "\nclass=a"])}>"
+  if tag != "select" { return (tag, start + one_of(edit rng, ["", "</{tag}>"])) }
+
+  choices = one_of(edit rng, ["", "\n<option>1", "<optgroup><option></option>\n</optgroup>"])
+  other = one_of(edit rng, ["b", "hr", "input", "td", "body", "script", "template", "options"])
+  rest = one_of(edit rng, [
+    "",
+    "<!-- </select> -->",
+    "<{other}></select>",
+    "</{other}></select>",
+    "<select></select>",
+  ])
+  (tag, start + choices + rest)
+}
+
+test "an element that can't be checked is refused anywhere in a drawn message, in any reading" (
+  seed: u64,
+) {
+  var rng = random.new(seed)
+  drawn = draw_message(edit rng)
+  at = drawn.tag_places[rng.below(drawn.tag_places.size)]
+  (tag, markup) = draw_unsupported(edit rng)
+
+  // Only a client that obeys the condition finds tags in a comment, which ends at the first "-->".
+  condition = one_of(edit rng, ["mso", "lt IE 9", "mso 12"])
+  is_hidden = rng.below(2) == 0 and not markup.contains("-->")
+  added = if is_hidden { "<!--[if {condition}]>{markup}<![endif]-->" } else { markup }
+
+  expect run_on(`p{top:0}`, drawn.html[..at] + added + drawn.html[at..]) == 1
+  expect_unsupported(tag, line: 1 + drawn.html[..at].count("\n"))
+}
+
+test "a <select> is refused if only some clients see its end, or see another tag in it" {
+  rest = each(
+    "<!--[if !mso]><!--></select><!--<![endif]-->",
+    "<!--[if mso]></select><![endif]-->",
+    "<!--[if mso]><br><![endif]--></select>",
+    "</select",
+  )
+  expect run_on(`p{top:0}`, "<!--[if mso]>\n<![endif]-->\n<select>\n<option>{rest}") == 1
+  expect_unsupported("select", line: 3)
 }
