@@ -1,9 +1,7 @@
 # Notes
 
 ## Open questions
-- **Do your messages use `<template>`, `<select>`, `<frameset>` or `<plaintext>`?** We read them like
-  ordinary elements. If tags in or around them are left unclosed, later elements can get the wrong
-  parent, with the same harm. The alternative is to refuse such a message.
+None.
 
 ## Rules that must always hold
 1. Every element in my messages ends up with exactly the same settings at every width that I list,
@@ -26,13 +24,13 @@
   the sheet.
 - A mark on a whole `@media` block in the language, or with no rule after it, is refused.
 - A message is read by the HTML standard, for Outlook too: left-out tags are supplied, stray end tags
-  are mostly ignored, and an unclosed `<b>` or `<font>` carries on. But `<template>`, `<frameset>`,
-  `<plaintext>` and `<select>` are read like ordinary elements.
+  are mostly ignored, and an unclosed `<b>` or `<font>` carries on.
 - Whatever its doctype, every reading is compared in both modes. In quirks mode, classes and ids ignore
   the case of ASCII letters, and a `<table>` doesn't end an open `<p>`.
 - A message with `<!--[if …]>` or `<![if …]>` conditions is also compared as each client that obeys
   them reads it: Outlook from `mso 9` to `mso 16`, and clients built on `IE 5` to `IE 9`. Features
   other than `mso`, `IE` and `vml`, and conditions that can't be read, are tried all true and all false.
+- Only the first element that can't be checked is named. For a `<select>`, the line is its start tag's.
 - The report counts the elements of the first reading in standards mode, apart from an `<html>`,
   `<head>` or `<body>` that the message leaves out. Those are compared all the same.
 - A message's own `<style>` blocks and `style` attributes are ignored, and messages aren't rewritten.

@@ -15,8 +15,15 @@ Build it with `stet release`, which needs Python 3.11 and a C compiler. Ship the
 **List every message that uses the sheet.** Two rules may trade places if no element in those
 messages gets both, so run it again when a message changes.
 
-It exits with 1 if the new sheet can't be confirmed, with 2 for a mistake in the options or the
-input, and with 3 if the output can't be written. A 160 KB sheet with 15,000 elements takes about 3
+**Some messages can't be checked,** and are refused with the element and its line. That's any that
+has, in any reading, Outlook's included:
+- a `<template>`, `<frameset>` or `<plaintext>` start tag;
+- a `<select>` with no `</select>`, or with any tag before that but those of `option` and `optgroup`.
+
+Text that only looks like a tag, as in a plain comment, doesn't count.
+
+It exits with 1 for such a message, or if the new sheet can't be confirmed, with 2 for a mistake in
+the options or the input, and with 3 if the output can't be written. A 160 KB sheet with 15,000 elements takes about 3
 seconds, and a 430 KB one about 12. If most rules have a dozen settings that overlap in many ways,
 160 KB takes about 10 seconds, and 330 KB a minute. The result is short, but not always the shortest
 possible.

@@ -23,6 +23,9 @@ RAW_TEXT = tags("iframe noembed noframes script style textarea title xmp")
 FOR_HEAD = tags("base basefont bgsound link meta noframes noscript script style title")
 HEADINGS = tags("h1 h2 h3 h4 h5 h6")
 
+# The standard has rules of its own for what follows these, which this reader doesn't know.
+UNSUPPORTED = tags("frameset plaintext template")
+
 # Each of these ends an open paragraph, apart from a table in quirks mode.
 BLOCKS = HEADINGS | tags("""address article aside blockquote center dd details dialog dir div dl dt fieldset
     figcaption figure footer form header hgroup hr li listing main menu nav ol p pre search section summary
@@ -44,7 +47,7 @@ FORMATTING = tags("a b big code em font i nobr s small strike strong tt u")
 UNFORMATTED = (BLOCKS | FOR_HEAD | RAW_TEXT | tags("param rp rt source track")).union(HOLDERS) - {"noscript", "xmp"}
 
 # No formatting is carried into or out of these.
-CELLS = tags("applet caption marquee object td template th")
+CELLS = tags("applet caption marquee object td th")
 
 # Each of these ends any SVG or MathML that it's in.
 ONLY_HTML = HEADINGS | tags("""b big blockquote body br center code dd div dl dt em embed head hr i img li listing
@@ -54,7 +57,7 @@ ONLY_HTML = HEADINGS | tags("""b big blockquote body br center code dd div dl dt
 HOLDS_HTML = tags("foreignobject desc title mi mo mn ms mtext")
 
 # A tag inside one of these can't close anything outside it.
-SCOPE = HOLDS_HTML | tags("applet caption html marquee object table td template th")
+SCOPE = HOLDS_HTML | tags("applet caption html marquee object table td th")
 PARAGRAPH_SCOPE = SCOPE | {"button"}
 
 # The standard's "special" elements, leaving out those that never stay open.
@@ -68,6 +71,13 @@ CLOSES = {
     "option": ["option"], "optgroup": ["option", "optgroup"], "rp": ["rb", "rp", "rt"], "rt": ["rb", "rp", "rt"],
     **dict.fromkeys(HEADINGS, HEADINGS),
 }
+
+
+@dataclass
+class Unsupported(Exception):
+    """An element after which a mail client may build a different tree."""
+    tag: str
+    line: int
 
 
 @dataclass(eq=False)
@@ -96,7 +106,7 @@ def read_attributes(text):
 def may_be_in_grid(tag, attributes):
     if tag == "input":
         return attributes.get("type", "").lower() == "hidden"
-    return tag in HOLDERS or tag in ("form", "script", "style", "template")
+    return tag in HOLDERS or tag in ("form", "script", "style")
 
 
 def read(html, is_quirks):
@@ -105,6 +115,8 @@ def read(html, is_quirks):
     tree, at = Tree(is_quirks), 0
     while token := TOKEN.match(html, at):
         end = token.end()
+        if token["close"]:
+            tree.check_tag(token["tag"].lower(), is_end=bool(token["end"]))
         if token["close"] and token["end"]:
             tree.end_tag(token["tag"].lower())
         elif token["close"]:
@@ -116,6 +128,8 @@ def read(html, is_quirks):
             tree.text(token["text"])
         tree.line += html.count("\n", at, end)
         at = end
+    if tree.select_line:
+        raise Unsupported("select", tree.select_line)
     tree.supply("body")
     return tree.elements
 
@@ -128,7 +142,20 @@ class Tree:
         self.formatting = [[]]  # The formatting that no end tag has ended: a list for the body, and each open cell.
         self.frame = {}  # The html, head and body elements, so far as they've begun.
         self.form = None  # The form that no end tag has ended. Until one does, no other can begin.
+        self.select_line = None  # The line of the <select> that no end tag has ended.
         self.line = 1
+
+    def check_tag(self, tag, is_end):
+        """Raises Unsupported for one of those elements, and for a <select> that holds more than its choices."""
+        if self.select_line:
+            if is_end and tag == "select":
+                self.select_line = None
+            elif tag not in ("option", "optgroup"):
+                raise Unsupported("select", self.select_line)
+        elif not is_end and tag == "select":
+            self.select_line = self.line
+        elif not is_end and tag in UNSUPPORTED:
+            raise Unsupported(tag, self.line)
 
     def add(self, tag, attributes, is_foreign=False):
         """Opens an element. `attributes` is None if its start tag was left out."""

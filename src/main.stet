@@ -8,7 +8,7 @@ import scan
 import system
 import ./promises
 import ./requirements { Fault, Requirements }
-import ./shrink { Difference, Message, Outcome }
+import ./shrink { Difference, Message, Outcome, Uncheckable }
 
 // The only thing that's ever written is a text that has passed the check.
 claim before io.save(_, bytes, _) {
@@ -125,6 +125,13 @@ fn unconfirmed(reason: Str) -> Failure {
   Failure { trouble: :unconfirmed, message: "no sheet was written, because {reason}" }
 }
 
+fn explain(found: Uncheckable) -> Text {
+  element = found.element
+  reason = "the <{element.tag}> at {found.message}:{element.line} can't be checked"
+  if element.tag != "select" { return reason }
+  "{reason}: it needs a </select>, with only <option> and <optgroup> tags before that"
+}
+
 fn run(options: Options) {
   original = read_input(options.sheet, options.out)
   messages = read_messages(options.messages, options.out)
@@ -136,6 +143,7 @@ fn run(options: Options) {
       }
       glue.LibraryError(error) => unconfirmed("the old module failed: {error.message}")
       Fault(fault) => unconfirmed(fault.message)
+      Uncheckable(found) => unconfirmed(explain(found))
       Difference(found) => unconfirmed(
         "it changes the <{found.element.tag}> at {found.message}:{found.element.line}, at width {found.width}"
       )

@@ -1,8 +1,9 @@
 """The Python side of old_module.stet."""
 import functools
 
+import email_html
 import email_styles
-from stet import Element, Mode
+from stet import Element, Mode, Unsupported
 
 # Two sheets are resolved against one message at a time, at each width in turn.
 parse_sheet = functools.lru_cache(maxsize=2)(email_styles.parse)
@@ -22,7 +23,10 @@ def untouchables(sheet):
 
 
 def elements(message, mode, selectors):
-    parsed = parse_message(message, mode)
+    try:
+        parsed = parse_message(message, mode)
+    except email_html.Unsupported as found:
+        raise Unsupported(found.tag, found.line)
     picked_by = [[] for _ in parsed.elements]
     for selector in selectors:
         for number in parsed.select(selector):

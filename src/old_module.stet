@@ -14,6 +14,10 @@ pub data Element {
   selectors: List<Text>,
 }
 
+// A <template>, <frameset> or <plaintext>, or a <select> that isn't closed or holds more than its
+// choices. The reader can't tell where a mail client would put the elements after it.
+pub data Unsupported { tag: Text, line: Int }
+
 // An element's settings: a value for each property.
 pub type Style = Map<Text, Text>
 
@@ -26,7 +30,7 @@ pub port OldModule {
 
   // Lists a message's elements in the order that they open.
   elements(message: Str, mode: Mode, selectors: [Text]) readonly -> List<Element>
-    fails glue.LibraryError
+    fails Unsupported | glue.LibraryError
 
   // Returns a style for each of those elements.
   resolve(sheet: Str, message: Str, mode: Mode, width: Int) readonly -> List<Style>

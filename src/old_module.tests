@@ -283,7 +283,11 @@ test "tags in any order make one tree" (seed: u64) {
     })
     .join("")
 
-  elements = OldModule.elements(message, each(Mode.all), ["html *"])
+  elements = OldModule.elements(message, each(Mode.all), ["html *"]) catch Unsupported(found) {
+    expect found.tag == "select" and message.contains("<select")
+    return
+  }
+
   expect elements[0].tag == "html" and elements[0].selectors.is_empty()
   expect elements[1..].all(element => element.selectors == ["html *"])
 }

@@ -1,6 +1,6 @@
 // Makes the shorter sheet, and has both the old module and our own check confirm it.
 import ./cascade { Target }
-import ./old_module { Element, Mode, OldModule }
+import ./old_module { Element, Mode, OldModule, Unsupported }
 import ./outlook
 import ./promises { resolves_alike }
 import ./reader
@@ -17,6 +17,8 @@ pub data Outcome { text: Text, old_size: Size, element_count: Int, untouchable_c
 
 // An element that the old module styles differently under the new sheet.
 pub data Difference { message: Text, element: Element, width: Int }
+
+pub data Uncheckable { message: Text, element: Unsupported }
 
 pub fn shrink(original: Str, messages: [Message], widths: [Int]) -> Outcome {
   claim if succeeds { promises.are_kept(original, result.text, messages, widths) }
@@ -56,9 +58,8 @@ pub fn shrink(original: Str, messages: [Message], widths: [Int]) -> Outcome {
     fail Fault.untouchable_changed
   }
 
-  element_count = messages
-    .map(message => OldModule.elements(message.html, :standards, []).count(is_reported))
-    .sum()
+  element_count =
+    messages.map(message => elements_in(message.view(:standards), []).count(is_reported)).sum()
   untouchable_count = rules.count(rule => rule.untouchable_text is not none)
   Outcome { text, old_size: old_text.size, element_count, untouchable_count }
 }
@@ -94,6 +95,12 @@ fn as_outlook_reads(message: Message) -> List<Message> {
   outlook.readings(message.html).map(html => Message { name: message.name, html })
 }
 
+fn elements_in(view: View, selectors: [Text]) -> List<Element> {
+  OldModule.elements(view.html, view.mode, selectors) catch Unsupported(element) {
+    fail Uncheckable { message: view.name, element }
+  }
+}
+
 fn selectors_in(rules: [Rule]) -> List<Text> {
   claim has_selectors_among(rules, result)
 
@@ -118,9 +125,7 @@ fn find_targets(selectors: [Text], views: [View]) -> List<Target> {
 
   var distinct = Set<List<Text>>()
   for view in views {
-    for element in OldModule.elements(view.html, view.mode, selectors) {
-      distinct.add(element.selectors)
-    }
+    for element in elements_in(view, selectors) { distinct.add(element.selectors) }
   }
 
   distinct.map(picks => Target { picked_by: Set.of(picks) })
@@ -135,7 +140,7 @@ fn compare_styles(original: Str, shorter: Str, view: View, widths: [Int]) {
     before = OldModule.resolve(original, view.html, view.mode, width)
     after = OldModule.resolve(shorter, view.html, view.mode, width)
     if after == before { continue }
-    for at, element in OldModule.elements(view.html, view.mode, []) {
+    for at, element in elements_in(view, []) {
       if after.get(at) != before.get(at) { fail Difference { message: view.name, element, width } }
     }
 
