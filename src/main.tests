@@ -391,3 +391,12 @@ test "a <select> is refused if only some clients see its end, or see another tag
   expect run_on(`p{top:0}`, "<!--[if mso]>\n<![endif]-->\n<select>\n<option>{rest}") == 1
   expect_unsupported("select", line: 3)
 }
+
+test "text in SVG or in a script that only looks like a tag isn't refused" {
+  message = each(
+    `<svg><style><![CDATA[ g > a {} /* <template> */ ]]></style></svg>`,
+    `<p><script><!-- write("<script></script><select>") --></script>`,
+  )
+  expect run_on(`table{top:0}`, message) == 0
+  expect_saved(`table{top:0}`, `table{top:0}`, "0 rules", elements: 2)
+}
