@@ -19,7 +19,7 @@ pub data Drawn {
 data Node { tag: Text, attributes: List<Text>, children: List<Node> }
 
 const inline = "span span b font a img br textarea svg select"
-const flow = "{inline} p p p div div table table table ul dl h1 center section hr style form"
+const flow = "{inline} p p p div div table table table ul dl h1 center section hr style script form"
 
 // The tags that an element may hold.
 fn contents(tag: Str) -> Str {
@@ -42,7 +42,7 @@ fn contents(tag: Str) -> Str {
 }
 
 fn is_void(tag: Str) -> Bool { tag is "img" | "br" | "hr" | "meta" | "col" }
-fn holds_only_text(tag: Str) -> Bool { tag is "title" | "style" | "textarea" }
+fn holds_only_text(tag: Str) -> Bool { tag is "title" | "style" | "script" | "textarea" }
 
 pub fn one_of(edit rng: Rng, choices: [Str]) -> Text { copy choices[rng.below(choices.size)] }
 
@@ -86,7 +86,7 @@ data Place {
 fn may_omit_start(node: Node, place: Place) -> Bool {
   node.attributes.is_empty() and match node.tag {
     "html" | "head" => true
-    "body" => node.children.first()?.tag != "style"
+    "body" => node.children.first()?.tag is not some("style" | "script")
     "tbody" | "colgroup" | "tr" => not node.children.is_empty() and not place.follows_unclosed
     else => false
   }
@@ -166,7 +166,13 @@ fn Writer.write(edit self, node: Node, place: Place) -> Bool {
   omits_end = @rng.below(2) == 0
     and (may_omit_end(node.tag, parent_tag, place.next_tag, @mode)
       or may_forget_end(node.tag, parent_tag, place))
-  if holds_only_text(node.tag) {
+  if node.tag == "script" and @rng.below(2) == 0 {
+    @add_one_of([
+      "<!--<script></script><select>-->",
+      "<!-- <SCRIPT a></script><b>",
+      "<!--><script>",
+    ])
+  } else if holds_only_text(node.tag) {
     @add_one_of(["", "a > b", "<p class=a>", "<template>", "</div></styles><!--"])
   } else {
     @write_children(node, number, node.tag is "td" | "th" or (place.ends_cell and omits_end))
@@ -250,6 +256,8 @@ fn Writer.write_filler(edit self, parent: Size, follows_unclosed: Bool) {
     }
     4 if @is_in_unended_form and contents(@elements[parent].tag).starts_with(inline) =>
       @html.add("<form class=a>")
+    5 if @elements[parent].tag is "svg" | "g" =>
+      @add_one_of(["<![CDATA[]]>", "<![CDATA[ > <template> ]> <p>\n]]]>"])
     else => @add_one_of(["", "", " ", "\n"])
   }
 }

@@ -296,11 +296,15 @@ const scraps: Text =
   `<div|<span|<style>|</style|<title>|</TITLE>|</div|<|>|>|>|/| |<!--|-->|--|!|<?`
     + "|\n| class=| class=a|CLASS|=|\"|'|a|&#97;|\u{a0}"
 
+const script_scraps: Text =
+  `<script>|<SCRIPT |<scripts>|</script>|</script |<!--|<!--|<!|-->|-|>|<span>|<![CDATA[|]]>`
+
 // Stet's own tokenizer was written by someone else, so it doesn't share our reading of the
 // standard.
 test "broken markup has the same tags and classes as Stet's html module finds" (seed: u64) {
   var rng = random.new(seed)
-  message = List.filled_by(rng.below(30), _ => one_of(edit rng, scraps.split('|').list())).join("")
+  choices = (if rng.below(3) == 0 { script_scraps } else { scraps }).split('|').list()
+  message = List.filled_by(rng.below(30), _ => one_of(edit rng, choices)).join("")
 
   expected = html.tokens(message).filter_map(token => {
     :start(tag) = token else return none
