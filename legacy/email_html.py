@@ -12,6 +12,8 @@ TOKEN = re.compile(
     | <!-- (?:-?> | .*?(?:--!?>|\Z)) | <[!?/][^>]*>? | (?P<text>.[^<]*)""",
     FLAGS,
 )
+CDATA = re.compile(r"(?-i:<!\[CDATA\[) .*? (?:]]>|\Z)", FLAGS)
+SCRIPT_MARK = re.compile(r"<!(?=--) | --> | </?script(?=[\s/>])", FLAGS)
 
 
 def tags(words):
@@ -109,6 +111,24 @@ def may_be_in_grid(tag, attributes):
     return tag in HOLDERS or tag in ("form", "script", "style")
 
 
+def find_text_end(html, at, tag):
+    """Returns where a raw text element's text ends. After <!--, a script's may have a <script> with its own end tag."""
+    if tag != "script":
+        return re.compile(rf"(?=</{tag}[\s/>])|\Z", FLAGS).search(html, at).end()
+    state = "plain"
+    for mark in SCRIPT_MARK.finditer(html, at):
+        match state, mark[0].lower():
+            case ("plain", "<!") | ("nested", "</script"):
+                state = "commented"
+            case "commented", "<script":
+                state = "nested"
+            case _, "-->":
+                state = "plain"
+            case _, "</script":
+                return mark.start()
+    return len(html)
+
+
 def read(html, is_quirks):
     """Returns the elements in the order that they open."""
     html = html.removeprefix("\ufeff")
@@ -123,9 +143,11 @@ def read(html, is_quirks):
             tag = token["tag"].lower()
             tree.start_tag(tag, read_attributes(token["attributes"]), has_slash=token["close"] == "/>")
             if tag in RAW_TEXT and not tree.elements[-1].is_foreign:
-                end = re.compile(rf"(?=</{tag}[\s/>])|\Z", FLAGS).search(html, end).end()
+                end = find_text_end(html, end, tag)
         elif token["text"]:
             tree.text(token["text"])
+        elif tree.open and tree.open[-1].is_foreign and (section := CDATA.match(html, at)):
+            end = section.end()
         tree.line += html.count("\n", at, end)
         at = end
     if tree.select_line:

@@ -250,8 +250,7 @@ fn Writer.write_filler(edit self, parent: Size, follows_unclosed: Bool) {
     1 | 2 if contents(@elements[parent].tag).starts_with(inline) =>
       @add_one_of(["Hi", "1 < 2", "&lt;p&gt;", "é"])
     3 if not follows_unclosed and not is_in_select => {
-      stray =
-        one_of(edit @rng, ["div", "span", "font", "li", "center", "img", "template", "select"])
+      stray = one_of(edit @rng, ["div", "span", "font", "li", "center", "img", "template"])
       if not @could_close(stray, parent) { @html.add("</{stray}>") }
     }
     4 if @is_in_unended_form and contents(@elements[parent].tag).starts_with(inline) =>

@@ -169,6 +169,7 @@ test "an end tag that's forgotten, or has nothing to close, is read as a browser
     (`<span><div></span><i>`, "span>div>i"),
     (`<li><ul></li><i>`, "ul>i"),
     (`<h1></h2><i>`, "body>i"),
+    (`<p></select><i>`, "p>i"),
     (`<h1><h2><i>`, "body>h2>i"),
     (`<button><button><i>`, "body>button>i"),
     (`<svg><g><i>`, "body>i"),
