@@ -400,3 +400,18 @@ test "text in SVG or in a script that only looks like a tag isn't refused" {
   expect run_on(`table{top:0}`, message) == 0
   expect_saved(`table{top:0}`, `table{top:0}`, "0 rules", elements: 2)
 }
+
+test "a sheet is refused if dropping its empty rules would bring an @import to life" {
+  expect run_on(`.a{}@import url(x.css);.b{color:red}`, `<p class="b">1</p>`) == 2
+  expect_no_sheet(
+    "s.css:1:5: mail clients ignore this @import, but wouldn't once the empty rules before it are dropped"
+  )
+}
+
+// Alive, this one would stop `.b` from picking any element of HTML.
+test "so is one where that would bring a @namespace to life" {
+  expect run_on(`.a{}@namespace "x";.b{color:red}`, `<p class="b">1</p>`) == 2
+  expect_no_sheet(
+    "s.css:1:5: mail clients ignore this @namespace, but wouldn't once the empty rules before it are dropped"
+  )
+}
