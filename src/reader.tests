@@ -77,3 +77,50 @@ test "a drawn sheet has just the rules and marks that were drawn" (seed: u64) {
   drawn = draw_sheet(edit rng, [message])
   expect read(drawn.text) == drawn.rules
 }
+
+// What a piece of a sheet is to a mail client, and to us.
+type Piece = dropped | kept | has_no_braces | must_come_first
+
+const pieces: List<(Text, Piece)> = [
+  (`.a{}`, :dropped),
+  (`p, #b { ; /* top: 0 */ }`, :dropped),
+  (`@media screen { }`, :dropped),
+  (`@media (max-width: 9px) { .a { } }`, :dropped),
+  (`.a{top:0}`, :kept),
+  (`.a{/* keep */}`, :kept),
+  (`a:hover{}`, :kept),
+  (`@font-face{}`, :kept),
+  (`@media print{}`, :kept),
+  (`@media all{.a{}@import "inside";}`, :kept),
+  (`/* .a{} @import "a"; */`, :has_no_braces),
+  (`@charset "utf-8";`, :has_no_braces),
+  (`@layer a;`, :has_no_braces),
+  (`@imports "{}";`, :has_no_braces),
+  (`@import\ a;`, :has_no_braces),
+  (`@import url({});`, :must_come_first),
+  (`@IMPORT"a";`, :must_come_first),
+  (`/* keep */ @import/**/'a';`, :must_come_first),
+  (`@\69 mpor\t url(a);`, :must_come_first),
+  (`@namespace svg "a";`, :must_come_first),
+]
+
+test "a drawn sheet is refused just where an at-rule that clients ignore would come to life" (
+  seed: u64,
+) {
+  var rng = random.new(seed)
+  drawn = List.filled_by(rng.below(6), _ => copy pieces[rng.below(pieces.size)])
+  text = drawn.map(((written, _)) => copy written).join("\n")
+
+  var is_ignored_before = false, is_ignored_after = false
+  for at, (written, piece) in drawn {
+    if piece is :dropped | :kept { is_ignored_before = true }
+    if piece is :kept { is_ignored_after = true }
+    if piece is :must_come_first and is_ignored_before != is_ignored_after {
+      expect complaint(text)
+        .starts_with("{at + 1}:{written.find_or_end('@') + 1} mail clients ignore")
+      return
+    }
+  }
+
+  expect read(text) == drawn.flat_map(((written, _)) => read(written))
+}
