@@ -1,7 +1,9 @@
 # Notes
 
 ## Open questions
-None.
+- **Should `@namespace` be refused like `@import`?** The owner asked only about `@import`, but a dead
+  `@namespace` comes alive in the same way, and can then switch off every rule. So we refuse it too.
+  The alternative is to keep it, and risk that.
 
 ## Rules that must always hold
 1. Every element in my messages ends up with exactly the same settings at every width that I list,
@@ -20,6 +22,9 @@ None.
   costs some bytes.
 - An untouchable rule keeps its mark, so the output can be shortened again. Other rules may move
   past it, but nothing moves past an untouchable at-rule.
+- A sheet is refused, with exit code 2 and the place, if an `@import` or a `@namespace` has rules or
+  blocks with braces before it, and all of those are empty ones that would be dropped. That would
+  bring it to life. Any other is kept, including one inside a block.
 - Old hacks are refused, with their place: `*zoom: 1`, a `;` between rules, and `<!-- -->` around
   the sheet.
 - A mark on a whole `@media` block in the language, or with no rule after it, is refused.

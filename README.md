@@ -34,6 +34,8 @@ It's a subset of CSS in which later rules win, however specific their selectors 
 - `@media` takes `screen`, `only screen` or `all`, and `min-width` and `max-width` in `px`.
 - `/* keep */` before a rule, or inside it, marks it untouchable.
 - Any other selector or at-rule, such as `a:hover` or `@font-face`, is untouchable with no mark.
+- Empty rules are dropped. Where only those make clients ignore an `@import` or a `@namespace`, as in
+  `.a{}@import url(x.css);`, the sheet is refused.
 
 ## What's proved, and what's tested
 **Checked on every run.** The search isn't proved, so its answer is checked. It's proved that a file

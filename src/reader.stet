@@ -17,6 +17,7 @@ pub fn read(text: Str) -> List<Rule> {
 
 // Reads up to the end of the sheet, or of the @media block.
 fn read_rules(edit scanner: Scanner, media: Media, edit rules: List<Rule>) {
+  var has_dropped = false
   loop {
     mark = skip_blanks(edit scanner)
     if scanner.peek() is none | some('}') {
@@ -24,12 +25,53 @@ fn read_rules(edit scanner: Scanner, media: Media, edit rules: List<Rule>) {
       return
     }
 
+    count = rules.size
     if scanner.peek() == '@' {
+      if has_dropped and media.condition.is_empty() and not rules.any(is_written_with_braces) {
+        refuse_if_revived(scanner)
+      }
+
       read_at_rule(edit scanner, media, mark, edit rules)
     } else if read_rule(edit scanner, media, mark) is some(rule) {
       rules.push(rule)
     }
+
+    if rules.size == count { has_dropped = true }
   }
+}
+
+fn is_written_with_braces(rule: Rule) -> Bool {
+  not rule.media.condition.is_empty() or rule.untouchable_text?.ends_with(";") != true
+}
+
+// These at-rules only count before the first rule or block with braces.
+fn refuse_if_revived(scanner: Scanner) {
+  var ahead = copy scanner
+  name = at_rule_name(tokens.read_until(edit ahead, ascii_set("\{;}")))
+  if name is "import" | "namespace" {
+    fail scanner.error(
+      "mail clients ignore this @{name}, but wouldn't once the empty rules before it are dropped"
+    )
+  }
+}
+
+// Returns it in lower case, with any escapes undone.
+fn at_rule_name(heading: [Text]) -> Text {
+  var name = "", follows_hex = false
+  for token in heading[1..] {
+    code = token.strip_prefix("\\")?.parse_digits(16)
+    if code is some(number) {
+      name.push_char(Char.of(u32(number)) else '\u{fffd}')
+    } else if name_bytes.has(token[0]) or token.starts_with("\\") or not token.is_ascii() {
+      name.add(token.trim_prefix("\\"))
+    } else if not (follows_hex and token is " " | "\t" | "\n" | "\r" | "\r\n" | "\u{c}") {
+      break
+    }
+
+    follows_hex = code is not none
+  }
+
+  name.lower_ascii()
 }
 
 // Skips spaces and comments. Returns the offset of the first mark among them.
