@@ -415,3 +415,34 @@ test "so is one where that would bring a @namespace to life" {
     "s.css:1:5: mail clients ignore this @namespace, but wouldn't once the empty rules before it are dropped"
   )
 }
+
+test "no rule is moved past an untouchable at-rule" {
+  sheet = `.a{color:red}@media (max-width:30em){.b{color:blue}}.c{color:red}`
+  expect run_on(sheet, `<p class="a b">1</p><p class="b c">2</p>`, width: 320) == 0
+  expect_saved(sheet, sheet, "1 rule", elements: 2, width: 320)
+}
+
+test "no rule is moved past one with a selector outside the language that could override it" {
+  sheet = `.a{color:red}[data-ogsc]{color:blue}.c{color:red}`
+  expect run_on(sheet, `<p class="a" data-ogsc>1</p><p class="c" data-ogsc>2</p>`, width: 320) == 0
+  expect_saved(sheet, sheet, "1 rule", elements: 2, width: 320)
+}
+
+// The old module's sheet stands in for that of a search with a mistake in it.
+test "nothing is written if a rule has been moved past one that's outside the language" {
+  between = each(`@media (max-width:30em){.b{color:blue}}`, `[data-ogsc]{color:blue}`)
+  OldModule.merge.answer_next(`.a,.c{color:red}` + between)
+  sheet = `.a{color:red}` + between + `.c{color:red}`
+  expect run_on(sheet, `<p class="a b" data-ogsc><p class="b c" data-ogsc>`, width: 320) == 1
+  expect_no_sheet(
+    "no sheet was written, because it moves a setting past a rule that's outside the style language"
+  )
+}
+
+// A client that doesn't know `:hover` drops the whole rule, and then shows blue for red.
+test "a rule that's outside the language doesn't hide a change from the check" {
+  OldModule.merge.answer_next(`.a,.c{color:red}.b{color:blue}p,a:hover{color:green}`)
+  sheet = `.a{color:red}.b{color:blue}.c{color:red}p,a:hover{color:green}`
+  expect run_on(sheet, `<p class="a b"><p class="b c">`) == 1
+  expect_no_sheet("no sheet was written, because it changes an element's settings")
+}
