@@ -4,12 +4,12 @@ import ./sheet { Rule, Setting }
 // All that a sheet can tell about an element is which selectors pick it.
 pub data Target { picked_by: Set<Text> }
 
-spec fn last_value(settings: [Setting], name: Text) -> Text? {
+pub spec fn last_value(settings: [Setting], name: Text) -> Text? {
   last = settings.last() else return none
   if last.name == name { last.value } else { last_value(settings[..settings.size - 1], name) }
 }
 
-spec fn reaches(rule: Rule, target: Target, width: Int) -> Bool {
+pub spec fn reaches(rule: Rule, target: Target, width: Int) -> Bool {
   rule.media.min_width <= width <= rule.media.max_width
     and any selector in rule.selectors { target.picked_by.has(selector) }
 }

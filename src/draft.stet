@@ -13,6 +13,7 @@ pub data Block {
   selectors: List<Term>,
   settings: List<Term>,
   untouchable_text: Text? = none,
+  is_outside: Bool = false,
 }
 
 // Places to put a block, from `first` to `last` inclusive. Gap n is just before block n.
@@ -35,6 +36,7 @@ pub fn Draft.new(rules: [Rule], targets: [Target]) -> Draft {
       selectors: without_repeats(rule.selectors.map(selector => terms.of_selector(selector))),
       settings: without_repeats(rule.settings.map(setting => terms.of_setting(setting))),
       untouchable_text: rule.untouchable_text,
+      is_outside: rule.is_outside,
     }
   })
 
@@ -50,6 +52,7 @@ pub fn Draft.rules(self) -> List<Rule> {
     selectors: block.selectors.map(term => @terms.selector(term)),
     settings: block.settings.map(term => @terms.setting(term)),
     untouchable_text: block.untouchable_text,
+    is_outside: block.is_outside,
   })
 }
 

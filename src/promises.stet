@@ -2,6 +2,7 @@
 // terms of what the old module was asked, and what it answered.
 import ./cascade { Target }
 import ./old_module { OldModule }
+import ./outside
 import ./requirements { has_selectors_among, read_back, untouchables }
 import ./sheet { Rule }
 import ./shrink { Message, View, views_of }
@@ -22,7 +23,7 @@ spec fn is_no_longer_than_merged(original: Str, text: Str) -> Bool {
 }
 
 // The message was searched for every selector in either sheet, and each of its elements ends up
-// with the same settings under both.
+// with the same settings under both, whether or not a rule outside the language applies to it.
 spec fn keeps_settings(before: [Rule], after: [Rule], view: View, widths: [Int]) -> Bool {
   any OldModule.elements(html, mode, selectors) returned elements {
     html == view.html
@@ -30,7 +31,7 @@ spec fn keeps_settings(before: [Rule], after: [Rule], view: View, widths: [Int])
       and has_selectors_among(before, selectors)
       and has_selectors_among(after, selectors)
       and every element in elements {
-        cascade.same_settings(
+        outside.same_settings(
           before,
           after,
           [Target { picked_by: Set.of(element.selectors) }],

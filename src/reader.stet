@@ -109,7 +109,7 @@ fn read_at_rule(edit scanner: Scanner, outer: Media, mark: Size?, edit rules: Li
     scanner.expect_token("}")
   }
 
-  rules.push(Rule { media: outer, untouchable_text: scanner.text_since(start) })
+  rules.push(Rule { media: outer, untouchable_text: scanner.text_since(start), is_outside: true })
 }
 
 // Returns none unless the heading is for a screen and a range of widths.
@@ -152,7 +152,8 @@ fn read_rule(edit scanner: Scanner, media: Media, mark: Size?) -> Rule? {
 
   scanner.expect_token("}")
   text = scanner.text_since(start)
-  if has_mark(text) or not rule.selectors.all(selector => is_simple(selector)) {
+  rule.is_outside = not rule.selectors.all(selector => is_simple(selector))
+  if has_mark(text) or rule.is_outside {
     rule.untouchable_text = text
   } else if rule.settings.is_empty() {
     return none

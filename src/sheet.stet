@@ -11,6 +11,7 @@ pub data Rule {
   selectors: List<Text> = [],  // An at-rule, such as @font-face, has none.
   settings: List<Setting> = [],
   untouchable_text: Text? = none,  // If there is one, the rule is written exactly like this.
+  is_outside: Bool = false,  // It's an at-rule, or has a selector, that isn't in the language.
 }
 
 // Returns the bytes that go around a run of rules with this condition.
