@@ -7,7 +7,7 @@
 
 ## Rules that must always hold
 1. Every element in my messages ends up with exactly the same settings at every width that I list,
-   in standards mode and in quirks mode.
+   in standards mode and in quirks mode, whether or not a rule outside the style language applies to it.
 2. The rules that I mark untouchable keep their text and their order.
 3. The new sheet never has more bytes than the old module's.
 4. If any of those can't be confirmed, no sheet is written, and I'm told why.
@@ -21,7 +21,8 @@
 - A selector that picks nothing in any reading of the messages is assumed to pick anything, which
   costs some bytes.
 - An untouchable rule keeps its mark, so the output can be shortened again. Other rules may move
-  past it, but nothing moves past an untouchable at-rule.
+  past it, but nothing moves past an untouchable at-rule, and no setting moves past a rule with a
+  selector outside the language that could override it.
 - A sheet is refused, with exit code 2 and the place, if an `@import` or a `@namespace` has rules or
   blocks with braces before it, and all of those are empty ones that would be dropped. That would
   bring it to life. Any other is kept, including one inside a block.

@@ -45,12 +45,17 @@ is only written if all of this holds for the sheet, the messages and the widths 
   the old module does.
 - Every element that's found in every message has the same last value for every property, at every
   listed width, in standards mode and in quirks mode. That includes each reading that's found for a
-  message with Outlook's conditions. It leaves out selectors and at-rules that are outside the style language, as if they picked nothing.
+  message with Outlook's conditions.
+- That's so whichever of the rules outside the style language apply to the element, and whatever an
+  at-rule, such as a block for dark mode, sets on it.
 - The old module resolved both sheets for each of those messages and widths, and its styles agree.
 
 **Also proved:**
-- The check of the first three refuses a sheet only if it breaks one of them, can't be read back, or
-  has a selector that the original doesn't.
+- Our own check passes a sheet just if it's no longer than the old module's, reads back, has no new
+  selector, keeps the untouchable rules, and gives each element the same settings from the rules in
+  the language, and if no setting has moved past an untouchable at-rule, or past a rule with a
+  selector outside the language that could override it. Which different properties override each
+  other, as `margin` and `margin-top` do, is only tested.
 - The only file written is `--out`, and only after the system has said that it's none of the inputs.
   A link that's changed during the run isn't covered.
 - The report is only printed, and the exit code is only 0, once the sheet is saved (`--help` aside).
@@ -58,16 +63,18 @@ is only written if all of this holds for the sheet, the messages and the widths 
 
 **Only tested.** The proofs take the sheet's reader, Outlook's reading and all of the Python at their
 word.
-- Reading a sheet and finding its marks. That's tested on drawn sheets whose rules are known.
-- Finding a message's elements and the selectors that pick them. The search and both comparisons
-  share that reader, so no check on a run would notice its mistakes. It's tested on drawn messages
-  whose trees are known, with tags left out, forgotten or stray, and on broken markup against Stet's
-  own tokenizer. Overlapping tags, and content that's out of place in a table, have only fixed
-  examples. It hasn't been compared with a real browser or mail client.
+- Reading a sheet, and finding its marks, the rules that are outside the language and an `@import`
+  that would come to life. That's tested on examples, and on drawn sheets whose rules are known.
+- Finding a message's elements and the selectors that pick them, in either mode, and refusing a
+  message that can't be checked. The search and both comparisons share that reader, so no check on a
+  run would notice its mistakes. It's tested on drawn messages whose trees are known, with tags left
+  out, forgotten or stray, and on broken markup against Stet's own tokenizer. Overlapping tags, and
+  content that's out of place in a table, have only fixed examples. It hasn't been compared with a
+  real browser or mail client.
 - Finding each way that Outlook reads a message. That's tested on drawn conditions, and not in Outlook.
 - The whole command, on drawn sheets and messages, against styles worked out from the drawn trees.
-- That no rule is moved past a selector or an at-rule outside the language, such as `a:hover` or
-  `@media (max-width: 30em)`, where that would change an element. No check on a run would notice.
+- That a selector in the language which picks nothing in the messages, such as a hook for one mail
+  client, is treated as if it might pick anything. No check on a run would notice.
 - That the search always finds a sheet that passes, and how much it saves.
 - That the search is also safe at unlisted widths, and in a client that knows specificity,
   `!important`, shorthands and fallback values. That's tested against a model, and not real clients.
@@ -76,7 +83,8 @@ word.
 ## Where things are
 - src/promises.stet states the promises, and the claims at the top of src/main.stet tie them to the
   command line.
-- src/shrink.stet runs the steps, and src/requirements.stet and src/cascade.stet are the check.
+- src/shrink.stet runs the steps. src/requirements.stet, src/cascade.stet and src/passing.stet are
+  the check, and src/outside.stet proves that it covers the rules outside the language.
 - src/search.stet picks among the changes that src/groups.stet and src/runs.stet plan.
   src/draft.stet says where a rule can stand.
 - src/outlook.stet and src/conditions.stet find the ways that Outlook reads a message.

@@ -1,16 +1,23 @@
 // What a sheet means: of all the settings that reach an element, the last for each property wins.
+// This leaves out the rules that are outside the language, which ./outside covers.
 import ./sheet { Rule, Setting }
 
 // All that a sheet can tell about an element is which selectors pick it.
 pub data Target { picked_by: Set<Text> }
 
 pub spec fn last_value(settings: [Setting], name: Text) -> Text? {
+  claim match result {
+    some(value) => settings.has(Setting { name, value })
+    none => every setting in settings { setting.name != name }
+  }
+
   last = settings.last() else return none
   if last.name == name { last.value } else { last_value(settings[..settings.size - 1], name) }
 }
 
 pub spec fn reaches(rule: Rule, target: Target, width: Int) -> Bool {
-  rule.media.min_width <= width <= rule.media.max_width
+  not rule.is_outside
+    and rule.media.min_width <= width <= rule.media.max_width
     and any selector in rule.selectors { target.picked_by.has(selector) }
 }
 
@@ -33,7 +40,7 @@ pub fn resolve(rules: [Rule], target: Target, width: Int) -> Map<Text, Text> {
       style.get(name) == final_value(rules[..at], target, width, name)
     }
 
-    if width < rule.media.min_width or width > rule.media.max_width { continue }
+    if rule.is_outside or width < rule.media.min_width or width > rule.media.max_width { continue }
     if rule.selectors.any(selector => target.picked_by.has(selector)) {
       apply(rule.settings, edit style)
     }

@@ -1,7 +1,7 @@
 // SPEC.md's three promises, stated for the claims. A proof can't see into Python, so they're in
 // terms of what the old module was asked, and what it answered.
 import ./cascade { Target }
-import ./old_module { OldModule }
+import ./old_module { Element, OldModule }
 import ./outside
 import ./requirements { has_selectors_among, read_back, untouchables }
 import ./sheet { Rule }
@@ -30,14 +30,15 @@ spec fn keeps_settings(before: [Rule], after: [Rule], view: View, widths: [Int])
       and mode == view.mode
       and has_selectors_among(before, selectors)
       and has_selectors_among(after, selectors)
-      and every element in elements {
-        outside.same_settings(
-          before,
-          after,
-          [Target { picked_by: Set.of(element.selectors) }],
-          widths,
-        )
-      }
+      and every element in elements { looks_the_same(before, after, element, widths) }
+  }
+}
+
+spec fn looks_the_same(before: [Rule], after: [Rule], element: Element, widths: [Int]) -> Bool {
+  opaque
+  any target: Target {
+    identical(target, Target { picked_by: Set.of(element.selectors) })
+      and outside.same_settings(before, after, target, widths)
   }
 }
 

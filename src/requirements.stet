@@ -1,6 +1,8 @@
 // What a new sheet has to meet before it may be written. The check reads the finished text, so it
 // doesn't depend on the search or the writer being right.
 import ./cascade { Target }
+import ./outside
+import ./passing
 import ./reader
 import ./sheet { Rule }
 
@@ -18,6 +20,7 @@ pub table Fault       | message: Str {
   untouchable_changed | "it changes an untouchable rule"
   selector_added      | "it has a selector that the original doesn't"
   style_changed       | "it changes an element's settings"
+  outside_rule_passed | "it moves a setting past a rule that's outside the style language"
 }
 
 pub fn read_back(text: Str) -> List<Rule>? {
@@ -40,7 +43,12 @@ pub fn Requirements.check(self, text: Str) {
       and read_back(text) is some(new)
       and untouchables(new) == untouchables(@original)
       and has_selectors_among(new, @selectors)
-      and cascade.same_settings(@original, new, @targets, @widths))
+      and cascade.same_settings(@original, new, @targets, @widths)
+      and passing.nothing_passes(@original, new))
+  claim if succeeds {
+    read_back(text) is some(new)
+      and every target in @targets { outside.same_settings(@original, new, target, @widths) }
+  }
 
   if text.size > @old_size { fail Fault.too_long }
   rules = read_back(text) else fail Fault.unreadable
@@ -54,6 +62,8 @@ pub fn Requirements.check(self, text: Str) {
   }
 
   if not cascade.look_alike(@original, rules, @targets, @widths) { fail Fault.style_changed }
+  if not passing.keep_their_sides(@original, rules) { fail Fault.outside_rule_passed }
+  proof outside.any_may_apply(@original, rules, @targets, @widths)
 }
 
 fn is_untouchable(rule: Rule) -> Bool { rule.untouchable_text is not none }

@@ -1,5 +1,6 @@
 import random
 import ./old_module { OldModule }
+import ./passing
 import ./reader
 import ./sheet
 
@@ -65,7 +66,7 @@ const conditions: List<Text> = [
   unknown_condition,
 ]
 
-// This is outside the style language, so no check on a run looks inside its blocks. A client does.
+// This is outside the style language, so we don't look inside its blocks. A client does.
 const unknown_condition = "(min-width:0em)"
 
 fn as_client_reads(text: Str) -> List<Rule> { reader.read(text.replace(unknown_condition, "all")) }
@@ -124,6 +125,9 @@ test "a real mail client shows every element as it did, at every width" (seed: u
     expect text.size <= sheet.write(rules).size
     expect reader.read(text).filter_map(rule => rule.untouchable_text)
       == rules.filter_map(rule => rule.untouchable_text)
+
+    // The check mustn't refuse what the search or the old module does.
+    expect passing.keep_their_sides(rules, reader.read(text))
 
     (before, after) = (as_client_reads(original), as_client_reads(text))
     for element in elements + elements.map(element => element + [Selector.hover]) {
