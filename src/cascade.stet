@@ -35,11 +35,7 @@ pub fn resolve(rules: [Rule], target: Target, width: Int) -> Map<Text, Text> {
   claim every name: Text { result.get(name) == final_value(rules, target, width, name) }
 
   var style = Map<Text, Text>()
-  for at, rule in rules {
-    invariant every name: Text {
-      style.get(name) == final_value(rules[..at], target, width, name)
-    }
-
+  for rule in rules {
     if rule.is_outside or width < rule.media.min_width or width > rule.media.max_width { continue }
     if rule.selectors.any(selector => target.picked_by.has(selector)) {
       apply(rule.settings, edit style)

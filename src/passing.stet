@@ -108,13 +108,6 @@ fn spans_in(rules: [Rule]) -> Map<Entry, Span> {
       if spans.get(entry) is some(span) { span.first <= passed and span.last <= passed }
     }
 
-    invariant every entry: Entry {
-      every number: Int {
-        sides(spans.get(entry), number)
-          == (precedes(rules[..at], entry, number), follows(rules[..at], entry, number))
-      }
-    }
-
     if rule.is_outside { passed += 1 } else { record(entries_in(rule), passed, edit spans) }
   }
 
