@@ -70,6 +70,7 @@ pub fn keep_their_sides(a: [Rule], b: [Rule]) -> Bool {
 
   outside = a.filter(rule => rule.is_outside)
   if outside != b.filter(rule => rule.is_outside) { return false }
+  if outside.is_empty() { return true }
   before = spans_in(a)
   after = spans_in(b)
   before.all((entry, span) => stays(entry, span, after.get(entry), outside))

@@ -16,6 +16,8 @@ SHAPES = {
     "selectors that pick nothing": (many(".cN{top:0}.dN{top:1px}", 1000), "<p>"),
     "one rule with many properties": ("p{" + many("--vN:0;", 3000) + "}", "<p>"),
     "a block for each rule": (many(".cN{top:0}@media all{.cN{top:Npx}}", 1000), many("<p class=cN>", 1000)),
+    "one rule with many selectors and properties": (many(".cN,", 3000) + "p{" + many("--vN:0;", 3000) + "}", "<p>"),
+    "rules that pass many others outside the language": (many(".cN{top:0}.cN:hover{color:red}", 3000), "<p>"),
     "end tags that were all forgotten": (many(".cN p{top:Npx}", 300), many("<div class=cN><p>Hi</p>", 4000)),
 }
 
