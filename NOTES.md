@@ -4,6 +4,10 @@
 - **Should `@namespace` be refused like `@import`?** The owner asked only about `@import`, but a dead
   `@namespace` comes alive in the same way, and can then switch off every rule. So we refuse it too.
   The alternative is to keep it, and risk that.
+- **What if the only rule that's kept before an `@import` is one that a client can't read?** In
+  `.a{}.1a{top:0}@import url(x.css);`, a browser skips `.1a`, so dropping `.a{}` still brings the import
+  to life. We keep such a sheet, as the owner asked for any other `@import`. The alternative is to
+  refuse it, along with some that are harmless.
 
 ## Rules that must always hold
 1. Every element in my messages ends up with exactly the same settings at every width that I list,

@@ -23,10 +23,12 @@ has, in any reading, Outlook's included:
 Text that only looks like a tag, as in a plain comment, doesn't count.
 
 It exits with 1 for such a message, or if the new sheet can't be confirmed, with 2 for a mistake in
-the options or the input, and with 3 if the output can't be written. A 160 KB sheet with 15,000 elements takes about 3
-seconds, and a 430 KB one about 12. If most rules have a dozen settings that overlap in many ways,
-160 KB takes about 10 seconds, and 330 KB a minute. The result is short, but not always the shortest
-possible.
+the options or the input, and with 3 if the output can't be written.
+
+A 160 KB sheet with 15,000 elements takes about 3 seconds, and a 430 KB one about 12. If most rules
+have a dozen settings that overlap in many ways, 160 KB takes about 10 seconds, and 330 KB a minute.
+If a sheet has any rule outside the style language, the check needs about 500 bytes for each pairing
+of a selector with a setting. The result is short, but not always the shortest possible.
 
 ## The style language
 It's a subset of CSS in which later rules win, however specific their selectors are.
