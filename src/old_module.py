@@ -9,7 +9,7 @@ from stet import Element, Mode, Unsupported
 parse_sheet = functools.lru_cache(maxsize=2)(email_styles.parse)
 
 
-@functools.lru_cache(maxsize=1)
+@functools.lru_cache(maxsize=2)  # A lone message is then read just once in each mode.
 def parse_message(message, mode):
     return email_styles.Message(message, is_quirks=mode == Mode.quirks)
 
