@@ -1,21 +1,28 @@
 # Notes
 
 ## Open questions
-- **Should `@namespace` be refused like `@import`?** The owner asked only about `@import`, but a dead
-  `@namespace` comes alive in the same way, and can then switch off every rule. So we refuse it too.
-  The alternative is to keep it, and risk that.
-- **What if the only rule that's kept before an `@import` is one that a client can't read?** In
-  `.a{}.1a{top:0}@import url(x.css);`, a browser skips `.1a`, so dropping `.a{}` still brings the import
-  to life. We keep such a sheet, as the owner asked for any other `@import`. The alternative is to
-  refuse it, along with some that are harmless.
+- **What if shortening a block makes something that looks like a template tag?**
+  `@media all { #top { top: 0 } }` becomes `@media all{#top{top:0}}`, and Jinja takes `{#` for the
+  start of a comment. We write it, since the owner asked for just what the first form would write.
+  `data-keep` avoids it. The alternative is to leave such a block, and name it.
+- **What about a byte-order mark inside a block?** The first form drops one that starts a sheet. In a
+  block it's part of the first selector, so dropping it would bring a dead rule to life, against
+  rule 1. The first form also doubles one that it moves to the start, which can make a block longer,
+  against rule 3. In those two cases we leave the block, and name it. The alternative is to exit with 1.
+- **What if a copy's name in FOLDER is a symbolic link to something other than a message?** The program
+  may not follow a link out of FOLDER, so it can't tell. We refuse every such link with exit code 2,
+  and write nothing. The alternative is to let the program read any file, so that it can look.
 
 ## Rules that must always hold
 1. Every element in my messages ends up with exactly the same settings at every width that I list,
-   in standards mode and in quirks mode, whether or not a rule outside the style language applies to it.
+   in every reading, in standards mode and in quirks mode, whether or not a rule outside the style
+   language applies to it, and whichever `<style>` blocks a client drops.
 2. The rules that I mark untouchable keep their text and their order.
-3. The new sheet never has more bytes than the old module's.
-4. If any of those can't be confirmed, no sheet is written, and I'm told why.
-5. My own sheet and messages are never overwritten.
+3. The new sheet never has more bytes than the old module's. A copy of a message is never longer than
+   the message, or than the old module's version of it.
+4. A copy differs from its message only inside the blocks that are done.
+5. If any of those can't be confirmed, nothing is written, and I'm told why.
+6. My own sheet and messages are never overwritten.
 
 ## Other rules
 - Nothing is dropped for being unused or overridden, since it may be a fallback or a hook for one
@@ -43,7 +50,18 @@
 - Only the first element that can't be checked is named. For a `<select>`, the line is its start tag's.
 - The report counts the elements of the first reading in standards mode, apart from an `<html>`,
   `<head>` or `<body>` that the message leaves out. Those are compared all the same.
-- A message's own `<style>` blocks and `style` attributes are ignored, and messages aren't rewritten.
-- If only the report can't be printed, the exit code is 3, but the sheet has been saved.
+- A `{{` or `{%` counts in the `class` or `id` that an element ends up with: after character references
+  are undone, and not in a repeated attribute or in a tag that HTML ignores.
+- `style` attributes are ignored. So are a message's own `<style>` blocks, except with `--embedded`.
+- With `--embedded`:
+  - A message that can't be checked is refused even if none of its blocks would be done.
+  - A block that's left for several reasons is named once, for the first in README.md's list. Blocks
+    are only named once every message is confirmed.
+  - A `<style>` in SVG's `<foreignObject>` is HTML, so it's done. One that's part of SVG or MathML in
+    only one mode is left.
+  - A message isn't confirmed if its copy has other elements in some reading, or a `<style>` that has
+    changed in another way. That can happen where Outlook's conditions leave a tag open around a block.
+  - Copies are saved in the order given, so with exit code 3 the earlier ones may have been saved.
+- If only the report can't be printed, the exit code is 3, but the sheet or the copies have been saved.
 - Input has to be UTF-8. Tags and properties ignore case, apart from `--custom` ones.
 - "The old module's bytes" are those of its compact output, so removing spaces earns no credit.
