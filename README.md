@@ -18,9 +18,11 @@ messages gets both, so run it again when a message changes.
 **Some messages can't be checked,** and are refused with the element and its line. That's any that
 has, in any reading, Outlook's included:
 - a `<template>`, `<frameset>` or `<plaintext>` start tag;
-- a `<select>` with no `</select>`, or with any tag before that but those of `option` and `optgroup`.
+- a `<select>` with no `</select>`, or with any tag before that but those of `option` and `optgroup`;
+- an element whose `class` or `id` has `{{` or `{%`, since that hides which rules will apply.
 
-Text that only looks like a tag, as in a plain comment, doesn't count.
+Text that only looks like a tag, as in a plain comment, doesn't count. Other template tags count as
+plain text, so the check doesn't see what they'd add to a message or take out of it.
 
 It exits with 1 for such a message, or if the new sheet can't be confirmed, with 2 for a mistake in
 the options or the input, and with 3 if the output can't be written.

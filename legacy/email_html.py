@@ -14,6 +14,7 @@ TOKEN = re.compile(
 )
 CDATA = re.compile(r"(?-i:<!\[CDATA\[) .*? (?:]]>|\Z)", FLAGS)
 SCRIPT_MARK = re.compile(r"<!(?=--) | --> | </?script(?=[\s/>])", FLAGS)
+TEMPLATE_TAG = re.compile(r"\{[{%]")
 
 
 def tags(words):
@@ -77,9 +78,10 @@ CLOSES = {
 
 @dataclass
 class Unsupported(Exception):
-    """An element after which a mail client may build a different tree."""
+    """An element after which a mail client may build a different tree, or whose names a template fills in."""
     tag: str
     line: int
+    templated: str | None = None  # The attribute that has a template tag, if that's the trouble.
 
 
 @dataclass(eq=False)
@@ -179,9 +181,16 @@ class Tree:
         elif not is_end and tag in UNSUPPORTED:
             raise Unsupported(tag, self.line)
 
+    def check_names(self, element):
+        """Raises Unsupported if a template tag hides which selectors will pick the element."""
+        for name in ("class", "id"):
+            if TEMPLATE_TAG.search(element.attributes.get(name, "")):
+                raise Unsupported(element.tag, self.line, name)
+
     def add(self, tag, attributes, is_foreign=False):
         """Opens an element. `attributes` is None if its start tag was left out."""
         element = Element(tag, attributes or {}, self.line, None, attributes is None, is_foreign)
+        self.check_names(element)
         if self.open:
             self.put(element, self.open[-1])
         self.elements.append(element)
@@ -251,6 +260,7 @@ class Tree:
         if tag in ("html", "head", "body"):
             element = self.supply(tag)
             element.attributes, element.is_left_out = attributes | element.attributes, False
+            self.check_names(element)
             return
 
         is_foreign = tag in ("svg", "math") or self.is_in_foreign()

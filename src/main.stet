@@ -128,6 +128,7 @@ fn unconfirmed(reason: Str) -> Failure {
 fn explain(found: Uncheckable) -> Text {
   element = found.element
   reason = "the <{element.tag}> at {found.message}:{element.line} can't be checked"
+  if element.templated is some(name) { return "{reason}: its {name} has a template tag" }
   if element.tag != "select" { return reason }
   "{reason}: it needs a </select>, with only <option> and <optgroup> tags before that"
 }

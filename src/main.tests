@@ -401,6 +401,44 @@ test "text in SVG or in a script that only looks like a tag isn't refused" {
   expect_saved(`table{top:0}`, `table{top:0}`, "0 rules", elements: 2)
 }
 
+fn expect_templated(tag: Str, attribute: Str, line: Int) {
+  expect_no_sheet(
+    "no sheet was written, because the <{tag}> at m.html:{line} can't be checked: its {attribute} has a template tag"
+  )
+}
+
+test "a template tag in a class or an id is refused, wherever the element comes from" {
+  (markup, tag, attribute) = each(
+    (`<p class="b {% if x %}c{% endif %}">`, "p", "class"),
+    (`<P ID={{name}}>`, "p", "id"),
+    (`<body class="{{theme}}">`, "body", "class"),
+    (`<select class="{{size}}"></select>`, "select", "class"),
+    (`<svg><g id="a{%"/></svg>`, "g", "id"),
+    (`<!--[if mso]><div class="{{x}}"><![endif]-->`, "div", "class"),
+  )
+  expect run_on(`p{top:0}`, "<p>Hi</p>\n{markup}") == 1
+  expect_templated(tag, attribute, line: 2)
+}
+
+test "a template tag in a class is refused anywhere in a drawn message" (seed: u64) {
+  var rng = random.new(seed)
+  drawn = draw_message(edit rng)
+  at = drawn.tag_places[rng.below(drawn.tag_places.size)]
+  markup = one_of(edit rng, [`<u class="a {{b}}">`, `<!--[if mso]><u class='{%b%}'><![endif]-->`])
+  expect run_on(`p{top:0}`, drawn.html[..at] + markup + drawn.html[at..]) == 1
+  expect_templated("u", "class", line: 1 + drawn.html[..at].count("\n"))
+}
+
+test "other template tags count as plain text" {
+  message = each(
+    `{% if x %}<p title="{{a}}" data-class="{{b}}">{{name}}</p>{% endif %}<br>`,
+    `<p class="{a} { {b %}" id="{#c#}"><br>`,
+    `<p class=a class="{{b}}"><!-- <p class="{{c}}"> --><br>`,
+  )
+  expect run_on(`table{top:0}`, message) == 0
+  expect_saved(`table{top:0}`, `table{top:0}`, "0 rules", elements: 2)
+}
+
 test "a sheet is refused if dropping its empty rules would bring an @import to life" {
   expect run_on(`.a{}@import url(x.css);.b{color:red}`, `<p class="b">1</p>`) == 2
   expect_no_sheet(

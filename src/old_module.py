@@ -26,7 +26,7 @@ def elements(message, mode, selectors):
     try:
         parsed = parse_message(message, mode)
     except email_html.Unsupported as found:
-        raise Unsupported(found.tag, found.line)
+        raise Unsupported(found.tag, found.line, found.templated)
     picked_by = [[] for _ in parsed.elements]
     for selector in selectors:
         for number in parsed.select(selector):

@@ -15,8 +15,14 @@ pub data Element {
 }
 
 // A <template>, <frameset> or <plaintext>, or a <select> that isn't closed or holds more than its
-// choices. The reader can't tell where a mail client would put the elements after it.
-pub data Unsupported { tag: Text, line: Int }
+// choices. The reader can't tell where a mail client would put the elements after it. Or else
+// it's an element with a template tag in its class or id, which hides the selectors that will pick
+// it.
+pub data Unsupported {
+  tag: Text,
+  line: Int,
+  templated: Text?,  // The attribute that has the template tag.
+}
 
 // An element's settings: a value for each property.
 pub type Style = Map<Text, Text>
