@@ -92,6 +92,8 @@ class Element:
     parent: "Element | None"
     is_left_out: bool = False  # Its start tag isn't in the message.
     is_foreign: bool = False  # It's part of SVG or MathML.
+    text: range | None = None  # Where its raw text is in the message, if it's an element that has any.
+    is_unended: bool = False  # That text has no end tag.
 
     def is_a(self, html_tags):
         return self.tag in html_tags and not self.is_foreign
@@ -133,8 +135,7 @@ def find_text_end(html, at, tag):
 
 def read(html, is_quirks):
     """Returns the elements in the order that they open."""
-    html = html.removeprefix("\ufeff")
-    tree, at = Tree(is_quirks), 0
+    tree, at = Tree(is_quirks), 1 if html.startswith("\ufeff") else 0
     while token := TOKEN.match(html, at):
         end = token.end()
         if token["close"]:
@@ -146,6 +147,8 @@ def read(html, is_quirks):
             tree.start_tag(tag, read_attributes(token["attributes"]), has_slash=token["close"] == "/>")
             if tag in RAW_TEXT and not tree.elements[-1].is_foreign:
                 end = find_text_end(html, end, tag)
+                tree.elements[-1].text = range(token.end(), end)
+                tree.elements[-1].is_unended = end == len(html) or not TOKEN.match(html, end)["close"]
         elif token["text"]:
             tree.text(token["text"])
         elif tree.open and tree.open[-1].is_foreign and (section := CDATA.match(html, at)):

@@ -1,7 +1,7 @@
 // Draws a tree of elements, and only then writes it as HTML, in any of the ways that the HTML
 // standard reads as that tree. So tests know a message's elements without asking a reader.
 import random { Rng }
-import ./old_module { Mode }
+import ./old_module { Mode, Span }
 
 // `names` has what picks the element: "*", its tag, each ".class" and any "#id". It has no line if
 // its start tag was left out.
@@ -14,6 +14,7 @@ pub data Drawn {
   mode: Mode,
   elements: List<Known>,
   tag_places: List<Size>,  // Offsets where one more tag would count, and not be inside a <select>.
+  sheets: List<Span>,      // The text of each <style>.
 }
 
 data Node { tag: Text, attributes: List<Text>, children: List<Node> }
@@ -121,6 +122,7 @@ type Writer {
   html: Text = "",
   elements: List<Known> = [],
   tag_places: List<Size> = [],
+  sheets: List<Span> = [],
   is_in_unended_form: Bool = false,
 }
 
@@ -130,7 +132,13 @@ pub fn draw_message(edit rng: Rng) -> Drawn {
   var writer = Writer { rng: random.new(rng.next()), mode }
   writer.add_one_of(["", "<!DOCTYPE html>\n", "\u{feff}<!doctype html>"])
   _ = writer.write(root, Place {})
-  Drawn { html: writer.html, mode, elements: writer.elements, tag_places: writer.tag_places }
+  Drawn {
+    html: writer.html,
+    mode,
+    elements: writer.elements,
+    tag_places: writer.tag_places,
+    sheets: writer.sheets,
+  }
 }
 
 fn Writer.add_one_of(edit self, choices: [Str]) { @html.add(one_of(edit @rng, choices)) }
@@ -173,7 +181,9 @@ fn Writer.write(edit self, node: Node, place: Place) -> Bool {
       "<!--><script>",
     ])
   } else if holds_only_text(node.tag) {
-    @add_one_of(["", "a > b", "<p class=a>", "<template>", "</div></styles><!--"])
+    start = @html.size
+    @add_one_of(["", "a > b", "<p class=a>", "<template>", "</div></styles><!--", "é<style>"])
+    if node.tag == "style" { @sheets.push(Span { start, end: @html.size }) }
   } else {
     @write_children(node, number, node.tag is "td" | "th" or (place.ends_cell and omits_end))
   }

@@ -92,7 +92,7 @@ test "nothing is written if the old module's shorter sheet is wrong" {
 type Dissenter { in_html: Text, in_mode: Mode, at_width: Int }
 
 Dissenter is OldModule {
-  forward merge, untouchables, elements
+  forward merge, untouchables, elements, nodes
 
   fn resolve(self, sheet: Str, message: Str, mode: Mode, width: Int) -> List<Style>
       fails glue.LibraryError {
@@ -130,7 +130,7 @@ test "the old module has to agree about the untouchable rules" {
 type Broken {}
 
 Broken is OldModule {
-  forward merge, untouchables, elements
+  forward merge, untouchables, elements, nodes
 
   fn resolve(self, _sheet: Str, _message: Str, _mode: Mode, _width: Int) -> List<Style>
       fails glue.LibraryError {
@@ -152,7 +152,7 @@ test "nothing is written if the old module fails" {
 type Careless { merged: Text }
 
 Careless is OldModule {
-  forward untouchables, elements
+  forward untouchables, elements, nodes
 
   fn merge(self, _sheet: Str) -> Text fails glue.LibraryError { @merged }
 

@@ -3,7 +3,7 @@ import functools
 
 import email_html
 import email_styles
-from stet import Element, Mode, Unsupported
+from stet import Element, Mode, Node, Span, Unsupported
 
 # Two sheets are resolved against one message at a time, at each width in turn.
 parse_sheet = functools.lru_cache(maxsize=2)(email_styles.parse)
@@ -11,7 +11,10 @@ parse_sheet = functools.lru_cache(maxsize=2)(email_styles.parse)
 
 @functools.lru_cache(maxsize=2)  # A lone message is then read just once in each mode.
 def parse_message(message, mode):
-    return email_styles.Message(message, is_quirks=mode == Mode.quirks)
+    try:
+        return email_styles.Message(message, is_quirks=mode == Mode.quirks)
+    except email_html.Unsupported as found:
+        raise Unsupported(found.tag, found.line, found.templated)
 
 
 def merge(sheet):
@@ -23,10 +26,7 @@ def untouchables(sheet):
 
 
 def elements(message, mode, selectors):
-    try:
-        parsed = parse_message(message, mode)
-    except email_html.Unsupported as found:
-        raise Unsupported(found.tag, found.line, found.templated)
+    parsed = parse_message(message, mode)
     picked_by = [[] for _ in parsed.elements]
     for selector in selectors:
         for number in parsed.select(selector):
@@ -35,6 +35,19 @@ def elements(message, mode, selectors):
         Element(element.tag, element.line, element.is_left_out, picks)
         for element, picks in zip(parsed.elements, picked_by)
     ]
+
+
+def nodes(message, mode):
+    parsed = parse_message(message, mode)
+    found, at, offset = [], 0, 0  # Python counts characters, and Stet counts bytes.
+    for element, parent in zip(parsed.elements, parsed.parents):
+        span = None
+        if element.is_a(["style"]):
+            start = offset + len(message[at:element.text.start].encode())
+            at, offset = element.text.stop, start + len(message[element.text.start:element.text.stop].encode())
+            span = Span(start, offset)
+        found.append(Node(element.tag, element.attributes, element.line, parent, span, element.is_unended))
+    return found
 
 
 def resolve(sheet, message, mode, width):

@@ -14,6 +14,19 @@ pub data Element {
   selectors: List<Text>,
 }
 
+// A stretch of a message, in bytes.
+pub data Span { start: Size, end: Size } where start <= end
+
+// An element of a message, with its place in the tree.
+pub data Node {
+  tag: Text,
+  attributes: Map<Text, Text>,
+  line: Int,
+  parent: Size?,
+  sheet: Span?,      // Where its text is, if it's a <style> that isn't part of SVG or MathML.
+  is_unended: Bool,  // It holds only text, and has no end tag.
+}
+
 // A <template>, <frameset> or <plaintext>, or a <select> that isn't closed or holds more than its
 // choices. The reader can't tell where a mail client would put the elements after it. Or else
 // it's an element with a template tag in its class or id, which hides the selectors that will pick
@@ -37,6 +50,9 @@ pub port OldModule {
   // Lists a message's elements in the order that they open.
   elements(message: Str, mode: Mode, selectors: [Text]) readonly -> List<Element>
     fails Unsupported | glue.LibraryError
+
+  // Lists the same elements, with all that any selector could tell them apart by.
+  nodes(message: Str, mode: Mode) readonly -> List<Node> fails Unsupported | glue.LibraryError
 
   // Returns a style for each of those elements.
   resolve(sheet: Str, message: Str, mode: Mode, width: Int) readonly -> List<Style>

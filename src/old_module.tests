@@ -269,6 +269,37 @@ test "a drawn message has just the elements that were drawn, and selectors pick 
   }
 }
 
+test "a drawn message has just the parents and the <style> texts that were drawn" (seed: u64) {
+  var rng = random.new(seed)
+  drawn = draw_message(edit rng)
+  nodes = OldModule.nodes(drawn.html, drawn.mode)
+  expect nodes.map(node => node.parent) == drawn.elements.map(element => element.parent)
+  expect nodes.filter_map(node => node.sheet) == drawn.sheets
+  expect not nodes.any(node => node.is_unended)
+}
+
+// Lists the text of each <style>, with "svg" for one that has none, and "…" for a missing end tag.
+fn sheets_in(message: Str) -> Text {
+  OldModule.nodes(message, :standards)
+    .filter(node => node.tag == "style")
+    .map(node => {
+      span = node.sheet else return "svg"
+      "{message[span.start..span.end]}{if node.is_unended { "…" } else { "" }}"
+    })
+    .join(" ")
+}
+
+test sheets_in {
+  "\u{feff}€<style title='😀>'>é😀</style>é<STYLE/>b</Style\n>" => "é😀 b"
+  `<!-- <style>a</style> --><p title="<style>b</style>">` => ""
+  `<script><style>a</style></script><xmp><style>b</style>` => ""
+  `<svg><style>a</style><foreignObject><style>b</style>` => "svg b"
+  `<math><style/></math><table><style>a</style>` => "svg a"
+  `<style>a`                                     => "a…"
+  `<style>a</style`                              => "a</style…"
+  `<style>a</style b=">`                         => "a…"
+}
+
 const soup_tags = """
   html head body title noscript table caption colgroup col tbody tr td p div li ul h1 form button
   object select option a b i nobr span br svg desc math
