@@ -17,6 +17,9 @@ pub data Element {
 // A stretch of a message, in bytes.
 pub data Span { start: Size, end: Size } where start <= end
 
+pub fn Span.size(self) -> Size { @end - @start }
+pub fn Span.text_in(self, message: Str) -> Str { message[@start..@end] }
+
 // An element of a message, with its place in the tree.
 pub data Node {
   tag: Text,

@@ -58,10 +58,13 @@ pub fn shrink(original: Str, messages: [Message], widths: [Int]) -> Outcome {
     fail Fault.untouchable_changed
   }
 
-  element_count =
-    messages.map(message => elements_in(message.view(:standards), []).count(is_reported)).sum()
+  element_count = messages.map(message => count_elements(message)).sum()
   untouchable_count = rules.count(rule => rule.untouchable_text is not none)
   Outcome { text, old_size: old_text.size, element_count, untouchable_count }
+}
+
+pub fn count_elements(message: Message) -> Int {
+  elements_in(message.view(:standards), []).count(is_reported)
 }
 
 // Every message has these three, so they're only counted where the user wrote them.
@@ -89,7 +92,7 @@ pub fn views_of(messages: [Message]) -> List<View> {
   readings.map(reading => reading.view(:standards)) + readings.map(reading => reading.view(:quirks))
 }
 
-fn Message.view(self, mode: Mode) -> View { View { name: @name, html: @html, mode } }
+pub fn Message.view(self, mode: Mode) -> View { View { name: @name, html: @html, mode } }
 
 fn as_outlook_reads(message: Message) -> List<Message> {
   outlook.readings(message.html).map(html => Message { name: message.name, html })

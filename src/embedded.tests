@@ -1,0 +1,81 @@
+fn shortened(html: Str) -> Shortened { shorten(Message { name: "m.html", html }, [600]) }
+
+// Expects a message to come back as it was, and lists the blocks that are named.
+fn complaints(html: Str) -> Text {
+  result = shortened(html)
+  expect result.html == html and result.old_size == html.size and result.done.is_empty()
+  result.left.map(block => "{block.line}: {block.reason else "kept"}").join("; ")
+}
+
+test "only a block's text changes" {
+  (before, after) = each(
+    ("\u{feff}<title>Café</title>\r\n<STYLE media='a > b'\r\n>", "</Style >\r\n<p>é\r\n"),
+    (`<p><style type="">`, `</style>`),
+    (`<table><style type=TEXT/css data-keeper>`, `</style><tr>`),
+    (`<svg><foreignObject><style/>`, `</style></svg>`),
+    (`<!--[if !mso]><!--><style>`, `</style><!--<![endif]-->`),
+  )
+  (text, shorter) = each(
+    ("\r\np \{ content: 'é' }\r\n", "p\{content:'é'}"),
+    (`p{top:0}`, `p{top:0}`),
+    (` /* none */ `, ""),
+    ("", ""),
+  )
+  result = shortened(before + text + after)
+  expect result.html == before + shorter + after and result.old_size == result.html.size
+  expect result.done.size == 1 and result.left.is_empty()
+}
+
+test "no rule moves between blocks, or goes for being in another too" {
+  html = `<style>.a{top:0}</style><style>.b{top:0}</style><style>.a{top:0}</style><p class="a b">`
+  expect shortened(html).html == html and shortened(html).done.size == 3
+}
+
+test "text that only looks like a block is neither changed nor counted" {
+  block = `<style>p { top: 0 }</style>`
+  html = each(
+    "<!-- {block} -->",
+    "<!--[if mso]>{block}<![endif]-->",
+    "<script>'{block}'</script>",
+    "<textarea>{block}</textarea>",
+    "<p title='{block}'>",
+    "<svg><![CDATA[{block}]]></svg>",
+    "",
+  )
+  expect complaints(html) == ""
+}
+
+test complaints {
+  `<style DATA-KEEP=no>p { top: 0 }</style>`           => "1: kept"
+  `<svg><style data-keep type=a>{{ <!`                 => "1: kept"
+  "\n<style\ntype=text/less>p \{ top: 0 }</style>"     => "2: its type isn't text/css"
+  `<style type="text/css ">p { top: 0 }</style>`       => "1: its type isn't text/css"
+  `<svg><style>p { top: 0 }</style></svg>`             => "1: it's part of SVG or MathML"
+  `<math><style>p { top: 0 }</style></math>`           => "1: it's part of SVG or MathML"
+  `<style>p { top: 0 }`                                => "1: it has no end tag"
+  `<style>p { top: 0 }</style `                        => "1: it has no end tag"
+  "<style>\np \{ top: \{\{top}} }</style>"             => `1: its text has {{`
+  "<style>\n/* \{% if a %} */ p \{ *zoom: 1 }</style>" => `1: its text has {%`
+  `<style>p { content: "<!" }</style>`                 => "1: its text has <!"
+  "\r\n<style\r\n>\r\np \{ *zoom: 1 }</style>"         => "4: expected a setting, such as color: red"
+  "<style>;</style>\n<style>a,\{}</style>"             => "1: expected a selector; 2: expected a selector"
+}
+
+test "a block is left if dropping its empty rules would bring an @import to life" {
+  expect complaints("<style>.a\{}\n@import url(x.css);</style>")
+    .starts_with("2: mail clients ignore")
+}
+
+// In quirks mode the <p> is still open, and that keeps the </span> from ending the SVG.
+test "a block that's part of SVG in only one mode is left" {
+  expect complaints(`<span><p><table></table><svg></span><style>p { top: 0 }</style>`)
+    == "1: it's part of SVG or MathML"
+}
+
+test "a byte-order mark in a block neither brings a rule to life nor makes the copy longer" {
+  expect complaints("<style>\u{feff}p \{ top: 0 }</style><p>")
+    == "1: dropping its byte-order mark could bring a rule to life"
+  expect complaints("<style>\n\u{feff}p \{ top: 0 }</style><p>") == "1: it would get longer"
+  expect shortened("<style>/* a */\u{feff}p\{top:0}</style>").html
+    == "<style>\u{feff}\u{feff}p\{top:0}</style>"
+}
