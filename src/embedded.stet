@@ -18,6 +18,9 @@ pub data Shortened {
   left: List<Left>,
 }
 
+// Some client would find other elements in the copy, or a sheet that hasn't been checked.
+pub data ReadDifferently {}
+
 pub fn shorten(message: Message, widths: [Int]) -> Shortened {
   var done = List<Done>(), left = List<Left>()
   for block in blocks_in(message) {
@@ -27,8 +30,10 @@ pub fn shorten(message: Message, widths: [Int]) -> Shortened {
     })
   }
 
+  html = with_new_texts(message.html, done)
+  compare_readings(message, Message { name: message.name, html }, done)
   Shortened {
-    html: with_new_texts(message.html, done),
+    html,
     old_size: message.html.size + done.sum(block => block.outcome.old_size - block.span.size()),
     element_count: shrink.count_elements(message),
     done,
@@ -97,4 +102,38 @@ fn with_new_texts(html: Str, done: [Done]) -> Text {
   }
 
   text + html[copied..]
+}
+
+// Each block was checked against the original's elements, so the copy has to have the same ones.
+// It may not where Outlook's conditions leave a tag open, and a block's text is taken for markup.
+fn compare_readings(original: Message, shorter: Message, done: [Done]) {
+  changes =
+    Set.of(done.map(block => (copy block.span.text_in(original.html), copy block.outcome.text)))
+  before = shrink.views_of([original])
+  after = shrink.views_of([shorter])
+  if after.size != before.size { fail ReadDifferently {} }
+  for at, view in before {
+    if not reads_alike(view, after[at], changes) { fail ReadDifferently {} }
+  }
+}
+
+fn reads_alike(before: View, after: View, changes: Set<(Text, Text)>) -> Bool {
+  old_nodes = nodes_in(before)
+  new_nodes = nodes_in(after)
+  if new_nodes.size != old_nodes.size { return false }
+  for at, node in old_nodes {
+    other = new_nodes[at]
+    if other.tag != node.tag or other.attributes != node.attributes or other.parent != node.parent {
+      return false
+    }
+
+    texts = (sheet_of(node, before), sheet_of(other, after))
+    if texts.0 != texts.1 and not changes.has(texts) { return false }
+  }
+
+  true
+}
+
+fn sheet_of(node: Node, view: View) -> Text {
+  if node.sheet is some(span) { span.text_in(view.html) } else { "" }
 }

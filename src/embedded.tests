@@ -79,3 +79,26 @@ test "a byte-order mark in a block neither brings a rule to life nor makes the c
   expect shortened("<style>/* a */\u{feff}p\{top:0}</style>").html
     == "<style>\u{feff}\u{feff}p\{top:0}</style>"
 }
+
+test "a message isn't confirmed if Outlook would read its copy differently" {
+  (left_open, text) = each(
+    (`<svg>`, `/* <p class=a> */ .a{top:0}`),
+    (`<textarea>`, `/* </textarea><b> */ .a{content:"</textarea><i>"}`),
+    (`<p class='`, `.a { top: 0 } /* ' */`),
+    (`<style>`, `.a { top: 0 } .b { top: 0 }`),
+  )
+  html = "<!--[if mso]>{left_open}<![endif]--><style>{text}</style><p class='a b'>"
+  expect shortened(html) fails ReadDifferently {}
+}
+
+test "a tag that's left open for Outlook doesn't matter if it still finds the same elements" {
+  left_open = each(`<svg>`, `<textarea>`, `<table><tr><td>`)
+  html = "<!--[if mso]>{left_open}<![endif]--><style>\np \{ top: 0 }\n</style><p>"
+  expect shortened(html).html == html.replace("\np \{ top: 0 }\n", "p\{top:0}")
+}
+
+test "a message has to be checkable in every reading, even with no block to shorten" {
+  block = each("", `<style data-keep></style>`, `<style>}</style>`)
+  hidden = each(`<template>`, `<p id={{a}}>`)
+  expect shortened("{block}<!--[if mso]>{hidden}<![endif]-->") fails Uncheckable { .. }
+}
