@@ -1,0 +1,54 @@
+// Decides where each message's copy goes, and makes sure that saving it there harms no message.
+import cli
+import file_details
+import io
+
+// The messages can't all be copied into this folder.
+pub data Clash { reason: Text }
+
+pub fn place_for(message: cli.File, folder: cli.File) -> Path {
+  name = message.path().name() else panic("a file that has been read has a name")
+  "{folder.path()}/{name}"
+}
+
+pub fn check_places(messages: [cli.File], folder: cli.File) {
+  check_names(messages, folder)
+  inputs = identify(messages)
+  for message in messages { check_place(place_for(message, folder), inputs) }
+}
+
+fn check_names(messages: [cli.File], folder: cli.File) {
+  var takers = Map<Text, Text>()
+  for message in messages {
+    place = place_for(message, folder).display()
+    if takers.get(place) is some(other) {
+      fail Clash { reason: "{other} and {message.text()} have the same file name" }
+    }
+
+    takers[place] = message.text()
+  }
+}
+
+// Finds each message by its device and inode, which are the same under any of its names.
+fn identify(messages: [cli.File]) -> Map<(Int, Int), Text> {
+  var inputs = Map<(Int, Int), Text>()
+  for message in messages {
+    found = io.stat(message.path()) else fail Clash { reason: "{message.text()} has gone" }
+    inputs[(found.device, found.inode)] = message.text()
+  }
+
+  inputs
+}
+
+fn check_place(place: Path, inputs: Map<(Int, Int), Text>) {
+  found = file_details.metadata(place, follow: false) else return
+
+  // The program's limits don't let it see where a link leads, once that's outside the folder.
+  if found.kind == :link {
+    fail Clash { reason: "{place.display()} is a link, so a copy could overwrite a message" }
+  }
+
+  if inputs.get((found.device, found.inode)) is some(input) {
+    fail Clash { reason: "{place.display()} would overwrite {input}" }
+  }
+}
