@@ -1,27 +1,34 @@
 // smaller-styles SHEET MESSAGE... --width PIXELS... --out FILE
+// smaller-styles --embedded MESSAGE... --width PIXELS... --out FOLDER
 //
-// Writes a shorter sheet that styles the messages in the same way, and prints how it compares.
+// Writes a shorter sheet that styles the messages in the same way, or a copy of each message with
+// shorter <style> blocks, and prints how that compares.
 import cli
 import glue
 import io
 import scan
 import system
+import ./embedded { Left, ReadDifferently, Shortened }
+import ./folder { Clash }
 import ./promises
+import ./report
 import ./requirements { Fault, Requirements }
-import ./shrink { Difference, Message, Outcome, Uncheckable }
+import ./shrink { Difference, Message, Uncheckable }
 
-// The only thing that's ever written is a text that has passed the check.
+// With a sheet, the only thing that's ever written is a text that has passed the check.
 claim before io.save(_, bytes, _) {
-  any Requirements.check(_, checked) returned _ { checked.bytes == bytes }
+  any cli.read<Options>(_, _, _, _, _) returned options {
+    options.embedded or any Requirements.check(_, checked) returned _ { checked.bytes == bytes }
+  }
 }
 
 // It keeps the promises for the sheet, the messages and the widths on the command line.
 claim before io.save(_, bytes, _) {
   any cli.read<Options>(_, _, _, _, _) returned options {
-    any shrink.shrink(original, messages, _) returned outcome {
+    options.embedded or any shrink.shrink(original, messages, _) returned outcome {
       outcome.text.bytes == bytes
-        and was_read(options.sheet, original)
-        and were_read(options.messages, messages)
+        and was_read(options.files[0], original)
+        and were_read(options.files[1..], messages)
         and promises.are_kept(original, outcome.text, messages, options.widths)
     }
   }
@@ -30,9 +37,9 @@ claim before io.save(_, bytes, _) {
 // The old module agrees about that sheet's untouchable rules.
 claim before io.save(_, bytes, _) {
   any cli.read<Options>(_, _, _, _, _) returned options {
-    any shrink.shrink(original, _, _) returned outcome {
+    options.embedded or any shrink.shrink(original, _, _) returned outcome {
       outcome.text.bytes == bytes
-        and was_read(options.sheet, original)
+        and was_read(options.files[0], original)
         and promises.lists_same_untouchables(original, outcome.text)
     }
   }
@@ -41,9 +48,8 @@ claim before io.save(_, bytes, _) {
 // It goes to --out, which isn't one of the inputs.
 claim before io.save(path, _, _) {
   any cli.read<Options>(_, _, _, _, _) returned options {
-    path == options.out.path()
-      and is_apart(options.sheet, path)
-      and every file in options.messages { is_apart(file, path) }
+    options.embedded
+      or (path == options.out.path() and every file in options.files { is_apart(file, path) })
   }
 }
 
@@ -51,7 +57,7 @@ claim before io.save(path, _, _) {
 claim before io.write_stdout(_) { io.save returned _ }
 claim never uses Stdout except [io.write_stdout, cli.read, cli.report]
 
-claim never uses files except [files.read, io.save]
+claim never uses files except [files.read, io.save, io.make_folders]
 
 spec fn was_read(file: cli.File, text: Str) -> Bool {
   any io.read_text(path, _) returned contents { path == file.path() and contents == text }
@@ -67,17 +73,18 @@ spec fn is_apart(file: cli.File, out: Path) -> Bool {
 
 // Regroups an email's style rules into fewer bytes, without changing any element's settings.
 data Options {
-  sheet: cli.File,
-  messages: Messages,
-  widths: Widths,  // a screen width to compare the styles at
-  out: cli.File,   // where to write the shorter sheet
+  files: List<cli.File>,  // SHEET MESSAGE..., or with --embedded just MESSAGE...
+  embedded: Bool,         // shorten the <style> blocks in a copy of each message
+  widths: Widths,         // a screen width to compare the styles at
+  out: cli.File,          // where to write the shorter sheet, or the folder for the copies
 }
+  where embedded or files.size >= 2, "too few arguments for SHEET MESSAGE...: expected at least 2",
+    files.size > 0, "too few arguments for MESSAGE...: expected at least 1"
 
-type Messages = List<cli.File> where it.size > 0
 type Widths = List<Int> where it.size > 0 and it.all(width => width > 0), "needs a width above 0"
 
 Options is cli.Cli {
-  sheet as "SHEET", messages as "MESSAGE", widths as "-w --width PIXELS", out as "-o --out FILE"
+  files as "FILE", widths as "-w --width PIXELS", out as "-o --out PATH"
 }
 
 table Trouble | exit_code: u8 {
@@ -88,16 +95,19 @@ table Trouble | exit_code: u8 {
 
 type Failure { trouble: Trouble, message: Text }
 
+fn bad_input(error: io.Error) -> Failure {
+  Failure { trouble: :bad_input, message: "{error.unquoted()}" }
+}
+
+fn read_text(file: cli.File) -> Text {
+  io.read_text(file.path()) catch e { fail bad_input(e) }
+}
+
 fn read_input(file: cli.File, out: cli.File) -> Text {
   claim if succeeds { was_read(file, result) and is_apart(file, out.path()) }
 
-  (text, is_output) = (
-    io.read_text(file.path()),
-    io.is_same_file(file.path(), out.path()),
-  ) catch e {
-    fail Failure { trouble: :bad_input, message: "{e.unquoted()}" }
-  }
-
+  text = read_text(file)
+  is_output = io.is_same_file(file.path(), out.path()) catch e { fail bad_input(e) }
   if is_output {
     fail Failure { trouble: :bad_input, message: "--out would overwrite {file.text()}" }
   }
@@ -133,43 +143,85 @@ fn explain(found: Uncheckable) -> Text {
   "{reason}: it needs a </select>, with only <option> and <optgroup> tags before that"
 }
 
-fn run(options: Options) {
-  original = read_input(options.sheet, options.out)
-  messages = read_messages(options.messages, options.out)
+fn describe(found: Difference) -> Text {
+  element = found.element
+  "it changes the <{element.tag}> at {found.message}:{element.line}, at width {found.width}"
+}
+
+fn run_with_sheet(options: Options) {
+  sheet = options.files[0]
+  original = read_input(sheet, options.out)
+  messages = read_messages(options.files[1..], options.out)
   outcome = shrink.shrink(original, messages, options.widths) catch e {
     fail match e {
       scan.ParseError(mistake) => Failure {
         trouble: :bad_input,
-        message: "{options.sheet.text()}:{mistake.line}:{mistake.column}: {mistake.message}",
+        message: "{sheet.text()}:{mistake.line}:{mistake.column}: {mistake.message}",
       }
       glue.LibraryError(error) => unconfirmed("the old module failed: {error.message}")
       Fault(fault) => unconfirmed(fault.message)
       Uncheckable(found) => unconfirmed(explain(found))
-      Difference(found) => unconfirmed(
-        "it changes the <{found.element.tag}> at {found.message}:{found.element.line}, at width {found.width}"
-      )
+      Difference(found) => unconfirmed(describe(found))
     }
   }
 
   {
     io.save(options.out.path(), outcome.text)
-    io.write_stdout(report(original.size, outcome, options))
+    io.write_stdout(report.of_sheet(original, outcome, messages.size, options.widths))
   } catch e {
     fail Failure { trouble: :lost_output, message: "{e.unquoted()}" }
   }
 }
 
-fn report(original_size: Size, outcome: Outcome, options: Options) -> Text {
-  elements = outcome.element_count.with_noun("element", "elements")
-  messages = options.messages.size.with_noun("message", "messages")
-  """
-    Original:    {original_size.with_noun("byte", "bytes")}
-    Old module:  {outcome.old_size.with_noun("byte", "bytes")}
-    New sheet:   {outcome.text.size.with_noun("byte", "bytes")}
-    Untouchable: {outcome.untouchable_count.with_noun("rule", "rules")} kept
-    Styles:      the same for {elements} in {messages}, at {options.widths.map(width => "{width}px").join(", ")}
+fn shorten_message(message: Message, widths: [Int]) -> Shortened {
+  embedded.shorten(message, widths) catch e {
+    doubt = "{message.name} can't be confirmed"
+    reason = match e {
+      Uncheckable(found) => explain(found)
+      glue.LibraryError(error) => "{doubt}: the old module failed: {error.message}"
+      Fault(fault) => "{doubt} with a block's new text: {fault.message}"
+      Difference(found) => "{doubt} with a block's new text: {describe(found)}"
+      ReadDifferently(_) => "{doubt}: some mail client would read its copy differently"
+    }
 
-    """
+    fail Failure { trouble: :unconfirmed, message: "no copy was written, because {reason}" }
+  }
+}
+
+fn name_left_blocks(name: Str, blocks: [Left]) {
+  for block in blocks {
+    reason = block.reason else continue
+    notice = "{name}:{block.line}: a block was left as it is: {reason}"
+    Log.line("smaller-styles: {system.unquoted_line(notice)}")
+  }
+}
+
+fn run_embedded(options: Options) {
+  messages = options.files.map(file => Message { name: file.text(), html: read_text(file) })
+  folder.check_places(options.files, options.out) catch e {
+    fail match e {
+      Clash(clash) => Failure { trouble: :bad_input, message: clash.reason }
+      io.Error(error) => Failure { trouble: :lost_output, message: "{error.unquoted()}" }
+    }
+  }
+
+  copies = messages.map(message => shorten_message(message, options.widths))
+  for at, message in messages { name_left_blocks(message.name, copies[at].left) }
+
+  {
+    io.make_folders(options.out.path())
+    for at, file in options.files {
+      io.save(folder.place_for(file, options.out), copies[at].html)
+    }
+
+    io.write_stdout(system.raw_name_bytes(report.of_copies(messages, copies, options.widths)))
+  } catch e {
+    fail Failure { trouble: :lost_output, message: "{e.unquoted()}" }
+  }
+}
+
+fn run(options: Options) {
+  if options.embedded { run_embedded(options) } else { run_with_sheet(options) }
 }
 
 fn main() -> u8 {

@@ -60,6 +60,15 @@ test "it needs a message, a width above 0 and somewhere to write" {
   expect run_with(arguments) == 2 and Fs.files == inputs().files
 }
 
+test "a sheet with no message is refused" {
+  files = each("", "in.css")
+  expect_refusal(
+    "{files} -w 600 -o out.css",
+    2,
+    "too few arguments for SHEET MESSAGE...: expected at least 2 (see --help)",
+  )
+}
+
 test "input that can't be read is named" {
   (files, message) = each(
     ("bad.css a.html", "bad.css:2:3: expected a setting, such as color: red"),
@@ -483,4 +492,178 @@ test "a rule that's outside the language doesn't hide a change from the check" {
   sheet = `.a{color:red}.b{color:blue}.c{color:red}p,a:hover{color:green}`
   expect run_on(sheet, `<p class="a b"><p class="b c">`) == 1
   expect_no_sheet("no sheet was written, because it changes an element's settings")
+}
+
+// The second form, which shortens the messages' own blocks.
+
+fn given(name: Str, html: Str) { Fs.files[name] = copy html.bytes }
+fn saved(name: Str) -> Text { Fs.files[name].utf8_lossy() }
+fn logged() -> List<Text> { Log.lines.map(line => copy line.trim()) }
+
+const loose_block = "\r\n.a \{ color: red }\r\n.b \{ color: blue }\r\n.c \{ color: red }\r\n"
+
+fn cafe_message(block: Str) -> Text {
+  "\u{feff}<!DOCTYPE html>\r\n<html><head><title>Café</title><style type=\"text/css\">{block}"
+    + "</style></head>\r\n"
+    + `<body><p class="a">1</p>  <p class="b" style="color: green">{{name}}</p><p class="c">3</p>`
+    + "</body></html>\r\n"
+}
+
+test "it writes a copy with a shorter block, which then can't be shortened again" {
+  given("m.html", cafe_message(loose_block))
+  expect run_with("--embedded m.html -w 320 -w 600 -o out") == 0
+  expect run_with("--embedded out/m.html -w 600 -o again/deep") == 0
+
+  expect saved("m.html") == cafe_message(loose_block)
+  expect saved("out/m.html") == cafe_message(`.a,.c{color:red}.b{color:blue}`)
+  expect saved("again/deep/m.html") == saved("out/m.html")
+  expect logged().is_empty()
+  expect Stdout.out == """
+    m.html: 258 -> 228 bytes (blocks: 1 done, 0 left)
+    Original:    258 bytes
+    Old module:  238 bytes
+    New total:   228 bytes
+    Untouchable: 0 rules kept
+    Styles:      the same for 8 elements in 1 message, at 320px, 600px
+    out/m.html: 228 -> 228 bytes (blocks: 1 done, 0 left)
+    Original:    228 bytes
+    Old module:  228 bytes
+    New total:   228 bytes
+    Untouchable: 0 rules kept
+    Styles:      the same for 8 elements in 1 message, at 600px
+
+    """
+}
+
+test "every block is done, and nothing that only looks like one" {
+  given(
+    "m.html",
+    """
+      <STYLE>.a \{ color: red }</STYLE>
+      <style media="screen">.c \{ color: red } /* keep */ .b \{ top: 0 }</style>
+      <!--[if mso]><style>.a \{ color: blue }</style><![endif]-->
+      <!--[if !mso]><!--><style>.a \{ top: 0 } .c \{ top: 0 }</style><!--<![endif]-->
+      <p class="a" title="<style>.a \{ top: 0 }</style>">1</p><p class="b c">2</p><style> /* none */ </style>
+
+      """,
+  )
+  expect run_with("--embedded m.html -w 600 -o out") == 0
+  expect saved("out/m.html") == """
+    <STYLE>.a\{color:red}</STYLE>
+    <style media="screen">.c\{color:red}/* keep */ .b \{ top: 0 }</style>
+    <!--[if mso]><style>.a \{ color: blue }</style><![endif]-->
+    <!--[if !mso]><!--><style>.a,.c\{top:0}</style><!--<![endif]-->
+    <p class="a" title="<style>.a \{ top: 0 }</style>">1</p><p class="b c">2</p><style></style>
+
+    """
+  expect Stdout.out == """
+    m.html: 346 -> 310 bytes (blocks: 4 done, 0 left)
+    Original:    346 bytes
+    Old module:  310 bytes
+    New total:   310 bytes
+    Untouchable: 1 rule kept
+    Styles:      the same for 6 elements in 1 message, at 600px
+
+    """
+}
+
+test "the blocks that are left are named, unless they're marked, and the run goes on" {
+  html = """
+    <style data-keep>a:hover \{ color: red }</style>
+    <style>
+    .a \{ top: 0 }
+    .a \{ *zoom: 1 }
+    </style>
+    <style>/* \{% if sale %} */ .a \{ color: red } /* \{% endif %} */</style>
+    <style type="text/less">.a \{ top: 0 }</style>
+    <style type="TEXT/CSS">.a \{ left: 0 }</style>
+    <p class="a">1</p><svg><style>.a \{ fill: red }</style></svg>
+
+    """
+  given("m.html", html)
+  expect run_with("--embedded m.html -w 600 -o out") == 0
+  expect saved("out/m.html") == html.replace(`.a { left: 0 }`, `.a{left:0}`)
+  expect logged() == [
+    "smaller-styles: m.html:4: a block was left as it is: expected a setting, such as color: red",
+    `smaller-styles: m.html:6: a block was left as it is: its text has {%`,
+    "smaller-styles: m.html:7: a block was left as it is: its type isn't text/css",
+    "smaller-styles: m.html:9: a block was left as it is: it's part of SVG or MathML",
+  ]
+  expect Stdout.out == """
+    m.html: 319 -> 315 bytes (blocks: 1 done, 5 left)
+    Original:    319 bytes
+    Old module:  315 bytes
+    New total:   315 bytes
+    Untouchable: 0 rules kept
+    Styles:      the same for 8 elements in 1 message, at 600px
+
+    """
+}
+
+const three_rules = `<style>.a{color:red}.b{color:blue}.c{color:red}</style>`
+
+test "each message is shortened for its own elements, and replaces only its earlier copy" {
+  given("mail/welcome.html", three_rules + `<p class="a">1</p><p class="b">2</p><p class="c">3</p>`)
+  given(
+    "receipt.html",
+    three_rules + `<p class="a b">1</p><!--[if mso]><p class="b c">2</p><![endif]-->`,
+  )
+  given("plain.html", "<p>{"Hello. ".repeat(150)}</p>")
+  given("out/plain.html", "earlier")
+  given("out/other.html", "other")
+  expect run_with("--embedded mail/welcome.html receipt.html plain.html -w 600 -o out") == 0
+
+  expect saved("out/welcome.html").starts_with(`<style>.a,.c{color:red}.b{color:blue}</style><p`)
+  expect saved("out/receipt.html") == saved("receipt.html")
+  expect saved("out/plain.html") == saved("plain.html") and saved("out/other.html") == "other"
+  expect Stdout.out == """
+    mail/welcome.html: 109 -> 99 bytes (blocks: 1 done, 0 left)
+    receipt.html: 120 -> 120 bytes (blocks: 1 done, 0 left)
+    plain.html: 1,057 -> 1,057 bytes (blocks: 0 done, 0 left)
+    Original:    1,286 bytes
+    Old module:  1,286 bytes
+    New total:   1,276 bytes
+    Untouchable: 0 rules kept
+    Styles:      the same for 7 elements in 3 messages, at 600px
+
+    """
+}
+
+const one_rule = `<style>.a { color: red }</style><p class="a">1</p>`
+
+// Expects the second form to fail with this code and message, and to make no file or folder.
+fn expect_no_copies(arguments: Str, exit_code: u8, message: Str) {
+  _ = io.list(".")  // The fake disk only adds the folders for new files once it's used.
+  before = (copy Fs.files, copy Fs.folders)
+  expect run_with("--embedded -w 600 {arguments}") == exit_code
+  expect logged() == ["smaller-styles: {message}"]
+  expect (Fs.files, Fs.folders) == before and Stdout.out == ""
+}
+
+test "no copy is written if the messages can't be read, or can't all go in the folder" {
+  for name in ["en/m.html", "fr/m.html", "a.html", "mail/b.html"] { given(name, one_rule) }
+  (arguments, message) = each(
+    ("en/m.html fr/m.html -o out", "en/m.html and fr/m.html have the same file name"),
+    ("a.html mail/b.html -o ./mail", "./mail/b.html would overwrite mail/b.html"),
+    ("a.html gone.html -o out", "gone.html: no such file or folder"),
+    ("a.html latin1.html -o out", "latin1.html: it isn't UTF-8 text"),
+    ("-o out", "too few arguments for MESSAGE...: expected at least 1 (see --help)"),
+  )
+  expect_no_copies(arguments, 2, message)
+}
+
+test "no copy is written if a later message can't be checked" {
+  given("a.html", one_rule)
+  given(
+    "b.html",
+    three_rules
+      + `<p class="a">1</p><p class="c">2</p>`
+      + "\n"
+      + `<p class="b {% if x %}c{% endif %}">3</p>`,
+  )
+  expect_no_copies(
+    "a.html b.html -o out",
+    1,
+    "no copy was written, because the <p> at b.html:2 can't be checked: its class has a template tag",
+  )
 }
