@@ -667,3 +667,78 @@ test "no copy is written if a later message can't be checked" {
     "no copy was written, because the <p> at b.html:2 can't be checked: its class has a template tag",
   )
 }
+
+test "no copy is written if a block's new text is wrong" {
+  (merged, reason) = each(
+    (`p{top:0}`, "it changes the <p> at m.html:1, at width 600"),
+    (`.a{`, "it can't be read back"),
+  )
+  given("m.html", one_rule)
+  OldModule.merge.answer_next(merged)
+  expect_no_copies(
+    "a.html m.html -o out",
+    1,
+    "no copy was written, because m.html can't be confirmed with a block's new text: {reason}",
+  )
+}
+
+test "no copy is written if the old module fails" {
+  given("m.html", one_rule)
+  with OldModule = Broken {} {
+    expect_no_copies(
+      "a.html m.html -o out",
+      1,
+      "no copy was written, because m.html can't be confirmed: the old module failed: out of order",
+    )
+  }
+}
+
+test "no copy is written if Outlook would read it differently" {
+  given("m.html", "<!--[if mso]><style><![endif]-->{one_rule}")
+  expect_no_copies(
+    "a.html m.html -o out",
+    1,
+    "no copy was written, because m.html can't be confirmed: some mail client would read its copy differently",
+  )
+}
+
+test "a copy that can't be written is reported" {
+  given("taken/a.html/inside", "")
+  given("locked/other", "")
+  Fs.denied = ["locked/a.html"]
+  (out, message) = each(
+    ("a.html", "a.html: it isn't a folder"),
+    ("a.html/out", "a.html/out: it isn't a folder"),
+    ("taken", "taken/a.html: it's a folder"),
+    ("locked", "locked/a.html: access is denied"),
+    ("gone/..", "gone/..: no such file or folder"),
+  )
+  expect_no_copies("a.html -o {out}", 3, message)
+}
+
+test "no copy is left half written, whenever the disk fails, fills up or loses power" {
+  names: List<Text> = ["m.html", "n.html"]
+  for name in names { given(name, one_rule) }
+  given("out/m.html", "earlier")
+  step = each(0..16)
+  trouble = each("failure", "full", "power")
+  match trouble {
+    "failure" => Fs.failing_changes = [step]
+    "full" => Fs.free_bytes = 8 * step
+    else => Disk.power_loss_after = step + 1  // With 0, it would be off from the start.
+  }
+
+  exit_code = run_with("--embedded m.html n.html -w 600 -o out")
+  if trouble == "power" { Disk.restart(each(0..4)) }
+
+  whole = one_rule.replace(`.a { color: red }`, `.a{color:red}`)
+  if exit_code == 0 {
+    expect saved("out/m.html") == whole and saved("out/n.html") == whole
+  } else {
+    expect exit_code == 3 and Stdout.out == ""
+    expect saved("out/m.html") == "earlier" or saved("out/m.html") == whole
+    expect not Fs.files.has("out/n.html") or saved("out/n.html") == whole
+  }
+
+  expect names.all(name => saved(name) == one_rule)
+}
