@@ -742,3 +742,80 @@ test "no copy is left half written, whenever the disk fails, fills up or loses p
 
   expect names.all(name => saved(name) == one_rule)
 }
+
+fn draw_message_with_blocks(edit rng: random.Rng) -> Drawn {
+  loop {
+    message = draw_message(edit rng)
+    if 2 <= message.sheets.size <= 4 { return message }
+  }
+}
+
+fn with_texts(message: Drawn, texts: [Text]) -> Text {
+  var html = copy message.html
+  for at, span in reverse message.sheets {
+    html = html[..span.start] + texts[at] + html[span.end..]
+  }
+
+  html
+}
+
+// Joins the rules of the blocks that a client shows, each of which has a bit in `shown`.
+fn rules_shown(blocks: [List<Rule>], shown: Int) -> List<Rule> {
+  var rules = List<Rule>()
+  for at, block in blocks {
+    if (shown >> at) % 2 == 1 { rules.extend(block) }
+  }
+
+  rules
+}
+
+test "a drawn message gets the first form's text in each block, and keeps its settings whichever are dropped" (
+  seed: u64,
+) {
+  set_time_limit(120s)
+  var rng = random.new(seed)
+  message = draw_message_with_blocks(edit rng)
+  sheets = List.filled_by(message.sheets.size, _ => draw_sheet(edit rng, [message]))
+  is_left = List.filled_by(sheets.size, _ => rng.below(4) == 0)
+  texts =
+    List.filled_by(sheets.size, at => sheets[at].text + if is_left[at] { `/*{%*/` } else { "" })
+  html = with_texts(message, texts)
+  width = telling_widths[rng.below(telling_widths.size)]
+
+  var new_texts = copy texts, old_texts = copy texts, marked = 0
+  for at, text in texts {
+    if is_left[at] { continue }
+    expect run_on(text, html, width) == 0
+    new_texts[at] = saved("out.css")
+    old_texts[at] = OldModule.merge(text)
+    marked += sheets[at].rules.count(rule => rule.untouchable_text is not none)
+  }
+
+  given("m.html", html)
+  printed = Stdout.out.size
+  expect run_with("--embedded m.html -w {width} -o out") == 0
+  shorter = saved("out/m.html")
+  expect shorter == with_texts(message, new_texts)
+
+  old_size = with_texts(message, old_texts).size
+  expect shorter.size <= old_size <= html.size
+  left = is_left.count(is_so => is_so)
+  expect logged().size == left
+  expect Stdout.out[printed..].lines()[..5] == [
+    "m.html: {html.size.with_commas()} -> {shorter.size.with_commas()} bytes (blocks: {texts.size - left} done, {left} left)",
+    "Original:    {html.size.with_commas()} bytes",
+    "Old module:  {old_size.with_commas()} bytes",
+    "New total:   {shorter.size.with_commas()} bytes",
+    "Untouchable: {marked.with_noun("rule", "rules")} kept",
+  ]
+
+  selectors = Map.of_pairs(
+    sheets.flat_map(drawn => drawn.selectors.map((text, selector) => (copy text, copy selector)))
+  )
+  before = sheets.map(drawn => copy drawn.rules)
+  after = new_texts.map(text => reader.read(text))
+  for shown in 0..1 << sheets.size {
+    expect styles_in(message, rules_shown(after, shown), selectors, width)
+      == styles_in(message, rules_shown(before, shown), selectors, width)
+  }
+}
