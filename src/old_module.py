@@ -9,7 +9,8 @@ from stet import Element, Mode, Node, Span, Unsupported
 parse_sheet = functools.lru_cache(maxsize=2)(email_styles.parse)
 
 
-@functools.lru_cache(maxsize=2)  # A lone message is then read just once in each mode.
+# Each of a message's blocks goes through all of its readings, in both modes. Few have more than 16.
+@functools.lru_cache(maxsize=32)
 def parse_message(message, mode):
     try:
         return email_styles.Message(message, is_quirks=mode == Mode.quirks)

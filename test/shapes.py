@@ -28,3 +28,22 @@ for name, (sheet, message) in SHAPES.items():
             file.write(text)
     command = [os.environ["PROGRAM"], "in.css", "message.html", "-w", "600", "-o", "out.css"]
     subprocess.run(command, check=True, timeout=SECONDS)
+
+CONDITIONS = "<!--[if mso]><b></b><![endif]--><!--[if gte mso 15]><i></i><![endif]--><!--[if IE]><br><![endif]-->"
+BLOCK = "<style>.cN { top: 0 }</style>\n"
+EMBEDDED_SHAPES = {
+    "many blocks in a long message with several readings": [
+        many(BLOCK, 30) + CONDITIONS + many("<div class=cN><p>Hello</p></div>\n", 2000)
+    ],
+    "many blocks that are left": ["<style data-keep></style>\n" * 20000],
+    "many messages": [many(BLOCK, 2) + "<p class=c1>"] * 1000,
+}
+
+for name, messages in EMBEDDED_SHAPES.items():
+    print(name, flush=True)
+    paths = [f"{number}.html" for number in range(len(messages))]
+    for path, text in zip(paths, messages):
+        with open(path, "w") as file:
+            file.write(text)
+    command = [os.environ["PROGRAM"], "--embedded", *paths, "-w", "600", "-o", "out"]
+    subprocess.run(command, check=True, timeout=SECONDS, stdout=subprocess.DEVNULL)
