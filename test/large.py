@@ -60,3 +60,15 @@ with open("out.css") as file:
 assert (original, new) == (len(files["in.css"]), len(shorter))
 assert new < 0.6 * old, "the search should save far more than merging does"
 assert re.findall(r"/\* keep \*/[^}]*}", shorter) == marked
+
+# The same sheet as a message's own block.
+with open("own.html", "w") as file:
+    file.write(f"<style>{files['in.css']}</style>{files['0.html']}")
+command = [os.environ["PROGRAM"], "--embedded", "own.html", "-w", "320", "-w", "600", "-w", "1024", "-o", "out"]
+subprocess.run(command, check=True)
+with open("out/own.html") as file:
+    block, rest = file.read().removeprefix("<style>").split("</style>")
+
+assert rest == files["0.html"]
+assert len(block) < old
+assert re.findall(r"/\* keep \*/[^}]*}", block) == marked
