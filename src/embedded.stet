@@ -2,6 +2,7 @@
 // itself, as if it were the message's only sheet.
 import scan
 import ./old_module { Mode, Node, OldModule, Span, Unsupported }
+import ./promises { is_shrunk, spliced }
 import ./shrink { Message, Outcome, Uncheckable, View }
 
 // A block whose text gives way to the outcome's.
@@ -22,8 +23,14 @@ pub data Shortened {
 pub data ReadDifferently {}
 
 pub fn shorten(message: Message, widths: [Int]) -> Shortened {
+  claim if succeeds { promises.are_kept_by_copy(message, result, widths) }
+
   var done = List<Done>(), left = List<Left>()
   for block in blocks_in(message) {
+    invariant every earlier in done {
+      is_no_longer(earlier) and is_shrunk(message, earlier, widths)
+    }
+
     done.push(shorten_block(block, message, widths) catch Left(why) {
       left.push(why)
       continue
@@ -75,7 +82,13 @@ fn text_to_shorten(block: Node, html: Str) -> Span {
   span
 }
 
+spec fn is_no_longer(block: Done) -> Bool {
+  block.outcome.text.size <= min(block.outcome.old_size, block.span.end - block.span.start)
+}
+
 fn shorten_block(block: Node, message: Message, widths: [Int]) -> Done {
+  claim if succeeds { is_no_longer(result) and is_shrunk(message, result, widths) }
+
   span = text_to_shorten(block, message.html)
   text = span.text_in(message.html)
   outcome = shrink.shrink(text, [message], widths) catch scan.ParseError(mistake) {
@@ -94,8 +107,18 @@ fn shorten_block(block: Node, message: Message, widths: [Int]) -> Done {
 }
 
 fn with_new_texts(html: Str, done: [Done]) -> Text {
+  claim result.bytes == spliced(html.bytes, done)
+  claim result.size
+    == html.size + done.sum(block => block.outcome.text.size - (block.span.end - block.span.start))
+
   var text = "", copied: Size = 0
-  for block in done {
+  for at, block in done {
+    invariant copied == if at == 0 { 0 } else { done[at - 1].span.end }
+    invariant if copied <= html.size { text.bytes == spliced(html.bytes[..copied], done[..at]) }
+    invariant text.size
+      == copied
+        + done[..at].sum(block => block.outcome.text.size - (block.span.end - block.span.start))
+
     text.add(html[copied..block.span.start])
     text.add(block.outcome.text)
     copied = block.span.end

@@ -1,6 +1,7 @@
-// SPEC.md's three promises, stated for the claims. A proof can't see into Python, so they're in
-// terms of what the old module was asked, and what it answered.
+// SPEC.md's three promises, and those for a copy of a message, stated for the claims. A proof can't
+// see into Python, so they're in terms of what the old module was asked, and what it answered.
 import ./cascade { Target }
+import ./embedded { Done, Shortened }
 import ./old_module { Element, OldModule }
 import ./outside
 import ./requirements { has_selectors_among, read_back, untouchables }
@@ -64,5 +65,39 @@ pub spec fn lists_same_untouchables(original: Str, text: Str) -> Bool {
   any OldModule.untouchables(first) returned before {
     first == original
       and any OldModule.untouchables(second) returned after { second == text and after == before }
+  }
+}
+
+// The copy differs from its message only inside the blocks that are done, and is no longer than the
+// message or the old module's version. Each of those blocks keeps a sheet's promises by itself.
+pub spec fn are_kept_by_copy(message: Message, shorter: Shortened, widths: [Int]) -> Bool {
+  shorter.html.bytes == spliced(message.html.bytes, shorter.done)
+    and shorter.html.size <= message.html.size
+    and shorter.html.size <= shorter.old_size
+    and shorter.old_size
+      == message.html.size
+        + shorter.done.sum(block => block.outcome.old_size - (block.span.end - block.span.start))
+    and every block in shorter.done { is_shrunk(message, block, widths) }
+}
+
+// The message with each block's new text in place of its old one.
+pub spec fn spliced(html: [u8], done: [Done]) -> [u8] {
+  last = done.last() else return html
+  if last.span.end > html.size { return html }
+  spliced(html[..last.span.start], done[..done.size - 1])
+    + last.outcome.text.bytes
+    + html[last.span.end..]
+}
+
+// Its new text is what the first form makes of its old one, for this message alone. `shrink` claims
+// that whatever it returns keeps a sheet's promises.
+pub spec fn is_shrunk(message: Message, block: Done, widths: [Int]) -> Bool {
+  any shrink.shrink(original, messages, asked) returned outcome {
+    outcome == block.outcome
+      and messages.size == 1
+      and messages[0] == message
+      and asked == widths
+      and block.span.end <= message.html.size
+      and original.bytes == message.html.bytes[block.span.start..block.span.end]
   }
 }

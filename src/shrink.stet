@@ -23,6 +23,7 @@ pub data Uncheckable { message: Text, element: Unsupported }
 pub fn shrink(original: Str, messages: [Message], widths: [Int]) -> Outcome {
   claim if succeeds { promises.are_kept(original, result.text, messages, widths) }
   claim if succeeds { promises.lists_same_untouchables(original, result.text) }
+  claim if succeeds { result.text.size <= result.old_size }
 
   // The size that's reported for the old module, and that the check enforces, is the real one.
   claim if succeeds {
