@@ -11,7 +11,37 @@ pub fn place_for(message: cli.File, folder: cli.File) -> Path {
   "{folder.path()}/{name}"
 }
 
+// The system has said that the place is free, or else that it's neither a link nor any message.
+pub spec fn is_safe(place: Path, messages: [cli.File]) -> Bool {
+  any file_details.metadata(path, follows) returned there {
+    path == place
+      and not follows
+      and if there is some(found) {
+        found.kind != :link
+          and every message in messages { is_other_than(message, (found.device, found.inode)) }
+      } else {
+        true
+      }
+  }
+}
+
+spec fn is_other_than(message: cli.File, id: (Int, Int)) -> Bool {
+  any io.stat(path) returned there {
+    path == message.path() and there is some(found) and (found.device, found.inode) != id
+  }
+}
+
+spec fn is_among(message: cli.File, inputs: Map<(Int, Int), Text>) -> Bool {
+  any io.stat(path) returned there {
+    path == message.path() and there is some(found) and inputs.has((found.device, found.inode))
+  }
+}
+
 pub fn check_places(messages: [cli.File], folder: cli.File) {
+  claim if succeeds {
+    every message in messages { is_safe(place_for(message, folder), messages) }
+  }
+
   check_names(messages, folder)
   inputs = identify(messages)
   for message in messages { check_place(place_for(message, folder), inputs) }
@@ -31,6 +61,10 @@ fn check_names(messages: [cli.File], folder: cli.File) {
 
 // Finds each message by its device and inode, which are the same under any of its names.
 fn identify(messages: [cli.File]) -> Map<(Int, Int), Text> {
+  claim if succeeds {
+    every message in messages { is_among(message, result) }
+  }
+
   var inputs = Map<(Int, Int), Text>()
   for message in messages {
     found = io.stat(message.path()) else fail Clash { reason: "{message.text()} has gone" }

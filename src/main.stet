@@ -22,19 +22,26 @@ claim before io.save(_, bytes, _) {
   }
 }
 
-// It keeps the promises for the sheet, the messages and the widths on the command line.
+// It's what `shrink` made of the sheet, the messages and the widths on the command line.
 claim before io.save(_, bytes, _) {
   any cli.read<Options>(_, _, _, _, _) returned options {
-    options.embedded or any shrink.shrink(original, messages, _) returned outcome {
+    options.embedded or any shrink.shrink(original, messages, widths) returned outcome {
       outcome.text.bytes == bytes
         and was_read(options.files[0], original)
         and were_read(options.files[1..], messages)
-        and promises.are_kept(original, outcome.text, messages, options.widths)
+        and widths == options.widths
     }
   }
 }
 
-// The old module agrees about that sheet's untouchable rules.
+// Whatever `shrink` has made, of a sheet or of a block, keeps the promises.
+claim before io.save(_, _, _) {
+  every shrink.shrink(original, messages, widths) returned outcome {
+    promises.are_kept(original, outcome.text, messages, widths)
+  }
+}
+
+// The old module agrees about the sheet's untouchable rules.
 claim before io.save(_, bytes, _) {
   any cli.read<Options>(_, _, _, _, _) returned options {
     options.embedded or any shrink.shrink(original, _, _) returned outcome {
@@ -45,7 +52,7 @@ claim before io.save(_, bytes, _) {
   }
 }
 
-// It goes to --out, which isn't one of the inputs.
+// The sheet goes to --out, which isn't one of the inputs.
 claim before io.save(path, _, _) {
   any cli.read<Options>(_, _, _, _, _) returned options {
     options.embedded
@@ -53,8 +60,44 @@ claim before io.save(path, _, _) {
   }
 }
 
-// The report says that the styles are the same, so it has to wait until the sheet is saved.
+// With --embedded, all that's written is a message's own confirmed copy, in its place in --out.
+// That place isn't a link, or any of the inputs.
+claim before io.save(path, bytes, _) {
+  any cli.read<Options>(_, _, _, _, _) returned options {
+    if options.embedded {
+      any file in options.files {
+        path == folder.place_for(file, options.out)
+          and is_copy_of(file, bytes, options.widths)
+          and folder.is_safe(path, options.files)
+      }
+    }
+  }
+}
+
+// That comes after the folder is made, which waits until every message is confirmed.
+claim before io.save(_, _, _) {
+  any cli.read<Options>(_, _, _, _, _) returned options {
+    if options.embedded { io.make_folders returned _ }
+  }
+}
+
+claim before io.make_folders(path, _) {
+  any cli.read<Options>(_, _, _, _, _) returned options {
+    options.embedded
+      and path == options.out.path()
+      and every file in options.files { is_confirmed(file, options.widths) }
+  }
+}
+
+// The report says that the styles are the same, so it has to wait until everything is saved.
 claim before io.write_stdout(_) { io.save returned _ }
+
+claim before io.write_stdout(_) {
+  any cli.read<Options>(_, _, _, _, _) returned options {
+    if options.embedded { are_saved(options.files, options.out) }
+  }
+}
+
 claim never uses Stdout except [io.write_stdout, cli.read, cli.report]
 
 claim never uses files except [files.read, io.save, io.make_folders]
@@ -69,6 +112,25 @@ spec fn were_read(files: [cli.File], messages: [Message]) -> Bool {
 
 spec fn is_apart(file: cli.File, out: Path) -> Bool {
   io.is_same_file(file.path(), out) returned false
+}
+
+// `shorten` claims that whatever it returns keeps a copy's promises.
+spec fn is_copy_of(file: cli.File, bytes: [u8], widths: [Int]) -> Bool {
+  any embedded.shorten(message, asked) returned shorter {
+    was_read(file, message.html) and asked == widths and shorter.html.bytes == bytes
+  }
+}
+
+spec fn is_confirmed(file: cli.File, widths: [Int]) -> Bool {
+  any embedded.shorten(message, asked) returned _ {
+    was_read(file, message.html) and asked == widths
+  }
+}
+
+spec fn are_saved(files: [cli.File], out: cli.File) -> Bool {
+  every file in files {
+    any io.save(path, _, _) returned _ { path == folder.place_for(file, out) }
+  }
 }
 
 // Regroups an email's style rules into fewer bytes, without changing any element's settings.
@@ -188,6 +250,33 @@ fn shorten_message(message: Message, widths: [Int]) -> Shortened {
   }
 }
 
+fn read_each(files: [cli.File]) -> List<Message> {
+  claim if succeeds { were_read(files, result) }
+
+  files.map(file => Message { name: file.text(), html: read_text(file) })
+}
+
+spec fn were_shortened(messages: [Message], copies: [Shortened], widths: [Int]) -> Bool {
+  copies.size == messages.size and every at, message in messages {
+    any embedded.shorten(given, asked) returned shorter {
+      given == message and asked == widths and shorter.html == copies[at].html
+    }
+  }
+}
+
+fn shorten_each(messages: [Message], widths: [Int]) -> List<Shortened> {
+  claim if succeeds { were_shortened(messages, result, widths) }
+
+  var copies = List<Shortened>()
+  for at, message in messages {
+    invariant were_shortened(messages[..at], copies, widths)
+
+    copies.push(shorten_message(message, widths))
+  }
+
+  copies
+}
+
 fn name_left_blocks(name: Str, blocks: [Left]) {
   for block in blocks {
     reason = block.reason else continue
@@ -197,7 +286,7 @@ fn name_left_blocks(name: Str, blocks: [Left]) {
 }
 
 fn run_embedded(options: Options) {
-  messages = options.files.map(file => Message { name: file.text(), html: read_text(file) })
+  messages = read_each(options.files)
   folder.check_places(options.files, options.out) catch e {
     fail match e {
       Clash(clash) => Failure { trouble: :bad_input, message: clash.reason }
@@ -205,12 +294,14 @@ fn run_embedded(options: Options) {
     }
   }
 
-  copies = messages.map(message => shorten_message(message, options.widths))
+  copies = shorten_each(messages, options.widths)
   for at, message in messages { name_left_blocks(message.name, copies[at].left) }
 
   {
     io.make_folders(options.out.path())
     for at, file in options.files {
+      invariant are_saved(options.files[..at], options.out)
+
       io.save(folder.place_for(file, options.out), copies[at].html)
     }
 
@@ -226,7 +317,8 @@ fn run(options: Options) {
 
 fn main() -> u8 {
   claim if result == 0 { io.save returned _ }
-  claim if result is 1 | 2 { io.save never called }
+  claim if result == 0 { io.write_stdout returned _ }
+  claim if result is 1 | 2 { io.save never called and io.make_folders never called }
   claim if result != 0 { io.report called or cli.report called }
 
   options = cli.read<Options>("smaller-styles") catch e { return cli.report(e) }
