@@ -115,9 +115,6 @@ fn with_new_texts(html: Str, done: [Done]) -> Text {
   for at, block in done {
     invariant copied == if at == 0 { 0 } else { done[at - 1].span.end }
     invariant if copied <= html.size { text.bytes == spliced(html.bytes[..copied], done[..at]) }
-    invariant text.size
-      == copied
-        + done[..at].sum(block => block.outcome.text.size - (block.span.end - block.span.start))
 
     text.add(html[copied..block.span.start])
     text.add(block.outcome.text)

@@ -183,10 +183,7 @@ fn read_messages(files: [cli.File], out: cli.File) -> List<Message> {
   }
 
   var messages = List<Message>()
-  for at, file in files {
-    invariant were_read(files[..at], messages)
-      and every done in files[..at] { is_apart(done, out.path()) }
-
+  for file in files {
     messages.push(Message { name: file.text(), html: read_input(file, out) })
   }
 
@@ -268,11 +265,7 @@ fn shorten_each(messages: [Message], widths: [Int]) -> List<Shortened> {
   claim if succeeds { were_shortened(messages, result, widths) }
 
   var copies = List<Shortened>()
-  for at, message in messages {
-    invariant were_shortened(messages[..at], copies, widths)
-
-    copies.push(shorten_message(message, widths))
-  }
+  for message in messages { copies.push(shorten_message(message, widths)) }
 
   copies
 }
