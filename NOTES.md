@@ -61,6 +61,7 @@
     only one mode is left.
   - A message isn't confirmed if its copy has other elements in some reading, or a `<style>` that has
     changed in another way. That can happen where Outlook's conditions leave a tag open around a block.
+  - A message inside FOLDER can't be read if it's reached by a symbolic link that leads out of FOLDER.
   - Copies are saved in the order given, so with exit code 3 the earlier ones may have been saved.
 - If only the report can't be printed, the exit code is 3, but the sheet or the copies have been saved.
 - Input has to be UTF-8. Tags and properties ignore case, apart from `--custom` ones.

@@ -15,8 +15,8 @@ Build it with `stet release`, which needs Python 3.11 and a C compiler. Ship the
 **List every message that uses the sheet.** Two rules may trade places if no element in those
 messages gets both, so run it again when a message changes.
 
-**Some messages can't be checked,** and are refused with the element and its line. That's any that
-has, in any reading, Outlook's included:
+**Some messages can't be checked,** and both forms of the command refuse them, with the element and
+its line. That's any that has, in any reading, Outlook's included:
 - a `<template>`, `<frameset>` or `<plaintext>` start tag;
 - a `<select>` with no `</select>`, or with any tag before that but those of `option` and `optgroup`;
 - an element whose `class` or `id` has `{{` or `{%`, since that hides which rules will apply.
@@ -32,6 +32,41 @@ have a dozen settings that overlap in many ways, 160 KB takes about 10 seconds, 
 If a sheet has any rule outside the style language, the check needs about 500 bytes for each pairing
 of a selector with a setting. The result is short, but not always the shortest possible.
 
+## Shortening a message's own styles
+With `--embedded` there's no sheet. It writes a copy of each message into a folder, under the message's
+file name, with shorter `<style>` blocks. The folder is made if it's missing, earlier copies are
+replaced, and other files there are left alone.
+
+    $ out/main --embedded example/welcome.html --width 320 --width 800 --out out/mail
+    example/welcome.html: 472 -> 392 bytes (blocks: 1 done, 1 left)
+    Original:    472 bytes
+    Old module:  428 bytes
+    New total:   392 bytes
+    Untouchable: 0 rules kept
+    Styles:      the same for 8 elements in 1 message, at 320px, 800px
+
+A block is a `<style>` element as a client other than Outlook reads the message, so one inside
+`<!--[if mso]>` isn't changed or counted. Its text becomes what the first form would write for it,
+given that message alone. No rule moves between blocks, and every other byte stays. The sizes are
+those of whole messages, and the untouchable rules are those in the blocks that are done.
+
+A block is left as it is if its tag has `data-keep`. It's also left, and named on standard error with
+its line and the reason, if:
+- its `type` is neither empty nor `text/css`;
+- it's part of SVG or MathML, or has no end tag;
+- its text has `{{`, `{%` or `<!`, even in a comment;
+- the first form would refuse its text as a mistake;
+- its text starts with a byte-order mark that would be dropped, or it would get longer.
+
+Nothing is written until every message is confirmed, and no copy is left half written. It exits with
+2 if two messages have the same file name, or if a copy would go over a message or a symbolic link.
+
+Shortening can put `{` next to `#`, as in `@media all{#top{top:0}}`. If your templates take that for a
+comment, mark the block with `data-keep`.
+
+Each block is checked against the whole message. With 4,500 elements and a few of Outlook's
+conditions, one block takes about 2 seconds, 10 take 4, and 50 take 9.
+
 ## The style language
 It's a subset of CSS in which later rules win, however specific their selectors are.
 - Selectors have tags, `*`, `.classes` and `#ids`, joined by a space or `>`.
@@ -42,7 +77,7 @@ It's a subset of CSS in which later rules win, however specific their selectors 
   `.a{}@import url(x.css);`, the sheet is refused.
 
 ## What's proved, and what's tested
-**Checked on every run.** The search isn't proved, so its answer is checked. It's proved that a file
+**Checked on every run.** The search isn't proved, so its answer is checked. It's proved that a sheet
 is only written if all of this holds for the sheet, the messages and the widths on the command line:
 - It has no more bytes than the old module returned for that sheet.
 - Its untouchable rules have the same text and order as the original's, both as we find them and as
@@ -54,16 +89,25 @@ is only written if all of this holds for the sheet, the messages and the widths 
   at-rule, such as a block for dark mode, sets on it.
 - The old module resolved both sheets for each of those messages and widths, and its styles agree.
 
+With `--embedded`, it's proved that the folder isn't made, and no copy is written, until this holds for
+every message:
+- Its copy is the message with a new text in each block that's done, and no other change.
+- Each new text meets the whole list above by itself, for the block's old text, that message and
+  the widths on the command line.
+- The copy is no longer than the message, or than the message with the old module's output in those
+  blocks.
+
 **Also proved:**
 - Our own check passes a sheet just if it's no longer than the old module's, reads back, has no new
   selector, keeps the untouchable rules, and gives each element the same settings from the rules in
   the language, and if no setting has moved past an untouchable at-rule, or past a rule with a
   selector outside the language that could override it. Which different properties override each
   other, as `margin` and `margin-top` do, is only tested.
-- The only file written is `--out`, and only after the system has said that it's none of the inputs.
-  A link that's changed during the run isn't covered.
-- The report is only printed, and the exit code is only 0, once the sheet is saved (`--help` aside).
-  With 1 or 2 nothing is written, and with 1, 2 or 3 a message is printed.
+- The only file written is `--out`, or with `--embedded` each message's copy in its place there, and
+  only after the system has said that it's none of the inputs. A link that's changed during the run
+  isn't covered. Naming a copy's place, and refusing two messages with one name, are only tested.
+- The report is only printed, and the exit code is only 0, once the sheet or every copy is saved
+  (`--help` aside). With 1 or 2 nothing is written, and with 1, 2 or 3 a message is printed.
 
 **Only tested.** The proofs take the sheet's reader, Outlook's reading and all of the Python at their
 word.
@@ -75,6 +119,13 @@ word.
   out, forgotten or stray, and on broken markup against Stet's own tokenizer. Overlapping tags, and
   content that's out of place in a table, have only fixed examples. It hasn't been compared with a
   real browser or mail client.
+- Finding a message's blocks, which is tested on drawn messages, and choosing those to leave, which is
+  tested on examples.
+- That a copy has the same elements as its message in every reading. Every run compares them, but that
+  comparison is only tested on examples.
+- That a client may drop any blocks. It follows from each block keeping its settings by itself, and is
+  tested on drawn messages, with every choice of their blocks.
+- That no copy is left half written, on a simulated disk that fails, fills up or loses power.
 - Finding each way that Outlook reads a message. That's tested on drawn conditions, and not in Outlook.
 - The whole command, on drawn sheets and messages, against styles worked out from the drawn trees.
 - That a selector in the language which picks nothing in the messages, such as a hook for one mail
@@ -89,6 +140,8 @@ word.
   command line.
 - src/shrink.stet runs the steps. src/requirements.stet, src/cascade.stet and src/passing.stet are
   the check, and src/outside.stet proves that it covers the rules outside the language.
+- src/embedded.stet takes those steps for each of a message's blocks, and src/folder.stet finds a safe
+  place for each copy. src/report.stet words the report.
 - src/search.stet picks among the changes that src/groups.stet and src/runs.stet plan.
   src/draft.stet says where a rule can stand.
 - src/outlook.stet and src/conditions.stet find the ways that Outlook reads a message.
