@@ -7,7 +7,7 @@ import io
 pub data Clash { reason: Text }
 
 pub fn place_for(message: cli.File, folder: cli.File) -> Path {
-  name = message.path().name() else panic("a file that has been read has a name")
+  name = message.path().name() else panic("check_places refuses a path with no name")
   "{folder.path()}/{name}"
 }
 
@@ -42,20 +42,20 @@ pub fn check_places(messages: [cli.File], folder: cli.File) {
     every message in messages { is_safe(place_for(message, folder), messages) }
   }
 
-  check_names(messages, folder)
+  check_names(messages)
   inputs = identify(messages)
   for message in messages { check_place(place_for(message, folder), inputs) }
 }
 
-fn check_names(messages: [cli.File], folder: cli.File) {
-  var takers = Map<Text, Text>()
+fn check_names(messages: [cli.File]) {
+  var takers = Map<List<u8>, Text>()
   for message in messages {
-    place = place_for(message, folder).display()
-    if takers.get(place) is some(other) {
+    name = message.path().name() else fail Clash { reason: "{message.text()} has no file name" }
+    if takers.get(name.bytes) is some(other) {
       fail Clash { reason: "{other} and {message.text()} have the same file name" }
     }
 
-    takers[place] = message.text()
+    takers[name.bytes] = message.text()
   }
 }
 

@@ -28,6 +28,8 @@ test places {
   "en/m.html a.html fr/m.html -o out" => "en/m.html and fr/m.html have the same file name"
   "a.html ./a.html -o out"            => "a.html and ./a.html have the same file name"
   "a.html mail/b.html -o en/../mail"  => "en/../mail/b.html would overwrite mail/b.html"
+  "a.html / -o out"                   => "/ has no file name"
+  ". -o out"                          => ". has no file name"
   "a.html -o ."                       => "./a.html would overwrite a.html"
 }
 
