@@ -1,17 +1,17 @@
 # Notes
 
 ## Open questions
-- **What if shortening a block makes something that looks like a template tag?**
-  `@media all { #top { top: 0 } }` becomes `@media all{#top{top:0}}`, and Jinja takes `{#` for the
-  start of a comment. We write it, since the owner asked for just what the first form would write.
-  `data-keep` avoids it. The alternative is to leave such a block, and name it.
-- **What about a byte-order mark inside a block?** The first form drops one that starts a sheet. In a
-  block it's part of the first selector, so dropping it would bring a dead rule to life, against
-  rule 1. The first form also doubles one that it moves to the start, which can make a block longer,
-  against rule 3. In those two cases we leave the block, and name it. The alternative is to exit with 1.
-- **What if a copy's name in FOLDER is a symbolic link to something other than a message?** The program
-  may not follow a link out of FOLDER, so it can't tell. We refuse every such link with exit code 2,
-  and write nothing. The alternative is to let the program read any file, so that it can look.
+- **What if `--max-line`'s line feeds would make the output longer than the old module's?** That's so
+  for any sheet that we shorten no more than it does, such as one that's been shortened already. Rule 3
+  wins: we add line feeds from the start until no byte is spare, and say that a line is too long for
+  lack of room. A message's blocks share the bytes that its copy has to spare. The alternative is to
+  leave line feeds out of rule 3, and then those lines would be short.
+- **May a line feed go between the rules inside an untouchable at-rule,** such as a block for dark mode?
+  That would change its text, so rule 2 wins. One only goes after its last `}`, and a line that's too
+  long is named. The alternative is to leave line feeds out of rule 2.
+- **Should a new `{%` leave a block too, as a new `{#` does?** It takes a selector that isn't CSS:
+  `@media all { %a { top: 0 } }` becomes `@media all{%a { top: 0 }}`. We write it, since the owner only
+  named `{#`. For the same reason, a sheet may still get a new `{#`.
 
 ## Rules that must always hold
 1. Every element in my messages ends up with exactly the same settings at every width that I list,
@@ -23,6 +23,8 @@
 4. A copy differs from its message only inside the blocks that are done.
 5. If any of those can't be confirmed, nothing is written, and I'm told why.
 6. My own sheet and messages are never overwritten.
+7. Taking out the line feeds that `--max-line` added gives just what's written without it.
+8. With `--max-line`, no sheet or done block has a line over BYTES unless I'm told.
 
 ## Other rules
 - Nothing is dropped for being unused or overridden, since it may be a fallback or a hook for one
@@ -53,7 +55,15 @@
 - A `{{` or `{%` counts in the `class` or `id` that an element ends up with: after character references
   are undone, and not in a repeated attribute or in a tag that HTML ignores.
 - `style` attributes are ignored. So are a message's own `<style>` blocks, except with `--embedded`.
+- With `--max-line`:
+  - Only a line feed ends a line, including one that an untouchable rule or a value already has. A
+    carriage return before it counts as a byte of the line, and so does a byte-order mark.
+  - No line feed goes after an at-rule that ends with `;`.
+  - A long line is named before anything is saved. A message's are named after its blocks that are left.
+  - BYTES has to fit in 63 bits, as a width does.
 - With `--embedded`:
+  - A block is left, and named, if its new text would have `{#` and its old text has none. One that
+    already has a `{#` anywhere, even in a comment, is done.
   - A message that can't be checked is refused even if none of its blocks would be done.
   - A block that's left for several reasons is named once, for the first in README.md's list. Blocks
     are only named once every message is confirmed.
