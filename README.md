@@ -56,13 +56,12 @@ its line and the reason, if:
 - it's part of SVG or MathML, or has no end tag;
 - its text has `{{`, `{%` or `<!`, even in a comment;
 - the first form would refuse its text as a mistake;
-- its text starts with a byte-order mark that would be dropped, or it would get longer.
+- its text starts with a byte-order mark that would be dropped, or it would get longer;
+- its new text would have `{#`, as in `@media all{#top{top:0}}`, and its old text has none. Jinja takes
+  that for the start of a comment.
 
 Nothing is written until every message is confirmed, and no copy is left half written. It exits with
 2 if two messages have the same file name, or if a copy would go over a message or a symbolic link.
-
-Shortening can put `{` next to `#`, as in `@media all{#top{top:0}}`. If your templates take that for a
-comment, mark the block with `data-keep`.
 
 Each block is checked against the whole message. With 4,500 elements and a few of Outlook's
 conditions, one block takes about 2 seconds, 10 take 4, and 50 take 9.

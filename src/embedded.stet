@@ -103,6 +103,12 @@ fn shorten_block(block: Node, message: Message, widths: [Int]) -> Done {
   }
 
   if outcome.text.size > text.size { fail leave(block, "it would get longer") }
+
+  // Jinja takes this for the start of a comment, which `@media all { #top { … } }` would gain.
+  if outcome.text.contains("\{#") and not text.contains("\{#") {
+    fail leave(block, "its new text would have \{#")
+  }
+
   Done { span, outcome }
 }
 

@@ -80,6 +80,27 @@ test "a byte-order mark in a block neither brings a rule to life nor makes the c
     == "<style>\u{feff}\u{feff}p\{top:0}</style>"
 }
 
+test "a block is left if it would gain a \{#" {
+  text = each(
+    "@media all \{\n#top \{ top: 0 } }",
+    `@media all{/**/#top{top:0}}`,
+    `@media all{.a{}#top{top:0}}`,
+    `@media all { /* { # */ #top:hover { top: 0 } }`,
+  )
+  expect complaints("\n<style\n>{text}</style><p id=top>\{# note #}")
+    == `2: its new text would have {#`
+}
+
+test "a block is done if it had a \{# already, or gains none" {
+  (text, shorter) = each(
+    (`@media all {#top { top: 0 } }`, `@media all{#top{top:0}}`),
+    (`/* {# a #} */ @media all { #top { top: 0 } }`, `@media all{#top{top:0}}`),
+    (`#top { color: #fff }`, `#top{color:#fff}`),
+    (`@media print { #top { top: 0 } } `, `@media print { #top { top: 0 } }`),
+  )
+  expect shortened("<style>{text}</style>").html == "<style>{shorter}</style>"
+}
+
 test "a message isn't confirmed if Outlook would read its copy differently" {
   (left_open, text) = each(
     (`<svg>`, `/* <p class=a> */ .a{top:0}`),

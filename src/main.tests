@@ -600,6 +600,31 @@ test "the blocks that are left are named, unless they're marked, and the run goe
     """
 }
 
+test "a block that would start a Jinja comment is left and named" {
+  html = """
+    <style>.a \{ color: red }</style>
+    <style>@media (max-width: 600px) \{
+      #top \{ top: 0 }
+    }</style>
+    <p id="top" class="a">Hi \{\{ name }} \{# note #}</p>
+
+    """
+  given("m.html", html)
+  expect run_with("--embedded m.html -w 600 -o out") == 0
+  expect saved("out/m.html") == html.replace(`.a { color: red }`, `.a{color:red}`)
+  expect logged()
+    == [`smaller-styles: m.html:2: a block was left as it is: its new text would have {#`]
+  expect Stdout.out == """
+    m.html: 147 -> 143 bytes (blocks: 1 done, 1 left)
+    Original:    147 bytes
+    Old module:  143 bytes
+    New total:   143 bytes
+    Untouchable: 0 rules kept
+    Styles:      the same for 3 elements in 1 message, at 600px
+
+    """
+}
+
 const three_rules = `<style>.a{color:red}.b{color:blue}.c{color:red}</style>`
 
 test "each message is shortened for its own elements, and replaces only its earlier copy" {
@@ -776,7 +801,7 @@ test "a drawn message gets the first form's text in each block, and keeps its se
   var rng = random.new(seed)
   message = draw_message_with_blocks(edit rng)
   sheets = List.filled_by(message.sheets.size, _ => draw_sheet(edit rng, [message]))
-  is_left = List.filled_by(sheets.size, _ => rng.below(4) == 0)
+  var is_left = List.filled_by(sheets.size, _ => rng.below(4) == 0)
   texts =
     List.filled_by(sheets.size, at => sheets[at].text + if is_left[at] { `/*{%*/` } else { "" })
   html = with_texts(message, texts)
@@ -786,6 +811,11 @@ test "a drawn message gets the first form's text in each block, and keeps its se
   for at, text in texts {
     if is_left[at] { continue }
     expect run_on(text, html, width) == 0
+    if saved("out.css").contains(`{#`) and not text.contains(`{#`) {
+      is_left[at] = true
+      continue
+    }
+
     new_texts[at] = saved("out.css")
     old_texts[at] = OldModule.merge(text)
     marked += sheets[at].rules.count(rule => rule.untouchable_text is not none)
