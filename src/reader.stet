@@ -7,16 +7,24 @@ import ./tokens
 
 const name_bytes = ascii_set_where(c => c is 'a'..='z' | 'A'..='Z' | '0'..='9' | '-' | '_')
 
-pub fn read(text: Str) -> List<Rule> {
-  var scanner = scan.new(text), rules = List<Rule>()
+data Found { rules: List<Rule> = [], ends: List<Size> = [] }
+
+pub fn read(text: Str) -> List<Rule> { read_sheet(text).rules }
+
+// Lists the offset just after each rule and each @media block, in order. An untouchable at-rule is
+// one rule, whatever it has inside.
+pub fn find_ends(text: Str) -> List<Size> { read_sheet(text).ends }
+
+fn read_sheet(text: Str) -> Found {
+  var scanner = scan.new(text), found = Found {}
   _ = scanner.eat("\u{feff}")
-  read_rules(edit scanner, Media {}, edit rules)
+  read_rules(edit scanner, Media {}, edit found)
   scanner.expect_end()
-  rules
+  found
 }
 
 // Reads up to the end of the sheet, or of the @media block.
-fn read_rules(edit scanner: Scanner, media: Media, edit rules: List<Rule>) {
+fn read_rules(edit scanner: Scanner, media: Media, edit found: Found) {
   var has_dropped = false
   loop {
     mark = skip_blanks(edit scanner)
@@ -25,18 +33,21 @@ fn read_rules(edit scanner: Scanner, media: Media, edit rules: List<Rule>) {
       return
     }
 
-    count = rules.size
+    count = found.rules.size
     if scanner.peek() == '@' {
-      if has_dropped and media.condition.is_empty() and not rules.any(is_written_with_braces) {
+      if has_dropped
+          and media.condition.is_empty()
+          and not found.rules.any(is_written_with_braces) {
         refuse_if_revived(scanner)
       }
 
-      read_at_rule(edit scanner, media, mark, edit rules)
+      read_at_rule(edit scanner, media, mark, edit found)
     } else if read_rule(edit scanner, media, mark) is some(rule) {
-      rules.push(rule)
+      found.rules.push(rule)
     }
 
-    if rules.size == count { has_dropped = true }
+    found.ends.push(scanner.offset())
+    if found.rules.size == count { has_dropped = true }
   }
 }
 
@@ -90,7 +101,7 @@ fn is_mark(token: Str) -> Bool {
   tokens.is_comment(token) and unicode.trim(token[2..token.size - 2]).lower_ascii() == "keep"
 }
 
-fn read_at_rule(edit scanner: Scanner, outer: Media, mark: Size?, edit rules: List<Rule>) {
+fn read_at_rule(edit scanner: Scanner, outer: Media, mark: Size?, edit found: Found) {
   start = mark else scanner.offset()
   heading = tokens.read_until(edit scanner, ascii_set("\{;}"))
   if not scanner.eat(";") {
@@ -100,7 +111,7 @@ fn read_at_rule(edit scanner: Scanner, outer: Media, mark: Size?, edit rules: Li
         fail scanner.error_at(start, "mark the rules inside this @media block, and not the block")
       }
 
-      read_rules(edit scanner, media, edit rules)
+      read_rules(edit scanner, media, edit found)
       scanner.expect_token("}")
       return
     }
@@ -109,7 +120,11 @@ fn read_at_rule(edit scanner: Scanner, outer: Media, mark: Size?, edit rules: Li
     scanner.expect_token("}")
   }
 
-  rules.push(Rule { media: outer, untouchable_text: scanner.text_since(start), is_outside: true })
+  found.rules.push(Rule {
+    media: outer,
+    untouchable_text: scanner.text_since(start),
+    is_outside: true,
+  })
 }
 
 // Returns none unless the heading is for a screen and a range of widths.
