@@ -11,7 +11,7 @@ pub data Requirements {
   selectors: List<Text>,  // The targets can only tell whether these pick them.
   targets: List<Target>,
   widths: List<Int>,
-  old_size: Size,  // The bytes in the old module's output.
+  old_size: Size,  // The old module's bytes, or for a block's line feeds, what its copy allows.
 }
 
 pub table Fault       | message: Str {

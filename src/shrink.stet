@@ -1,5 +1,6 @@
 // Makes the shorter sheet, and has both the old module and our own check confirm it.
 import ./cascade { Target }
+import ./lines
 import ./old_module { Element, Mode, OldModule, Unsupported }
 import ./outlook
 import ./promises { resolves_alike }
@@ -13,7 +14,13 @@ pub data Message { name: Text, html: Text }
 // One way that a mail client may read a message.
 pub data View { name: Text, html: Text, mode: Mode }
 
-pub data Outcome { text: Text, old_size: Size, element_count: Int, untouchable_count: Int }
+pub data Outcome {
+  text: Text,
+  old_size: Size,
+  element_count: Int,
+  untouchable_count: Int,
+  lacks_room: Bool = false,  // It needs more line feeds, but they'd make the output too long.
+}
 
 // An element that the old module styles differently under the new sheet.
 pub data Difference { message: Text, element: Element, width: Int }
@@ -46,22 +53,68 @@ pub fn shrink(original: Str, messages: [Message], widths: [Int]) -> Outcome {
   var text = sheet.write(search.regroup(rules, targets))
   if text.size > old_text.size { text = improve_on(old_text, targets) }
 
-  for at, view in views {
-    invariant every done in views[..at] {
-      every width in widths { resolves_alike(original, text, done, width) }
-    }
-
-    compare_styles(original, text, view, widths)
+  requirements = Requirements {
+    original: rules,
+    selectors,
+    targets,
+    widths,
+    old_size: old_text.size,
   }
 
-  Requirements { original: rules, selectors, targets, widths, old_size: old_text.size }.check(text)
-  if OldModule.untouchables(text) != OldModule.untouchables(original) {
-    fail Fault.untouchable_changed
-  }
+  confirm(original, text, views, requirements)
 
   element_count = messages.map(message => count_elements(message)).sum()
   untouchable_count = rules.count(rule => rule.untouchable_text is not none)
   Outcome { text, old_size: old_text.size, element_count, untouchable_count }
+}
+
+// Adds the line feeds that `max_line` calls for, or as many of the first ones as there's room for.
+pub fn break_lines(
+  original: Str,
+  plain: Outcome,
+  messages: [Message],
+  widths: [Int],
+  max_line: Int?,
+  room: Size,
+) -> Outcome {
+  limit = max_line else return plain
+  needed = lines.plan_feeds(plain.text, limit) catch _ { fail Fault.unreadable }
+  feeds = needed.first_items(room)
+  lacks_room = needed.size > room
+  if feeds.is_empty() { return Outcome { ..plain, lacks_room } }
+
+  // A line feed in the wrong place could change a rule, so the new text is confirmed like any
+  // other.
+  text = lines.add_feeds(plain.text, feeds)
+  rules = reader.read(original) catch _ { panic("shrink has read it") }
+  views = views_of(messages)
+  selectors = selectors_in(rules)
+  targets = find_targets(selectors, views)
+  old_size = plain.text.size + room
+  confirm(original, text, views, Requirements {
+    original: rules,
+    selectors,
+    targets,
+    widths,
+    old_size,
+  })
+
+  Outcome { ..plain, text, lacks_room }
+}
+
+fn confirm(original: Str, text: Str, views: [View], requirements: Requirements) {
+  for at, view in views {
+    invariant every done in views[..at] {
+      every width in requirements.widths { resolves_alike(original, text, done, width) }
+    }
+
+    compare_styles(original, text, view, requirements.widths)
+  }
+
+  requirements.check(text)
+  if OldModule.untouchables(text) != OldModule.untouchables(original) {
+    fail Fault.untouchable_changed
+  }
 }
 
 pub fn count_elements(message: Message) -> Int {

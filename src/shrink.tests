@@ -96,3 +96,37 @@ test "an element keeps its settings under any condition that makes some Outlook 
   html = "<div><p class=b></p>{center}<p class='a b'></p><p class='b c'></p></div>"
   expect shrink(text, [Message { name: "conditional", html }], [600]).text == text
 }
+
+fn break_page(text: Str, plain: Outcome, max_line: Int?, room: Size) -> Outcome {
+  break_lines(text, plain, [Message { name: "page", html: page }], [599, 600, 601], max_line, room)
+}
+
+test "line feeds are added from the start, for as long as there's room" {
+  text = `p{top:0}i{top:1}.a{top:2}`
+  (room, expected, lacks_room) = each(
+    (0, `p{top:0}i{top:1}.a{top:2}`, true),
+    (1, `p{top:0}|i{top:1}.a{top:2}`, true),
+    (2, `p{top:0}|i{top:1}|.a{top:2}`, false),
+    (3, `p{top:0}|i{top:1}|.a{top:2}`, false),
+  )
+  plain = shrink_page(text)
+  expect break_page(text, plain, 10, room)
+    == Outcome { ..plain, text: expected.replace("|", "\n"), lacks_room }
+  expect break_page(text, plain, none, room) == plain
+}
+
+test "a text with line feeds is confirmed again" {
+  text = `p{top:0}i{top:1}`
+  plain = shrink_page(text)
+  OldModule.resolve.answer_next([])
+  expect break_page(text, plain, 10, 1) fails Difference { .. }
+}
+
+test "every sheet is still confirmed with its line feeds" (seed: u64) {
+  var rng = random.new(seed)
+  text = List.filled_by(rng.below(20), _ => random_rule(edit rng)).join("\n")
+  plain = shrink_page(text)
+  room = rng.below(10)
+  broken = break_page(text, plain, 1 + rng.below(100), room).text
+  expect broken.replace("\n", "") == plain.text and broken.size <= plain.text.size + room
+}
