@@ -5,8 +5,8 @@ import ./old_module { Mode, Node, OldModule, Span, Unsupported }
 import ./promises { is_shrunk, spliced }
 import ./shrink { Message, Outcome, Uncheckable, View }
 
-// A block whose text gives way to the outcome's.
-pub data Done { span: Span, outcome: Outcome }
+// A block whose text gives way to the outcome's. The line is its start tag's.
+pub data Done { line: Int, span: Span, outcome: Outcome }
 
 // A block that stays as it is. If its tag asked for that, there's no reason to give.
 pub data Left { line: Int, reason: Text? }
@@ -22,30 +22,29 @@ pub data Shortened {
 // Some client would find other elements in the copy, or a sheet that hasn't been checked.
 pub data ReadDifferently {}
 
-pub fn shorten(message: Message, widths: [Int]) -> Shortened {
+pub fn shorten(message: Message, widths: [Int], max_line: Int? = none) -> Shortened {
   claim if succeeds { promises.are_kept_by_copy(message, result, widths) }
 
-  var done = List<Done>(), left = List<Left>()
+  var plain = List<Done>(), left = List<Left>()
   for block in blocks_in(message) {
-    invariant every earlier in done {
+    invariant every earlier in plain {
       is_no_longer(earlier) and is_shrunk(message, earlier, widths)
     }
 
-    done.push(shorten_block(block, message, widths) catch Left(why) {
+    plain.push(shorten_block(block, message, widths) catch Left(why) {
       left.push(why)
       continue
     })
   }
 
+  old_size = message.html.size + plain.sum(block => block.outcome.old_size - block.span.size())
+  plain_size = message.html.size + plain.sum(block => block.outcome.text.size - block.span.size())
+  room = min(message.html.size, old_size) - plain_size
+  done = break_blocks(plain, message, widths, max_line, room)
+
   html = with_new_texts(message.html, done)
   compare_readings(message, Message { name: message.name, html }, done)
-  Shortened {
-    html,
-    old_size: message.html.size + done.sum(block => block.outcome.old_size - block.span.size()),
-    element_count: shrink.count_elements(message),
-    done,
-    left,
-  }
+  Shortened { html, old_size, element_count: shrink.count_elements(message), done, left }
 }
 
 fn nodes_in(view: View) -> List<Node> {
@@ -109,7 +108,27 @@ fn shorten_block(block: Node, message: Message, widths: [Int]) -> Done {
     fail leave(block, "its new text would have \{#")
   }
 
-  Done { span, outcome }
+  Done { line: block.line, span, outcome }
+}
+
+// It's the whole copy that mustn't get too long, so one block's line feeds may use what another
+// saved.
+fn break_blocks(
+  plain: [Done],
+  message: Message,
+  widths: [Int],
+  max_line: Int?,
+  room: Size,
+) -> List<Done> {
+  var done = List<Done>(), spare = room
+  for block in plain {
+    text = block.span.text_in(message.html)
+    outcome = shrink.break_lines(text, block.outcome, [message], widths, max_line, spare)
+    spare -= outcome.text.size - block.outcome.text.size
+    done.push(Done { ..block, outcome })
+  }
+
+  done
 }
 
 fn with_new_texts(html: Str, done: [Done]) -> Text {

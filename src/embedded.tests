@@ -123,3 +123,48 @@ test "a message has to be checkable in every reading, even with no block to shor
   hidden = each(`<template>`, `<p id={{a}}>`)
   expect shortened("{block}<!--[if mso]>{hidden}<![endif]-->") fails Uncheckable { .. }
 }
+
+// Shows each line feed as a bar, and marks each block that lacks room.
+fn broken(html: Str, max_line: Int) -> (Text, List<Bool>) {
+  result = shorten(Message { name: "m.html", html }, [600], max_line)
+  expect result.html.size <= min(html.size, result.old_size)
+  (result.html.replace("\n", "|"), result.done.map(block => block.outcome.lacks_room))
+}
+
+// Regrouping these saves 6 bytes, and merging saves none.
+const saves_six = `a{z:0;y:1}b{z:0;y:1;x:2}`
+
+test "only a block's own text counts toward its lines" {
+  (max_line, text) = each((18, `a,b{z:0;y:1}b{x:2}`), (17, `a,b{z:0;y:1}|b{x:2}`))
+  expect broken("<title>Hi</title><style>{saves_six}</style><a></a><b>", max_line)
+    == ("<title>Hi</title><style>{text}</style><a></a><b>", [false])
+}
+
+test "a copy's blocks share its spare bytes, in order" {
+  tight = `<style>p{z:0}i{z:1}u{z:2}s{z:3}q{z:4}</style>`
+  expect broken(tight, 6) == (tight, [true])
+  expect broken("{tight}<style>{saves_six}</style>{tight}<a></a><b>", 6)
+    == (
+      `<style>p{z:0}|i{z:1}|u{z:2}|s{z:3}|q{z:4}</style><style>a,b{z:0;y:1}|b{x:2}</style>`
+        + `<style>p{z:0}|i{z:1}u{z:2}s{z:3}q{z:4}</style><a></a><b>`,
+      [false, false, true],
+    )
+}
+
+// The old module's version is 2 bytes longer than the message, since it doubles the byte-order
+// mark.
+test "line feeds never make a copy longer than its message" {
+  html = "<style> \u{feff}" + `p{z:0}@a{}@b{}@c{}@d{}` + "{saves_six}</style><a></a><b>"
+  expect shortened(html).old_size == html.size + 2
+  expect broken(html, 1)
+    == (
+      "<style>\u{feff}\u{feff}" + `p{z:0}|@a{}|@b{}|@c{}|@d{}a,b{z:0;y:1}b{x:2}</style><a></a><b>`,
+      [true],
+    )
+}
+
+test "a limit changes no block that's left, and leaves no other" {
+  left = `<style data-keep>p{z:0}i{z:1}</style><style>@media all{ #a{z:0}i{z:1}}</style>`
+  expect broken("{left}<style>{saves_six}</style><a></a><b>", 1)
+    == (left + `<style>a,b{z:0;y:1}|b{x:2}</style><a></a><b>`, [false])
+}

@@ -116,13 +116,13 @@ spec fn is_apart(file: cli.File, out: Path) -> Bool {
 
 // `shorten` claims that whatever it returns keeps a copy's promises.
 spec fn is_copy_of(file: cli.File, bytes: [u8], widths: [Int]) -> Bool {
-  any embedded.shorten(message, asked) returned shorter {
+  any embedded.shorten(message, asked, _) returned shorter {
     was_read(file, message.html) and asked == widths and shorter.html.bytes == bytes
   }
 }
 
 spec fn is_confirmed(file: cli.File, widths: [Int]) -> Bool {
-  any embedded.shorten(message, asked) returned _ {
+  any embedded.shorten(message, asked, _) returned _ {
     was_read(file, message.html) and asked == widths
   }
 }
@@ -255,7 +255,7 @@ fn read_each(files: [cli.File]) -> List<Message> {
 
 spec fn were_shortened(messages: [Message], copies: [Shortened], widths: [Int]) -> Bool {
   copies.size == messages.size and every at, message in messages {
-    any embedded.shorten(given, asked) returned shorter {
+    any embedded.shorten(given, asked, _) returned shorter {
       given == message and asked == widths and shorter.html == copies[at].html
     }
   }
