@@ -1,5 +1,5 @@
-// smaller-styles SHEET MESSAGE... --width PIXELS... --out FILE
-// smaller-styles --embedded MESSAGE... --width PIXELS... --out FOLDER
+// smaller-styles SHEET MESSAGE... --width PIXELS... [--max-line BYTES] --out FILE
+// smaller-styles --embedded MESSAGE... --width PIXELS... [--max-line BYTES] --out FOLDER
 //
 // Writes a shorter sheet that styles the messages in the same way, or a copy of each message with
 // shorter <style> blocks, and prints how that compares.
@@ -10,10 +10,11 @@ import scan
 import system
 import ./embedded { Left, ReadDifferently, Shortened }
 import ./folder { Clash }
+import ./lines
 import ./promises
 import ./report
 import ./requirements { Fault, Requirements }
-import ./shrink { Difference, Message, Uncheckable }
+import ./shrink { Difference, Message, Outcome, Uncheckable }
 
 // With a sheet, the only thing that's ever written is a text that has passed the check.
 claim before io.save(_, bytes, _) {
@@ -138,15 +139,20 @@ data Options {
   files: List<cli.File>,  // SHEET MESSAGE..., or with --embedded just MESSAGE...
   embedded: Bool,         // shorten the <style> blocks in a copy of each message
   widths: Widths,         // a screen width to compare the styles at
+  max_line: MaxLine?,     // add line feeds between rules, to keep each line to this length
   out: cli.File,          // where to write the shorter sheet, or the folder for the copies
 }
   where embedded or files.size >= 2, "too few arguments for SHEET MESSAGE...: expected at least 2",
     files.size > 0, "too few arguments for MESSAGE...: expected at least 1"
 
 type Widths = List<Int> where it.size > 0 and it.all(width => width > 0), "needs a width above 0"
+type MaxLine = Int where it > 0, "needs a whole number above 0"
 
 Options is cli.Cli {
-  files as "FILE", widths as "-w --width PIXELS", out as "-o --out PATH"
+  files as "FILE",
+  widths as "-w --width PIXELS",
+  max_line as "--max-line BYTES",
+  out as "-o --out PATH"
 }
 
 table Trouble | exit_code: u8 {
@@ -207,11 +213,31 @@ fn describe(found: Difference) -> Text {
   "it changes the <{element.tag}> at {found.message}:{element.line}, at width {found.width}"
 }
 
+fn notify(notice: Str) { Log.line("smaller-styles: {system.unquoted_line(notice)}") }
+
+fn name_long_line(place: Str, outcome: Outcome, max_line: Int?) {
+  limit = max_line else return
+  if not lines.has_long_line(outcome.text, limit) { return }
+  unit = if limit == 1 { "byte" } else { "bytes" }
+  reason = if outcome.lacks_room {
+    ", and more line feeds would make the output too large"
+  } else {
+    ""
+  }
+
+  notify("{place}: a line is longer than {limit} {unit}{reason}")
+}
+
+fn shorten_sheet(original: Str, messages: [Message], widths: [Int], max_line: Int?) -> Outcome {
+  plain = shrink.shrink(original, messages, widths)
+  shrink.break_lines(original, plain, messages, widths, max_line, plain.old_size - plain.text.size)
+}
+
 fn run_with_sheet(options: Options) {
   sheet = options.files[0]
   original = read_input(sheet, options.out)
   messages = read_messages(options.files[1..], options.out)
-  outcome = shrink.shrink(original, messages, options.widths) catch e {
+  outcome = shorten_sheet(original, messages, options.widths, options.max_line) catch e {
     fail match e {
       scan.ParseError(mistake) => Failure {
         trouble: :bad_input,
@@ -224,6 +250,8 @@ fn run_with_sheet(options: Options) {
     }
   }
 
+  name_long_line(options.out.text(), outcome, options.max_line)
+
   {
     io.save(options.out.path(), outcome.text)
     io.write_stdout(report.of_sheet(original, outcome, messages.size, options.widths))
@@ -232,8 +260,8 @@ fn run_with_sheet(options: Options) {
   }
 }
 
-fn shorten_message(message: Message, widths: [Int]) -> Shortened {
-  embedded.shorten(message, widths) catch e {
+fn shorten_message(message: Message, widths: [Int], max_line: Int?) -> Shortened {
+  embedded.shorten(message, widths, max_line) catch e {
     doubt = "{message.name} can't be confirmed"
     reason = match e {
       Uncheckable(found) => explain(found)
@@ -261,11 +289,11 @@ spec fn were_shortened(messages: [Message], copies: [Shortened], widths: [Int]) 
   }
 }
 
-fn shorten_each(messages: [Message], widths: [Int]) -> List<Shortened> {
+fn shorten_each(messages: [Message], widths: [Int], max_line: Int?) -> List<Shortened> {
   claim if succeeds { were_shortened(messages, result, widths) }
 
   var copies = List<Shortened>()
-  for message in messages { copies.push(shorten_message(message, widths)) }
+  for message in messages { copies.push(shorten_message(message, widths, max_line)) }
 
   copies
 }
@@ -273,8 +301,7 @@ fn shorten_each(messages: [Message], widths: [Int]) -> List<Shortened> {
 fn name_left_blocks(name: Str, blocks: [Left]) {
   for block in blocks {
     reason = block.reason else continue
-    notice = "{name}:{block.line}: a block was left as it is: {reason}"
-    Log.line("smaller-styles: {system.unquoted_line(notice)}")
+    notify("{name}:{block.line}: a block was left as it is: {reason}")
   }
 }
 
@@ -287,8 +314,13 @@ fn run_embedded(options: Options) {
     }
   }
 
-  copies = shorten_each(messages, options.widths)
-  for at, message in messages { name_left_blocks(message.name, copies[at].left) }
+  copies = shorten_each(messages, options.widths, options.max_line)
+  for at, message in messages {
+    name_left_blocks(message.name, copies[at].left)
+    for block in copies[at].done {
+      name_long_line("{message.name}:{block.line}", block.outcome, options.max_line)
+    }
+  }
 
   {
     io.make_folders(options.out.path())
