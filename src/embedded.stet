@@ -23,12 +23,16 @@ pub data Shortened {
 pub data ReadDifferently {}
 
 pub fn shorten(message: Message, widths: [Int], max_line: Int? = none) -> Shortened {
-  claim if succeeds { promises.are_kept_by_copy(message, result, widths) }
+  claim if succeeds { promises.are_kept_by_copy(message, result, widths, max_line) }
+  claim if succeeds {
+    promises.are_kept_by_every_shrink() and promises.are_kept_by_every_break()
+  }
 
   var plain = List<Done>(), left = List<Left>()
   for block in blocks_in(message) {
+    invariant promises.are_kept_by_every_shrink()
     invariant every earlier in plain {
-      is_no_longer(earlier) and is_shrunk(message, earlier, widths)
+      is_no_longer(earlier) and is_shrunk(message, earlier.span, earlier.outcome, widths)
     }
 
     plain.push(shorten_block(block, message, widths) catch Left(why) {
@@ -86,7 +90,11 @@ spec fn is_no_longer(block: Done) -> Bool {
 }
 
 fn shorten_block(block: Node, message: Message, widths: [Int]) -> Done {
-  claim if succeeds { is_no_longer(result) and is_shrunk(message, result, widths) }
+  claim if succeeds {
+    is_no_longer(result) and is_shrunk(message, result.span, result.outcome, widths)
+  }
+
+  claim promises.are_kept_by_every_shrink()
 
   span = text_to_shorten(block, message.html)
   text = span.text_in(message.html)
@@ -111,6 +119,28 @@ fn shorten_block(block: Node, message: Message, widths: [Int]) -> Done {
   Done { line: block.line, span, outcome }
 }
 
+spec fn growth(done: [Done]) -> Int {
+  done.sum(block => block.outcome.text.size - (block.span.end - block.span.start))
+}
+
+spec fn old_growth(done: [Done]) -> Int {
+  done.sum(block => block.outcome.old_size - (block.span.end - block.span.start))
+}
+
+spec fn are_broken_from(
+  plain: [Done],
+  done: [Done],
+  message: Message,
+  widths: [Int],
+  max_line: Int?,
+) -> Bool {
+  every at, block in done {
+    at < plain.size
+      and block.span == plain[at].span
+      and promises.is_broken(message, block, plain[at].outcome, widths, max_line)
+  }
+}
+
 // It's the whole copy that mustn't get too long, so one block's line feeds may use what another
 // saved.
 fn break_blocks(
@@ -120,8 +150,23 @@ fn break_blocks(
   max_line: Int?,
   room: Size,
 ) -> List<Done> {
+  claim if succeeds {
+    result.size == plain.size and are_broken_from(plain, result, message, widths, max_line)
+  }
+
+  claim if succeeds {
+    growth(result) <= growth(plain) + room and old_growth(result) == old_growth(plain)
+  }
+
+  claim if succeeds { promises.are_kept_by_every_break() }
+
   var done = List<Done>(), spare = room
-  for block in plain {
+  for at, block in plain {
+    invariant promises.are_kept_by_every_break()
+    invariant done.size == at and are_broken_from(plain, done, message, widths, max_line)
+    invariant growth(done) + spare == growth(plain[..at]) + room
+    invariant old_growth(done) == old_growth(plain[..at])
+
     text = block.span.text_in(message.html)
     outcome = shrink.break_lines(text, block.outcome, [message], widths, max_line, spare)
     spare -= outcome.text.size - block.outcome.text.size
@@ -133,8 +178,7 @@ fn break_blocks(
 
 fn with_new_texts(html: Str, done: [Done]) -> Text {
   claim result.bytes == spliced(html.bytes, done)
-  claim result.size
-    == html.size + done.sum(block => block.outcome.text.size - (block.span.end - block.span.start))
+  claim result.size == html.size + growth(done)
 
   var text = "", copied: Size = 0
   for at, block in done {

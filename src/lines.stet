@@ -3,6 +3,10 @@ import ./reader
 
 // Lists the offsets at which the sheet needs a line feed. Each is as late as it can be.
 pub fn plan_feeds(sheet: Str, max_line: Int) -> List<Size> {
+  claim if succeeds {
+    every feed in result { is_after_brace(sheet, feed) }
+  }
+
   places = reader.find_ends(sheet).filter(end => is_after_brace(sheet, end))
   var feeds = List<Size>(), line_start = 0, previous = 0
   for at, place in places {
@@ -23,9 +27,34 @@ pub fn plan_feeds(sheet: Str, max_line: Int) -> List<Size> {
 
 fn is_after_brace(sheet: Str, at: Size) -> Bool { 0 < at < sheet.size and sheet[at - 1] == '}' }
 
+// Taking out some line feeds gives the sheet. Each of those follows a `}`, and none is at the end.
+pub spec fn only_adds_feeds(sheet: Str, text: Str) -> Bool {
+  opaque
+  any feeds: [Size] {
+    text.bytes == with_feeds(sheet.bytes, feeds)
+      and every feed in feeds { 0 < feed < sheet.size and sheet[feed - 1] == '}' }
+  }
+}
+
+spec fn with_feeds(sheet: [u8], feeds: [Size]) -> [u8] {
+  last = feeds.last() else return sheet
+  if last > sheet.size { return sheet }
+  with_feeds(sheet[..last], feeds[..feeds.size - 1]) + ['\n'] + sheet[last..]
+}
+
 pub fn add_feeds(sheet: Str, feeds: [Size]) -> Text {
+  claim result.bytes == with_feeds(sheet.bytes, feeds)
+  claim if (every feed in feeds { is_after_brace(sheet, feed) }) { only_adds_feeds(sheet, result) }
+  claim result.size == sheet.size + feeds.size
+
   var text = "", copied: Size = 0
-  for feed in feeds {
+  for at, feed in feeds {
+    invariant copied == if at == 0 { 0 } else { feeds[at - 1] }
+    invariant text.size == copied + at
+    invariant if copied <= sheet.size {
+      text.bytes == with_feeds(sheet.bytes[..copied], feeds[..at])
+    }
+
     text.add(sheet[copied..feed])
     text.push('\n')
     copied = feed
@@ -34,10 +63,34 @@ pub fn add_feeds(sheet: Str, feeds: [Size]) -> Text {
   text + sheet[copied..]
 }
 
+// These bytes are all on one line.
+spec fn is_unbroken(text: [u8], start: Int, end: Int) -> Bool {
+  0 <= start < end <= text.size and every at in start..end { text[at] != '\n' }
+}
+
+pub spec fn lines_fit(text: [u8], max_line: Int) -> Bool {
+  every start in 0..text.size {
+    every end in 0..=text.size {
+      if is_unbroken(text, start, end) { end - start <= max_line }
+    }
+  }
+}
+
 pub fn has_long_line(text: Str, max_line: Int) -> Bool {
+  claim if max_line > 0 { result == not lines_fit(text.bytes, max_line) }
+
   var length = 0
-  for byte in text.bytes {
+  for at, byte in text.bytes {
+    invariant 0 <= length <= at and every before in at - length..at { text[before] != '\n' }
+    invariant length == at or text[at - length - 1] == '\n'
+    invariant every start in 0..at {
+      every end in 0..=at {
+        if is_unbroken(text.bytes, start, end) { end - start <= max_line }
+      }
+    }
+
     length = if byte == '\n' { 0 } else { length + 1 }
+    prove length == 0 or is_unbroken(text.bytes, at + 1 - length, at + 1)
     if length > max_line { return true }
   }
 

@@ -8,7 +8,7 @@ import glue
 import io
 import scan
 import system
-import ./embedded { Left, ReadDifferently, Shortened }
+import ./embedded { Done, Left, ReadDifferently, Shortened }
 import ./folder { Clash }
 import ./lines
 import ./promises
@@ -23,33 +23,48 @@ claim before io.save(_, bytes, _) {
   }
 }
 
-// It's what `shrink` made of the sheet, the messages and the widths on the command line.
+// It's what `shorten_sheet` made of the sheet, the messages and the options on the command line.
 claim before io.save(_, bytes, _) {
   any cli.read<Options>(_, _, _, _, _) returned options {
-    options.embedded or any shrink.shrink(original, messages, widths) returned outcome {
+    options.embedded or any shorten_sheet(original, messages, widths, max_line) returned outcome {
       outcome.text.bytes == bytes
         and was_read(options.files[0], original)
         and were_read(options.files[1..], messages)
         and widths == options.widths
+        and max_line == options.max_line
     }
   }
 }
 
-// Whatever `shrink` has made, of a sheet or of a block, keeps the promises.
+// That's what `shrink` made of them, apart from any added line feeds, and it keeps all the
+// promises.
 claim before io.save(_, _, _) {
-  every shrink.shrink(original, messages, widths) returned outcome {
-    promises.are_kept(original, outcome.text, messages, widths)
+  every shorten_sheet(original, messages, widths, max_line) returned outcome {
+    is_made_from(outcome.text, original, messages, widths, max_line)
+      and promises.are_kept(original, outcome.text, messages, widths)
   }
 }
+
+// Whatever `shrink` has made, of a sheet or of a block, keeps the promises. So does whatever
+// `break_lines` has made of that, by adding only line feeds.
+claim before io.save(_, _, _) { promises.are_kept_by_every_shrink() }
+claim before io.save(_, _, _) { promises.are_kept_by_every_break() }
 
 // The old module agrees about the sheet's untouchable rules.
 claim before io.save(_, bytes, _) {
   any cli.read<Options>(_, _, _, _, _) returned options {
-    options.embedded or any shrink.shrink(original, _, _) returned outcome {
+    options.embedded or any shorten_sheet(original, _, _, _) returned outcome {
       outcome.text.bytes == bytes
         and was_read(options.files[0], original)
         and promises.lists_same_untouchables(original, outcome.text)
     }
+  }
+}
+
+// A sheet with a line over --max-line isn't written until that has been said.
+claim before io.save(_, bytes, _) {
+  any cli.read<Options>(_, _, _, _, _) returned options {
+    options.embedded or fits_or_was_named(bytes, options.max_line)
   }
 }
 
@@ -68,7 +83,7 @@ claim before io.save(path, bytes, _) {
     if options.embedded {
       any file in options.files {
         path == folder.place_for(file, options.out)
-          and is_copy_of(file, bytes, options.widths)
+          and is_copy_of(file, bytes, options.widths, options.max_line)
           and folder.is_safe(path, options.files)
       }
     }
@@ -86,7 +101,7 @@ claim before io.make_folders(path, _) {
   any cli.read<Options>(_, _, _, _, _) returned options {
     options.embedded
       and path == options.out.path()
-      and every file in options.files { is_confirmed(file, options.widths) }
+      and every file in options.files { is_confirmed(file, options.widths, options.max_line) }
   }
 }
 
@@ -115,16 +130,48 @@ spec fn is_apart(file: cli.File, out: Path) -> Bool {
   io.is_same_file(file.path(), out) returned false
 }
 
-// `shorten` claims that whatever it returns keeps a copy's promises.
-spec fn is_copy_of(file: cli.File, bytes: [u8], widths: [Int]) -> Bool {
-  any embedded.shorten(message, asked, _) returned shorter {
-    was_read(file, message.html) and asked == widths and shorter.html.bytes == bytes
+spec fn is_made_from(
+  text: Str,
+  original: Str,
+  messages: [Message],
+  widths: [Int],
+  max_line: Int?,
+) -> Bool {
+  any shrink.shrink(given, given_messages, asked) returned plain {
+    given == original
+      and given_messages == messages
+      and asked == widths
+      and promises.is_broken_from(plain.text, text, original, messages, widths, max_line)
   }
 }
 
-spec fn is_confirmed(file: cli.File, widths: [Int]) -> Bool {
-  any embedded.shorten(message, asked, _) returned _ {
-    was_read(file, message.html) and asked == widths
+spec fn fits_or_was_named(text: [u8], max_line: Int?) -> Bool {
+  if max_line is some(limit) {
+    lines.lines_fit(text, limit) or any name_long_line(_, outcome, named) returned _ {
+      outcome.text.bytes == text and named == limit
+    }
+  }
+}
+
+spec fn were_measured(done: [Done], max_line: Int?) -> Bool {
+  every block in done { fits_or_was_named(block.outcome.text.bytes, max_line) }
+}
+
+// `shorten` claims that whatever it returns keeps a copy's promises. Each of its done blocks that
+// has a line over the limit has been named.
+spec fn is_copy_of(file: cli.File, bytes: [u8], widths: [Int], max_line: Int?) -> Bool {
+  any embedded.shorten(message, asked, limit) returned shorter {
+    was_read(file, message.html)
+      and asked == widths
+      and limit == max_line
+      and shorter.html.bytes == bytes
+      and were_measured(shorter.done, max_line)
+  }
+}
+
+spec fn is_confirmed(file: cli.File, widths: [Int], max_line: Int?) -> Bool {
+  any embedded.shorten(message, asked, limit) returned _ {
+    was_read(file, message.html) and asked == widths and limit == max_line
   }
 }
 
@@ -215,9 +262,17 @@ fn describe(found: Difference) -> Text {
 
 fn notify(notice: Str) { Log.line("smaller-styles: {system.unquoted_line(notice)}") }
 
-fn name_long_line(place: Str, outcome: Outcome, max_line: Int?) {
-  limit = max_line else return
-  if not lines.has_long_line(outcome.text, limit) { return }
+fn check_lines(place: Str, outcome: Outcome, max_line: MaxLine?) {
+  claim fits_or_was_named(outcome.text.bytes, max_line)
+
+  if max_line is some(limit) and lines.has_long_line(outcome.text, limit) {
+    name_long_line(place, outcome, limit)
+  }
+}
+
+fn name_long_line(place: Str, outcome: Outcome, limit: Int) {
+  claim Log.line called
+
   unit = if limit == 1 { "byte" } else { "bytes" }
   reason = if outcome.lacks_room {
     ", and more line feeds would make the output too large"
@@ -229,6 +284,16 @@ fn name_long_line(place: Str, outcome: Outcome, max_line: Int?) {
 }
 
 fn shorten_sheet(original: Str, messages: [Message], widths: [Int], max_line: Int?) -> Outcome {
+  claim if succeeds {
+    is_made_from(result.text, original, messages, widths, max_line)
+      and promises.are_kept(original, result.text, messages, widths)
+      and promises.lists_same_untouchables(original, result.text)
+  }
+
+  claim if succeeds {
+    promises.are_kept_by_every_shrink() and promises.are_kept_by_every_break()
+  }
+
   plain = shrink.shrink(original, messages, widths)
   shrink.break_lines(original, plain, messages, widths, max_line, plain.old_size - plain.text.size)
 }
@@ -250,7 +315,7 @@ fn run_with_sheet(options: Options) {
     }
   }
 
-  name_long_line(options.out.text(), outcome, options.max_line)
+  check_lines(options.out.text(), outcome, options.max_line)
 
   {
     io.save(options.out.path(), outcome.text)
@@ -281,19 +346,31 @@ fn read_each(files: [cli.File]) -> List<Message> {
   files.map(file => Message { name: file.text(), html: read_text(file) })
 }
 
-spec fn were_shortened(messages: [Message], copies: [Shortened], widths: [Int]) -> Bool {
+spec fn were_shortened(
+  messages: [Message],
+  copies: [Shortened],
+  widths: [Int],
+  max_line: Int?,
+) -> Bool {
   copies.size == messages.size and every at, message in messages {
-    any embedded.shorten(given, asked, _) returned shorter {
-      given == message and asked == widths and shorter.html == copies[at].html
+    any embedded.shorten(given, asked, limit) returned shorter {
+      given == message and asked == widths and limit == max_line and shorter == copies[at]
     }
   }
 }
 
 fn shorten_each(messages: [Message], widths: [Int], max_line: Int?) -> List<Shortened> {
-  claim if succeeds { were_shortened(messages, result, widths) }
+  claim if succeeds { were_shortened(messages, result, widths, max_line) }
+  claim if succeeds {
+    promises.are_kept_by_every_shrink() and promises.are_kept_by_every_break()
+  }
 
   var copies = List<Shortened>()
-  for message in messages { copies.push(shorten_message(message, widths, max_line)) }
+  for message in messages {
+    invariant promises.are_kept_by_every_shrink() and promises.are_kept_by_every_break()
+
+    copies.push(shorten_message(message, widths, max_line))
+  }
 
   copies
 }
@@ -302,6 +379,16 @@ fn name_left_blocks(name: Str, blocks: [Left]) {
   for block in blocks {
     reason = block.reason else continue
     notify("{name}:{block.line}: a block was left as it is: {reason}")
+  }
+}
+
+fn name_blocks(messages: [Message], copies: [Shortened], max_line: MaxLine?) {
+  claim every shorter in copies { were_measured(shorter.done, max_line) }
+
+  for at, shorter in copies {
+    name = messages[at].name
+    name_left_blocks(name, shorter.left)
+    for block in shorter.done { check_lines("{name}:{block.line}", block.outcome, max_line) }
   }
 }
 
@@ -315,12 +402,7 @@ fn run_embedded(options: Options) {
   }
 
   copies = shorten_each(messages, options.widths, options.max_line)
-  for at, message in messages {
-    name_left_blocks(message.name, copies[at].left)
-    for block in copies[at].done {
-      name_long_line("{message.name}:{block.line}", block.outcome, options.max_line)
-    }
-  }
+  name_blocks(messages, copies, options.max_line)
 
   {
     io.make_folders(options.out.path())

@@ -2,17 +2,21 @@
 // see into Python, so they're in terms of what the old module was asked, and what it answered.
 import ./cascade { Target }
 import ./embedded { Done, Shortened }
-import ./old_module { Element, OldModule }
+import ./lines
+import ./old_module { Element, OldModule, Span }
 import ./outside
 import ./requirements { has_selectors_among, read_back, untouchables }
 import ./sheet { Rule }
-import ./shrink { Message, View, views_of }
+import ./shrink { Message, Outcome, View, views_of }
 
 pub spec fn are_kept(original: Str, text: Str, messages: [Message], widths: [Int]) -> Bool {
+  keeps_styles(original, text, messages, widths) and is_no_longer_than_merged(original, text)
+}
+
+pub spec fn keeps_styles(original: Str, text: Str, messages: [Message], widths: [Int]) -> Bool {
   read_back(original) is some(before)
     and read_back(text) is some(after)
     and untouchables(after) == untouchables(before)
-    and is_no_longer_than_merged(original, text)
     and every view in views_of(messages) {
       keeps_settings(before, after, view, widths)
         and every width in widths { resolves_alike(original, text, view, width) }
@@ -68,16 +72,62 @@ pub spec fn lists_same_untouchables(original: Str, text: Str) -> Bool {
   }
 }
 
+// With no limit, the text is the plain one. With one, it may have gained line feeds and nothing
+// else, and then it still keeps a sheet's promises, apart from the one about size.
+pub spec fn is_broken_from(
+  plain: Str,
+  text: Str,
+  original: Str,
+  messages: [Message],
+  widths: [Int],
+  max_line: Int?,
+) -> Bool {
+  text == plain
+    or (max_line is not none
+      and lines.only_adds_feeds(plain, text)
+      and keeps_styles(original, text, messages, widths)
+      and lists_same_untouchables(original, text))
+}
+
+// These two say `not any`, since a function's claim would take `every` to put the calls in order.
+pub spec fn are_kept_by_every_shrink() -> Bool {
+  not any shrink.shrink(original, messages, widths) returned outcome {
+    not are_kept(original, outcome.text, messages, widths)
+  }
+}
+
+pub spec fn are_kept_by_every_break() -> Bool {
+  not any shrink.break_lines(original, plain, messages, widths, max_line, _) returned outcome {
+    not is_broken_from(plain.text, outcome.text, original, messages, widths, max_line)
+  }
+}
+
+pub spec fn has_same_figures(plain: Outcome, outcome: Outcome) -> Bool {
+  outcome.old_size == plain.old_size
+    and outcome.element_count == plain.element_count
+    and outcome.untouchable_count == plain.untouchable_count
+}
+
 // The copy differs from its message only inside the blocks that are done, and is no longer than the
 // message or the old module's version. Each of those blocks keeps a sheet's promises by itself.
-pub spec fn are_kept_by_copy(message: Message, shorter: Shortened, widths: [Int]) -> Bool {
+pub spec fn are_kept_by_copy(
+  message: Message,
+  shorter: Shortened,
+  widths: [Int],
+  max_line: Int?,
+) -> Bool {
   shorter.html.bytes == spliced(message.html.bytes, shorter.done)
     and shorter.html.size <= message.html.size
     and shorter.html.size <= shorter.old_size
     and shorter.old_size
       == message.html.size
         + shorter.done.sum(block => block.outcome.old_size - (block.span.end - block.span.start))
-    and every block in shorter.done { is_shrunk(message, block, widths) }
+    and every block in shorter.done {
+      any shrink.shrink(_, _, _) returned plain {
+        is_shrunk(message, block.span, plain, widths)
+          and is_broken(message, block, plain, widths, max_line)
+      }
+    }
 }
 
 // The message with each block's new text in place of its old one.
@@ -91,13 +141,32 @@ pub spec fn spliced(html: [u8], done: [Done]) -> [u8] {
 
 // Its new text is what the first form makes of its old one, for this message alone. `shrink` claims
 // that whatever it returns keeps a sheet's promises.
-pub spec fn is_shrunk(message: Message, block: Done, widths: [Int]) -> Bool {
+pub spec fn is_shrunk(message: Message, span: Span, plain: Outcome, widths: [Int]) -> Bool {
   any shrink.shrink(original, messages, asked) returned outcome {
-    outcome == block.outcome
-      and messages.size == 1
-      and messages[0] == message
-      and asked == widths
-      and block.span.end <= message.html.size
-      and original.bytes == message.html.bytes[block.span.start..block.span.end]
+    outcome == plain and is_block(original, messages, message, span) and asked == widths
   }
+}
+
+// `break_lines` claims that whatever it returns has only gained line feeds, and is confirmed again.
+pub spec fn is_broken(
+  message: Message,
+  block: Done,
+  plain: Outcome,
+  widths: [Int],
+  max_line: Int?,
+) -> Bool {
+  any shrink.break_lines(original, given, messages, asked, limit, _) returned outcome {
+    outcome == block.outcome
+      and given == plain
+      and is_block(original, messages, message, block.span)
+      and asked == widths
+      and limit == max_line
+  }
+}
+
+spec fn is_block(original: Str, messages: [Message], message: Message, span: Span) -> Bool {
+  messages.size == 1
+    and messages[0] == message
+    and span.end <= message.html.size
+    and original.bytes == message.html.bytes[span.start..span.end]
 }

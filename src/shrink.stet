@@ -77,6 +77,16 @@ pub fn break_lines(
   max_line: Int?,
   room: Size,
 ) -> Outcome {
+  claim if succeeds {
+    promises.is_broken_from(plain.text, result.text, original, messages, widths, max_line)
+      and promises.has_same_figures(plain, result)
+      and plain.text.size <= result.text.size <= plain.text.size + room
+  }
+
+  claim if succeeds and result.text != plain.text {
+    any Requirements.check(_, checked) returned _ { checked == result.text }
+  }
+
   limit = max_line else return plain
   needed = lines.plan_feeds(plain.text, limit) catch _ { fail Fault.unreadable }
   feeds = needed.first_items(room)
@@ -99,6 +109,9 @@ pub fn break_lines(
     old_size,
   })
 
+  prove lines.only_adds_feeds(plain.text, text)
+  prove promises.keeps_styles(original, text, messages, widths)
+  prove promises.lists_same_untouchables(original, text)
   Outcome { ..plain, text, lacks_room }
 }
 
