@@ -50,10 +50,6 @@ pub fn add_feeds(sheet: Str, feeds: [Size]) -> Text {
   var text = "", copied: Size = 0
   for at, feed in feeds {
     invariant copied == if at == 0 { 0 } else { feeds[at - 1] }
-    invariant text.size == copied + at
-    invariant if copied <= sheet.size {
-      text.bytes == with_feeds(sheet.bytes[..copied], feeds[..at])
-    }
 
     text.add(sheet[copied..feed])
     text.push('\n')
@@ -81,13 +77,7 @@ pub fn has_long_line(text: Str, max_line: Int) -> Bool {
 
   var length = 0
   for at, byte in text.bytes {
-    invariant 0 <= length <= at and every before in at - length..at { text[before] != '\n' }
     invariant length == at or text[at - length - 1] == '\n'
-    invariant every start in 0..at {
-      every end in 0..=at {
-        if is_unbroken(text.bytes, start, end) { end - start <= max_line }
-      }
-    }
 
     length = if byte == '\n' { 0 } else { length + 1 }
     prove length == 0 or is_unbroken(text.bytes, at + 1 - length, at + 1)

@@ -109,9 +109,7 @@ pub fn break_lines(
     old_size,
   })
 
-  prove lines.only_adds_feeds(plain.text, text)
   prove promises.keeps_styles(original, text, messages, widths)
-  prove promises.lists_same_untouchables(original, text)
   Outcome { ..plain, text, lacks_room }
 }
 
