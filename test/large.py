@@ -72,3 +72,26 @@ with open("out/own.html") as file:
 assert rest == files["0.html"]
 assert len(block) < old
 assert re.findall(r"/\* keep \*/[^}]*}", block) == marked
+
+
+def run_with_limit(*arguments):
+    command = [os.environ["PROGRAM"], *arguments, "-w", "320", "-w", "600", "-w", "1024", "--max-line", "998"]
+    return subprocess.run(command, check=True, stderr=subprocess.PIPE, text=True).stderr
+
+
+def expect_mailable(text, plain, notices):
+    """With a few thousand rules, one rule's selectors can be too long for a line by themselves."""
+    long_lines = [line for line in text.split("\n") if len(line) > 998]
+    assert all(line.count("}") == 1 for line in long_lines)
+    assert notices.count("longer than 998") == bool(long_lines)
+    assert text.replace("}\n", "}") == plain
+
+
+# Both again, with lines that are short enough to mail.
+notices = run_with_limit(*files, "-o", "out.css")
+with open("out.css") as file:
+    expect_mailable(file.read(), shorter, notices)
+
+notices = run_with_limit("--embedded", "own.html", "-o", "out")
+with open("out/own.html") as file:
+    expect_mailable(file.read().removeprefix("<style>").removesuffix(f"</style>{rest}"), block, notices)
