@@ -66,6 +66,28 @@ Nothing is written until every message is confirmed, and no copy is left half wr
 Each block is checked against the whole message. With 4,500 elements and a few of Outlook's
 conditions, one block takes about 2 seconds, 10 take 4, and 50 take 9.
 
+## Keeping lines short enough to mail
+A mail server may break a line of over 998 bytes anywhere, even inside a name. In either form,
+`--max-line 998` adds line feeds to the sheet, or to each block that's done, and changes nothing else.
+One only goes after the `}` that ends a rule or an `@media` block, and only where the line would
+otherwise pass the limit before the next such place. In a block, only its own text counts, so allow
+for what shares a line with its `<style>` tags. The report's new sizes include the line feeds.
+
+If a line is still too long, the run goes on, and standard error names the sheet, or the message and
+the block's line, once:
+
+    smaller-styles: m.html:8: a line is longer than 998 bytes
+
+That happens for two reasons:
+- One rule is too long by itself. An untouchable at-rule, such as a block for dark mode, counts as one
+  rule, since its text can't change.
+- There's no room. The output is never longer than the old module's, nor a copy than its message, so
+  line feeds stop once they've used up what was saved. A message's blocks share that, in order. The
+  notice then ends with `and more line feeds would make the output too large`. So shorten your original,
+  since an earlier run's output may have nothing left to save.
+
+A text with line feeds is checked a second time, which makes a run up to half as long again.
+
 ## The style language
 It's a subset of CSS in which later rules win, however specific their selectors are.
 - Selectors have tags, `*`, `.classes` and `#ids`, joined by a space or `>`.
@@ -92,11 +114,14 @@ With `--embedded`, it's proved that the folder isn't made, and no copy is writte
 every message:
 - Its copy is the message with a new text in each block that's done, and no other change.
 - Each new text meets the whole list above by itself, for the block's old text, that message and
-  the widths on the command line.
+  the widths on the command line. Only for the limit on its bytes, its added line feeds are left out.
 - The copy is no longer than the message, or than the message with the old module's output in those
   blocks.
 
 **Also proved:**
+- With `--max-line`, the sheet or a done block is the text that the search found, with only line feeds
+  added, each after a `}` and none at the end. If it has a line over the limit, a notice is printed
+  before it's saved.
 - Our own check passes a sheet just if it's no longer than the old module's, reads back, has no new
   selector, keeps the untouchable rules, and gives each element the same settings from the rules in
   the language, and if no setting has moved past an untouchable at-rule, or past a rule with a
@@ -120,6 +145,9 @@ word.
   real browser or mail client.
 - Finding a message's blocks, which is tested on drawn messages, and choosing those to leave, which is
   tested on examples.
+- Choosing where line feeds go, so that lines are short wherever they can be and none is added without
+  need. That's tested on examples, and on drawn sheets against a plain model.
+- That the search finds the same text with and without `--max-line`, which it's never given.
 - That a copy has the same elements as its message in every reading. Every run compares them, but that
   comparison is only tested on examples.
 - That a client may drop any blocks. It follows from each block keeping its settings by itself, and is
@@ -141,6 +169,7 @@ word.
   the check, and src/outside.stet proves that it covers the rules outside the language.
 - src/embedded.stet takes those steps for each of a message's blocks, and src/folder.stet finds a safe
   place for each copy. src/report.stet words the report.
+- src/lines.stet places the line feeds for `--max-line`.
 - src/search.stet picks among the changes that src/groups.stet and src/runs.stet plan.
   src/draft.stet says where a rule can stand.
 - src/outlook.stet and src/conditions.stet find the ways that Outlook reads a message.
