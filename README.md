@@ -98,53 +98,58 @@ It's a subset of CSS in which later rules win, however specific their selectors 
   `.a{}@import url(x.css);`, the sheet is refused.
 
 ## What's proved, and what's tested
-**Checked on every run.** The search isn't proved, so its answer is checked. It's proved that a sheet
-is only written if all of this holds for the sheet, the messages and the widths on the command line:
-- It has no more bytes than the old module returned for that sheet.
-- Its untouchable rules have the same text and order as the original's, both as we find them and as
-  the old module does.
-- Every element that's found in every message has the same last value for every property, at every
-  listed width, in standards mode and in quirks mode. That includes each reading that's found for a
-  message with Outlook's conditions.
-- That's so whichever of the rules outside the style language apply to the element, and whatever an
-  at-rule, such as a block for dark mode, sets on it.
-- The old module resolved both sheets for each of those messages and widths, and its styles agree.
+The proofs are about the elements that the program finds in your messages, as they're written. Finding
+them is only tested, and no check on a run would notice one that's missed. Nothing is proved about what
+a template engine, such as Jinja, makes of a message or a sheet.
+
+**Checked on every run.** The search for a shorter sheet isn't proved, so its answer is checked. It's
+proved that the new sheet is only written if all of this holds:
+- It has no more bytes than the old module's output for your sheet.
+- Its untouchable rules have the same text and order as yours, both as we find them and as the old
+  module does.
+- Every element ends up with the same value for every property, where later rules win. That's at every
+  width that you list, in standards mode and in quirks mode, and in each of Outlook's readings.
+- That's still so if any rules outside the style language, such as `a:hover` or a block for dark mode,
+  apply to the element.
+- The old module also gives the same styles for both sheets, in each of those messages and widths.
 
 With `--embedded`, it's proved that the folder isn't made, and no copy is written, until this holds for
 every message:
 - Its copy is the message with a new text in each block that's done, and no other change.
-- Each new text meets the whole list above by itself, for the block's old text, that message and
-  the widths on the command line. Only for the limit on its bytes, its added line feeds are left out.
+- Each new text meets the list above, as if its block were the message's only sheet. The exception is
+  that line feeds from `--max-line` may make one block longer than the old module's output for it.
 - The copy is no longer than the message, or than the message with the old module's output in those
   blocks.
 
 **Also proved:**
-- With `--max-line`, the sheet or a done block is the text that the search found, with only line feeds
-  added, each after a `}` and none at the end. If it has a line over the limit, a notice is printed
-  before it's saved.
-- Our own check passes a sheet just if it's no longer than the old module's, reads back, has no new
-  selector, keeps the untouchable rules, and gives each element the same settings from the rules in
-  the language, and if no setting has moved past an untouchable at-rule, or past a rule with a
-  selector outside the language that could override it. Which different properties override each
-  other, as `margin` and `margin-top` do, is only tested.
+- `--max-line` only adds line feeds to the shortened text, each after a `}` and none at the end. That
+  it adds enough of them, and only between rules, is only tested.
+- If the sheet or a done block still has a line over the limit, a notice goes to standard error before
+  it's saved. That each such block gets its own notice, with the right line, is only tested. The rest of
+  a message isn't measured, and nor is a block that's left.
+- Our own check refuses a new sheet for these reasons, and no others:
+  - It's too long, can't be read back, or has a new selector.
+  - It changes an untouchable rule, or an element's settings.
+  - It moves a setting past an untouchable at-rule, or past a rule with a selector outside the language
+    that could override it. Which properties override each other, as `margin` and `margin-top` do, is
+    only tested.
 - The only file written is `--out`, or with `--embedded` each message's copy in its place there, and
   only after the system has said that it's none of the inputs. A link that's changed during the run
   isn't covered. Naming a copy's place, and refusing two messages with one name, are only tested.
 - The report is only printed, and the exit code is only 0, once the sheet or every copy is saved
-  (`--help` aside). With 1 or 2 nothing is written, and with 1, 2 or 3 a message is printed.
+  (`--help` aside). With exit code 1 or 2 nothing is written, and with 1, 2 or 3 an error is printed.
 
 **Only tested.** The proofs take the sheet's reader, Outlook's reading and all of the Python at their
-word.
+word. A "drawn" input is one that a test makes up at random.
 - Reading a sheet, and finding its marks, the rules that are outside the language and an `@import`
   that would come to life. That's tested on examples, and on drawn sheets whose rules are known.
 - Finding a message's elements and the selectors that pick them, in either mode, and refusing a
-  message that can't be checked. The search and both comparisons share that reader, so no check on a
-  run would notice its mistakes. It's tested on drawn messages whose trees are known, with tags left
+  message that can't be checked. That's tested on drawn messages whose trees are known, with tags left
   out, forgotten or stray, and on broken markup against Stet's own tokenizer. Overlapping tags, and
   content that's out of place in a table, have only fixed examples. It hasn't been compared with a
   real browser or mail client.
-- Finding a message's blocks, which is tested on drawn messages, and choosing those to leave, which is
-  tested on examples.
+- Finding a message's blocks, which is tested on drawn messages. Choosing those to leave, such as one
+  with `data-keep` or one that would gain a `{#`, is tested on examples.
 - Choosing where line feeds go, so that lines are short wherever they can be and none is added without
   need. That's tested on examples, and on drawn sheets against a plain model.
 - That the search finds the same text with and without `--max-line`, which it's never given.
@@ -154,6 +159,7 @@ word.
   tested on drawn messages, with every choice of their blocks.
 - That no copy is left half written, on a simulated disk that fails, fills up or loses power.
 - Finding each way that Outlook reads a message. That's tested on drawn conditions, and not in Outlook.
+  REVIEWS.md has messages that it gets wrong.
 - The whole command, on drawn sheets and messages, against styles worked out from the drawn trees.
 - That a selector in the language which picks nothing in the messages, such as a hook for one mail
   client, is treated as if it might pick anything. No check on a run would notice.
