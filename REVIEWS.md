@@ -75,3 +75,68 @@ the last gives a warning.
 4. **`--max-line` may add no line feed at all** (NOTES.md's first question). 200 rules such as
    `.c7{top:7px}`, each on its own line and with its own value, become one line of 2,980 bytes under
    `--max-line 998`. The original could be mailed and the output can't, though three line feeds would do.
+
+## 2027-01-09, a second look, at 01b519a
+The code hasn't changed since the review above, so its bugs stand. This one looked elsewhere.
+
+**Tried,** through the built program unless it says otherwise:
+- 10,000 drawn blocks, against a separate model that knows specificity, `!important`, shorthands, fallback
+  values, hooks, `:hover`, dark mode and unlisted widths. No element's settings changed.
+- 30,000 drawn blocks with stray escapes, comments and control characters. Nothing panicked. The only ones that
+  weren't confirmed had a mark spelled with a Kelvin sign or U+001C.
+- The HTML reader alone, on 400,000 drawn runs of tags, for a crash or a broken tree, and on 40 trees by hand.
+- About 50 choices of paths, such as `-o new/..`, a dangling link and a 255-byte name. No input was overwritten.
+- One message inside another, a part of a message, a saved `.eml`, old hacks, and 18 large shapes.
+
+There was still no browser or Outlook here, so what a client would show was worked out by hand.
+
+### Bug
+**4. Putting a sheet's rules under a wrapper's class turns seconds into minutes.** That's what nesting in Sass
+writes. This makes a 28 KB sheet and 20 messages of 22 KB. Run `s.css m*.html -w 320 -w 600 -o out.css`:
+
+    scope = ".mail "
+    open("s.css", "w").write("".join(f"{scope}.c{i} {{ color: #{i % 7}00 }}\n" for i in range(1000)))
+    for m in range(20):
+        open(f"m{m}.html", "w").write(
+            "<!--[if mso]><br><![endif]--><table class=mail>"
+            + "".join(f"<tr><td><p class=c{i}><a>x</a></p></td></tr>\n" for i in range(m, m + 500))
+            + "</table>")
+
+- Right: about the 14 s that it takes with `scope = ""`, where each rule picks just the same elements. README.md
+  gives 3 s for a 160 KB sheet with 15,000 elements, and doesn't warn of this.
+- Seen: 275 s, and 498 s with `scope = ".mail td "`. The three ran side by side, on four cores.
+- With `--embedded`, and that sheet as the block of one of those messages, it's 10 s against 1.3 s.
+
+### For the owner to decide
+Each of these follows README.md or NOTES.md, and could still hurt. All exit with 0, and only the last warns.
+
+5. **A message that's only a table's row isn't checked, and can change color.** HTML ignores a `<tr>` or `<td>`
+   outside a table, so a part that a template includes loses its cells. Take bug 1's sheet, and both of these:
+
+       <table><tr><td class="a">1</td><td class="b c">2</td></tr></table>
+       <tr><td class="a b">3</td></tr>
+
+   It writes `.b{color:blue}.a,.c{color:red}`, and says "the same for 5 elements in 2 messages". Once the row is
+   in a table, cell 3 goes from blue to red. Should such a message be refused?
+6. **`--max-line 998` can make a line over 998, and say nothing,** since the `<style>` tag doesn't count and the
+   line feed after it is dropped. Put `<style type="text/css">` on its own line, then `.cN { top: Mpx }` on a line
+   for each N from 0 to 199, where M is N modulo 100, and give the message a `<p>` of each class. Its lines are
+   all under 30 bytes, and the copy's first has 1,003. Should the tags count?
+7. **`--embedded` damages a saved `.eml` in quoted-printable.** A line break that the encoding added becomes a
+   space, so `color:=`, a line feed and ` #336699` become `color:= #336699`, and the color is lost. Should a file
+   that starts with mail headers be refused?
+8. **Some settings that override each other trade places, and a hack stops working.** Each message has
+   `<p class=a>` and `<p class=b>`:
+   - `.a{height:auto;_height:1px;top:0}.b{_height:1px;top:0}` becomes `.a,.b{_height:1px;top:0}.a{height:auto}`,
+     so for IE 6, `.a` goes from `1px` to `auto`. `*zoom: 1` is refused, but `_height` isn't.
+   - `.b{break-inside:auto}.a{-webkit-column-break-inside:avoid}.a{break-inside:auto}` has its last two settings
+     swapped. WebKit takes those for one property, so `.a` goes from `auto` to `avoid`.
+   - `html>/**/body .a`, which hides a rule from IE 7, becomes `html>body .a`, which doesn't.
+9. **A mark that's nearly right protects nothing.** `/* keep: for Outlook */`, `/*! keep */` and `/** keep **/`
+   are dropped, and their rules regrouped. A `/* keep */` after a rule, on the same line, marks the next line's
+   rule, and the report still says "1 rule kept". Should those be named?
+10. **An at-rule that clients ignore can come to life.** `@-ms-viewport{width:device-width} .a{} @import url(x.css);`
+    loses its empty rule, which was all that stopped the import in a client that doesn't know `@-ms-viewport`. And
+    `/* x */ @charset "iso-8859-1";` moves to the sheet's first byte, where it starts to count.
+11. **Regrouping can make a rule that's too long to mail.** In a block, 200 rules such as
+    `.c7 { color: red; top: 0 }` become one of over 1,100 bytes, which `--max-line 998` can name but not break.
