@@ -625,6 +625,66 @@ test "a block that would start a Jinja comment is left and named" {
     """
 }
 
+test "a block whose only \{# is in a comment is left and named" {
+  html = """
+    <style>.a \{ color: red }</style>
+    <style>/* \{# brand #} */ @media (max-width: 600px) \{ #top \{ top: 0 } }</style>
+    <p id="top" class="a">Hi \{\{ name }} \{# note #}</p>
+
+    """
+  given("m.html", html)
+  expect run_with("--embedded m.html -w 600 -o out") == 0
+  expect saved("out/m.html") == html.replace(`.a { color: red }`, `.a{color:red}`)
+  expect logged() == [`smaller-styles: m.html:2: a block was left as it is: its text has {#`]
+  expect Stdout.out == """
+    m.html: 163 -> 159 bytes (blocks: 1 done, 1 left)
+    Original:    163 bytes
+    Old module:  159 bytes
+    New total:   159 bytes
+    Untouchable: 0 rules kept
+    Styles:      the same for 3 elements in 1 message, at 600px
+
+    """
+}
+
+test "so is one with a rule that the template switches off, and one that would gain a \{%" {
+  html = """
+    <style>/* \{# */ .a \{ color: red } /* #} */</style>
+    <style>@media all \{ %a \{ top: 0 } }</style>
+    <p class="a">1</p>
+
+    """
+  given("m.html", html)
+  expect run_with("--embedded m.html -w 600 -o out") == 0
+  expect saved("out/m.html") == html
+  expect logged() == [
+    `smaller-styles: m.html:1: a block was left as it is: its text has {#`,
+    `smaller-styles: m.html:2: a block was left as it is: its new text would have {%`,
+  ]
+  expect Stdout.out.starts_with("m.html: 114 -> 114 bytes (blocks: 0 done, 2 left)\n")
+}
+
+test "a sheet with a template tag in its old or new text is written all the same, and named once" {
+  (sheet, shorter, found) = each(
+    (
+      `@media (max-width: 600px) { #top { top: 0 } }`,
+      `@media (max-width:600px){#top{top:0}}`,
+      `new text has {#`,
+    ),
+    (`@media all { %a { top: 0 } }`, `@media all{%a { top: 0 }}`, `new text has {%`),
+    (
+      `.a { top: 0 } /* {% if x %} */ .b { top: 0 } /* {% endif %} */`,
+      `.a,.b{top:0}`,
+      `text has {%`,
+    ),
+    (`/* {# a #} */ p { content: "{{b}}" }`, `p{content:"{{b}}"}`, `text has {{`),
+  )
+  expect run_on(sheet, `<p id="top">1</p>`) == 0
+  expect saved("out.css") == shorter and Stdout.out.contains("New sheet:   {shorter.size} bytes")
+  expect logged()
+    == ["smaller-styles: s.css: its {found}, which a template engine would take for a tag"]
+}
+
 const three_rules = `<style>.a{color:red}.b{color:blue}.c{color:red}</style>`
 
 test "each message is shortened for its own elements, and replaces only its earlier copy" {
