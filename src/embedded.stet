@@ -25,6 +25,10 @@ pub data ReadDifferently {}
 pub fn shorten(message: Message, widths: [Int], max_line: Int? = none) -> Shortened {
   claim if succeeds { promises.are_kept_by_copy(message, result, widths, max_line) }
   claim if succeeds {
+    every block in result.done { promises.is_free_of_tags(message, block) }
+  }
+
+  claim if succeeds {
     promises.are_kept_by_every_shrink() and promises.are_kept_by_every_break()
   }
 

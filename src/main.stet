@@ -15,6 +15,7 @@ import ./promises
 import ./report
 import ./requirements { Fault, Requirements }
 import ./shrink { Difference, Message, Outcome, Uncheckable }
+import ./templates
 
 // With a sheet, the only thing that's ever written is a text that has passed the check.
 claim before io.save(_, bytes, _) {
@@ -65,6 +66,17 @@ claim before io.save(_, bytes, _) {
 claim before io.save(_, bytes, _) {
   any cli.read<Options>(_, _, _, _, _) returned options {
     options.embedded or fits_or_was_named(bytes, options.max_line)
+  }
+}
+
+// Nor is one with a template tag in its old or its new text.
+claim before io.save(_, _, _) {
+  any cli.read<Options>(_, _, _, _, _) returned options {
+    options.embedded or every shorten_sheet(original, _, _, _) returned outcome {
+      if templates.has_tag(original.bytes) or templates.has_tag(outcome.text.bytes) {
+        Log.line called
+      }
+    }
   }
 }
 

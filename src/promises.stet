@@ -8,6 +8,7 @@ import ./outside
 import ./requirements { has_selectors_among, read_back, untouchables }
 import ./sheet { Rule }
 import ./shrink { Message, Outcome, View, views_of }
+import ./templates
 
 pub spec fn are_kept(original: Str, text: Str, messages: [Message], widths: [Int]) -> Bool {
   keeps_styles(original, text, messages, widths) and is_no_longer_than_merged(original, text)
@@ -128,6 +129,13 @@ pub spec fn are_kept_by_copy(
           and is_broken(message, block, plain, widths, max_line)
       }
     }
+}
+
+// A template engine finds no tag in the block, either in the message or in its copy.
+pub spec fn is_free_of_tags(message: Message, block: Done) -> Bool {
+  block.span.end <= message.html.size
+    and not templates.has_tag(message.html.bytes[block.span.start..block.span.end])
+    and not templates.has_tag(block.outcome.text.bytes)
 }
 
 // The message with each block's new text in place of its old one.
