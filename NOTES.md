@@ -9,9 +9,6 @@
 - **May a line feed go between the rules inside an untouchable at-rule,** such as a block for dark mode?
   That would change its text, so rule 2 wins. One only goes after its last `}`, and a line that's too
   long is named. The alternative is to leave line feeds out of rule 2.
-- **Should a new `{%` leave a block too, as a new `{#` does?** It takes a selector that isn't CSS:
-  `@media all { %a { top: 0 } }` becomes `@media all{%a { top: 0 }}`. We write it, since the owner only
-  named `{#`. For the same reason, a sheet may still get a new `{#`.
 
 ## Rules that must always hold
 1. Every element in my messages ends up with exactly the same settings at every width that I list,
@@ -25,6 +22,7 @@
 6. My own sheet and messages are never overwritten.
 7. Taking out the line feeds that `--max-line` added gives just what's written without it.
 8. With `--max-line`, no sheet or done block has a line over BYTES unless I'm told.
+9. No done block has `{#`, `{%` or `{{`, before or after. If a sheet has one, before or after, I'm told.
 
 ## Other rules
 - Nothing is dropped for being unused or overridden, since it may be a fallback or a hook for one
@@ -54,6 +52,8 @@
   `<head>` or `<body>` that the message leaves out. Those are compared all the same.
 - A `{{` or `{%` counts in the `class` or `id` that an element ends up with: after character references
   are undone, and not in a repeated attribute or in a tag that HTML ignores.
+- A sheet's notice about a template tag is about its old text if that has one, and otherwise its new
+  text. It only comes once the sheet is confirmed, before any about a long line.
 - `style` attributes are ignored. So are a message's own `<style>` blocks, except with `--embedded`.
 - With `--max-line`:
   - Only a line feed ends a line, including one that an untouchable rule or a value already has. A
@@ -62,8 +62,6 @@
   - A long line is named before anything is saved. A message's are named after its blocks that are left.
   - BYTES has to fit in 63 bits, as a width does.
 - With `--embedded`:
-  - A block is left, and named, if its new text would have `{#` and its old text has none. One that
-    already has a `{#` anywhere, even in a comment, is done.
   - A message that can't be checked is refused even if none of its blocks would be done.
   - A block that's left for several reasons is named once, for the first in README.md's list. Blocks
     are only named once every message is confirmed.

@@ -24,8 +24,14 @@ its line. That's any that has, in any reading, Outlook's included:
 Text that only looks like a tag, as in a plain comment, doesn't count. Other template tags count as
 plain text, so the check doesn't see what they'd add to a message or take out of it.
 
-It exits with 1 for such a message, or if the new sheet can't be confirmed, with 2 for a mistake in
-the options or the input, and with 3 if the output can't be written.
+**A sheet with `{{`, `{%` or `{#` may not suit a template engine.** A tag in a comment is dropped with
+the comment, and `@media all { #top { … } }` gains a `{#`, which starts a comment in Jinja. If the old
+or the new text has one of those, the sheet is written all the same, and standard error says so once:
+
+    smaller-styles: s.css: its new text has {#, which a template engine would take for a tag
+
+It exits with 1 for a message that can't be checked, or if the new sheet can't be confirmed, with 2 for
+a mistake in the options or the input, and with 3 if the output can't be written.
 
 A 160 KB sheet with 15,000 elements takes about 3 seconds, and a 430 KB one about 12. If most rules
 have a dozen settings that overlap in many ways, 160 KB takes about 10 seconds, and 330 KB a minute.
@@ -54,11 +60,10 @@ A block is left as it is if its tag has `data-keep`. It's also left, and named o
 its line and the reason, if:
 - its `type` is neither empty nor `text/css`;
 - it's part of SVG or MathML, or has no end tag;
-- its text has `{{`, `{%` or `<!`, even in a comment;
+- its text has `{{`, `{%`, `{#` or `<!`, even in a comment;
 - the first form would refuse its text as a mistake;
 - its text starts with a byte-order mark that would be dropped, or it would get longer;
-- its new text would have `{#`, as in `@media all{#top{top:0}}`, and its old text has none. Jinja takes
-  that for the start of a comment.
+- its new text would have `{{`, `{%` or `{#`, as `@media all{#top{top:0}}` does.
 
 Nothing is written until every message is confirmed, and no copy is left half written. It exits with
 2 if two messages have the same file name, or if a copy would go over a message or a symbolic link.
@@ -120,8 +125,10 @@ every message:
   that line feeds from `--max-line` may make one block longer than the old module's output for it.
 - The copy is no longer than the message, or than the message with the old module's output in those
   blocks.
+- No block that's done has `{{`, `{%` or `{#`, in its old text or its new one.
 
 **Also proved:**
+- If a sheet's old or new text has `{{`, `{%` or `{#`, a notice goes to standard error before it's saved.
 - `--max-line` only adds line feeds to the shortened text, each after a `}` and none at the end. That
   it adds enough of them, and only between rules, is only tested.
 - If the sheet or a done block still has a line over the limit, a notice goes to standard error before
@@ -149,7 +156,7 @@ word. A "drawn" input is one that a test makes up at random.
   content that's out of place in a table, have only fixed examples. It hasn't been compared with a
   real browser or mail client.
 - Finding a message's blocks, which is tested on drawn messages. Choosing those to leave, such as one
-  with `data-keep` or one that would gain a `{#`, is tested on examples.
+  with `data-keep`, is tested on examples.
 - Choosing where line feeds go, so that lines are short wherever they can be and none is added without
   need. That's tested on examples, and on drawn sheets against a plain model.
 - That the search finds the same text with and without `--max-line`, which it's never given.
@@ -175,7 +182,7 @@ word. A "drawn" input is one that a test makes up at random.
   the check, and src/outside.stet proves that it covers the rules outside the language.
 - src/embedded.stet takes those steps for each of a message's blocks, and src/folder.stet finds a safe
   place for each copy. src/report.stet words the report.
-- src/lines.stet places the line feeds for `--max-line`.
+- src/lines.stet places the line feeds for `--max-line`, and src/templates.stet finds template tags.
 - src/search.stet picks among the changes that src/groups.stet and src/runs.stet plan.
   src/draft.stet says where a rule can stand.
 - src/outlook.stet and src/conditions.stet find the ways that Outlook reads a message.

@@ -4,6 +4,7 @@ import scan
 import ./old_module { Mode, Node, OldModule, Span, Unsupported }
 import ./promises { is_shrunk, spliced }
 import ./shrink { Message, Outcome, Uncheckable, View }
+import ./templates
 
 // A block whose text gives way to the outcome's. The line is its start tag's.
 pub data Done { line: Int, span: Span, outcome: Outcome }
@@ -38,6 +39,8 @@ pub fn shorten(message: Message, widths: [Int], max_line: Int? = none) -> Shorte
     invariant every earlier in plain {
       is_no_longer(earlier) and is_shrunk(message, earlier.span, earlier.outcome, widths)
     }
+
+    invariant every earlier in plain { promises.is_free_of_tags(message, earlier) }
 
     plain.push(shorten_block(block, message, widths) catch Left(why) {
       left.push(why)
@@ -82,9 +85,9 @@ fn text_to_shorten(block: Node, html: Str) -> Span {
 
   span = block.sheet else fail leave(block, "it's part of SVG or MathML")
   if block.is_unended { fail leave(block, "it has no end tag") }
-  for opening in ["\{\{", "\{%", "<!"] {
-    if span.text_in(html).contains(opening) { fail leave(block, "its text has {opening}") }
-  }
+  text = span.text_in(html)
+  if templates.find_opening(text) is some(opening) { fail leave(block, "its text has {opening}") }
+  if text.contains("<!") { fail leave(block, "its text has <!") }
 
   span
 }
@@ -98,6 +101,7 @@ fn shorten_block(block: Node, message: Message, widths: [Int]) -> Done {
     is_no_longer(result) and is_shrunk(message, result.span, result.outcome, widths)
   }
 
+  claim if succeeds { promises.is_free_of_tags(message, result) }
   claim promises.are_kept_by_every_shrink()
 
   span = text_to_shorten(block, message.html)
@@ -115,9 +119,9 @@ fn shorten_block(block: Node, message: Message, widths: [Int]) -> Done {
 
   if outcome.text.size > text.size { fail leave(block, "it would get longer") }
 
-  // Jinja takes this for the start of a comment, which `@media all { #top { … } }` would gain.
-  if outcome.text.contains("\{#") and not text.contains("\{#") {
-    fail leave(block, "its new text would have \{#")
+  // `@media all { #top { … } }` would gain one.
+  if templates.find_opening(outcome.text) is some(opening) {
+    fail leave(block, "its new text would have {opening}")
   }
 
   Done { line: block.line, span, outcome }
@@ -163,6 +167,13 @@ fn break_blocks(
   }
 
   claim if succeeds { promises.are_kept_by_every_break() }
+  claim if succeeds {
+    every at, block in result {
+      if templates.has_tag(block.outcome.text.bytes) {
+        templates.has_tag(plain[at].outcome.text.bytes)
+      }
+    }
+  }
 
   var done = List<Done>(), spare = room
   for at, block in plain {

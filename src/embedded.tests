@@ -91,10 +91,13 @@ test "a block is left if it would gain a \{#" {
     == `2: its new text would have {#`
 }
 
-test "a block is done if it had a \{# already, or gains none" {
+test "a block is left if it had a \{# already" {
+  text = each(`@media all {#top { top: 0 } }`, `/* {# a #} */ @media all { #top { top: 0 } }`)
+  expect complaints("<style>{text}</style>") == `1: its text has {#`
+}
+
+test "a block is done if it has no \{#, and gains none" {
   (text, shorter) = each(
-    (`@media all {#top { top: 0 } }`, `@media all{#top{top:0}}`),
-    (`/* {# a #} */ @media all { #top { top: 0 } }`, `@media all{#top{top:0}}`),
     (`#top { color: #fff }`, `#top{color:#fff}`),
     (`@media print { #top { top: 0 } } `, `@media print { #top { top: 0 } }`),
   )

@@ -1,5 +1,6 @@
 // Breaks a sheet's lines between its rules, since a mail server may break a long one anywhere.
 import ./reader
+import ./templates
 
 // Lists the offsets at which the sheet needs a line feed. Each is as late as it can be.
 pub fn plan_feeds(sheet: Str, max_line: Int) -> List<Size> {
@@ -37,6 +38,8 @@ pub spec fn only_adds_feeds(sheet: Str, text: Str) -> Bool {
 }
 
 spec fn with_feeds(sheet: [u8], feeds: [Size]) -> [u8] {
+  claim if templates.has_tag(result) { templates.has_tag(sheet) }
+
   last = feeds.last() else return sheet
   if last > sheet.size { return sheet }
   with_feeds(sheet[..last], feeds[..feeds.size - 1]) + ['\n'] + sheet[last..]
@@ -46,6 +49,7 @@ pub fn add_feeds(sheet: Str, feeds: [Size]) -> Text {
   claim result.bytes == with_feeds(sheet.bytes, feeds)
   claim if (every feed in feeds { is_after_brace(sheet, feed) }) { only_adds_feeds(sheet, result) }
   claim result.size == sheet.size + feeds.size
+  claim if templates.has_tag(result.bytes) { templates.has_tag(sheet.bytes) }
 
   var text = "", copied: Size = 0
   for at, feed in feeds {

@@ -69,13 +69,11 @@ claim before io.save(_, bytes, _) {
   }
 }
 
-// Nor is one with a template tag in its old or its new text.
-claim before io.save(_, _, _) {
+// Nor is one with a template tag in its old or its new text, which `check_tags` claims to name.
+claim before io.save(_, bytes, _) {
   any cli.read<Options>(_, _, _, _, _) returned options {
-    options.embedded or every shorten_sheet(original, _, _, _) returned outcome {
-      if templates.has_tag(original.bytes) or templates.has_tag(outcome.text.bytes) {
-        Log.line called
-      }
+    options.embedded or any check_tags(_, original, text) returned _ {
+      was_read(options.files[0], original) and text.bytes == bytes
     }
   }
 }
@@ -295,6 +293,18 @@ fn name_long_line(place: Str, outcome: Outcome, limit: Int) {
   notify("{place}: a line is longer than {limit} {unit}{reason}")
 }
 
+fn check_tags(name: Str, original: Str, text: Str) {
+  claim (Log.line called) == (templates.has_tag(original.bytes) or templates.has_tag(text.bytes))
+  claim Log.line.calls.size <= 1
+
+  risk = "which a template engine would take for a tag"
+  if templates.find_opening(original) is some(opening) {
+    notify("{name}: its text has {opening}, {risk}")
+  } else if templates.find_opening(text) is some(opening) {
+    notify("{name}: its new text has {opening}, {risk}")
+  }
+}
+
 fn shorten_sheet(original: Str, messages: [Message], widths: [Int], max_line: Int?) -> Outcome {
   claim if succeeds {
     is_made_from(result.text, original, messages, widths, max_line)
@@ -327,6 +337,7 @@ fn run_with_sheet(options: Options) {
     }
   }
 
+  check_tags(sheet.text(), original, outcome.text)
   check_lines(options.out.text(), outcome, options.max_line)
 
   {

@@ -867,12 +867,13 @@ test "a drawn message gets the first form's text in each block, and keeps its se
   html = with_texts(message, texts)
   width = telling_widths[rng.below(telling_widths.size)]
 
-  var new_texts = copy texts, old_texts = copy texts, marked = 0
+  var new_texts = copy texts, old_texts = copy texts, marked = 0, named = 0
   for at, text in texts {
     if is_left[at] { continue }
     expect run_on(text, html, width) == 0
-    if saved("out.css").contains(`{#`) and not text.contains(`{#`) {
+    if saved("out.css").contains(`{#`) or text.contains(`{#`) {
       is_left[at] = true
+      named += 1
       continue
     }
 
@@ -881,6 +882,7 @@ test "a drawn message gets the first form's text in each block, and keeps its se
     marked += sheets[at].rules.count(rule => rule.untouchable_text is not none)
   }
 
+  expect logged().size == named
   given("m.html", html)
   printed = Stdout.out.size
   expect run_with("--embedded m.html -w {width} -o out") == 0
@@ -890,7 +892,7 @@ test "a drawn message gets the first form's text in each block, and keeps its se
   old_size = with_texts(message, old_texts).size
   expect shorter.size <= old_size <= html.size
   left = is_left.count(is_so => is_so)
-  expect logged().size == left
+  expect logged().size == named + left
   expect Stdout.out[printed..].lines()[..5] == [
     "m.html: {html.size.with_commas()} -> {shorter.size.with_commas()} bytes (blocks: {texts.size - left} done, {left} left)",
     "Original:    {html.size.with_commas()} bytes",
@@ -1060,5 +1062,9 @@ test "a drawn sheet only gains line feeds, within its size, and no long line goe
   expect only_adds_feeds(saved("out.css"), text)
   expect reader.read(text) == reader.read(saved("out.css"))
   expect text.size <= OldModule.merge(sheet).size
-  expect logged().size == if text.split('\n').any(line => line.size > max_line) { 1 } else { 0 }
+  long_notices = if text.split('\n').any(line => line.size > max_line) { 1 } else { 0 }
+
+  // One for each run.
+  tag_notices = if sheet.contains(`{#`) or text.contains(`{#`) { 2 } else { 0 }
+  expect logged().size == long_notices + tag_notices
 }

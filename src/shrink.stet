@@ -8,6 +8,7 @@ import ./reader
 import ./requirements { Fault, Requirements, has_selectors_among }
 import ./search
 import ./sheet { Rule }
+import ./templates
 
 pub data Message { name: Text, html: Text }
 
@@ -82,6 +83,8 @@ pub fn break_lines(
       and promises.has_same_figures(plain, result)
       and plain.text.size <= result.text.size <= plain.text.size + room
   }
+
+  claim if succeeds and templates.has_tag(result.text.bytes) { templates.has_tag(plain.text.bytes) }
 
   claim if succeeds and result.text != plain.text {
     any Requirements.check(_, checked) returned _ { checked == result.text }
