@@ -59,7 +59,7 @@ pub fn shorten(message: Message, widths: [Int], max_line: Int? = none) -> Shorte
 }
 
 fn nodes_in(view: View) -> List<Node> {
-  OldModule.nodes(view.html, view.mode) catch Unsupported(element) {
+  OldModule.nodes(view.reading) catch Unsupported(element) {
     fail Uncheckable { message: view.name, element }
   }
 }
@@ -239,5 +239,5 @@ fn reads_alike(before: View, after: View, changes: Set<(Text, Text)>) -> Bool {
 }
 
 fn sheet_of(node: Node, view: View) -> Text {
-  if node.sheet is some(span) { span.text_in(view.html) } else { "" }
+  if node.sheet is some(span) { span.text_in(view.reading.html) } else { "" }
 }

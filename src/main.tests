@@ -3,7 +3,7 @@ import random
 import system { FakeDisk, FakeEnv, FakeLog, FakeStdout }
 import ./drawn_messages { Drawn, Selector, draw_message, one_of }
 import ./drawn_sheets { draw_sheet, telling_widths }
-import ./old_module { Mode, OldModule, Style }
+import ./old_module { Mode, OldModule, Reading, Style }
 import ./reader
 import ./sheet { Rule }
 
@@ -103,11 +103,12 @@ type Dissenter { in_html: Text, in_mode: Mode, at_width: Int }
 Dissenter is OldModule {
   forward merge, untouchables, elements, nodes
 
-  fn resolve(self, sheet: Str, message: Str, mode: Mode, width: Int) -> List<Style>
+  fn resolve(self, sheet: Str, reading: Reading, width: Int) -> List<Style>
       fails glue.LibraryError {
     is_new = sheet.starts_with(".a,.b")
-    differs = is_new and message.contains(@in_html) and mode == @in_mode and width == @at_width
-    OldModule.resolve(if differs { "" } else { sheet }, message, mode, width)
+    differs =
+      is_new and reading.html.contains(@in_html) and reading.mode == @in_mode and width == @at_width
+    OldModule.resolve(if differs { "" } else { sheet }, reading, width)
   }
 }
 
@@ -141,7 +142,7 @@ type Broken {}
 Broken is OldModule {
   forward merge, untouchables, elements, nodes
 
-  fn resolve(self, _sheet: Str, _message: Str, _mode: Mode, _width: Int) -> List<Style>
+  fn resolve(self, _sheet: Str, _reading: Reading, _width: Int) -> List<Style>
       fails glue.LibraryError {
     fail glue.LibraryError { message: "out of order" }
   }
@@ -165,7 +166,7 @@ Careless is OldModule {
 
   fn merge(self, _sheet: Str) -> Text fails glue.LibraryError { @merged }
 
-  fn resolve(self, _sheet: Str, _message: Str, _mode: Mode, _width: Int) -> List<Style>
+  fn resolve(self, _sheet: Str, _reading: Reading, _width: Int) -> List<Style>
       fails glue.LibraryError {
     []
   }

@@ -26,8 +26,8 @@ def untouchables(sheet):
     return [rule.untouchable_text for rule in parse_sheet(sheet) if rule.untouchable_text]
 
 
-def elements(message, mode, selectors):
-    parsed = parse_message(message, mode)
+def elements(reading, selectors):
+    parsed = parse_message(reading.html, reading.mode)
     picked_by = [[] for _ in parsed.elements]
     for selector in selectors:
         for number in parsed.select(selector):
@@ -38,8 +38,8 @@ def elements(message, mode, selectors):
     ]
 
 
-def nodes(message, mode):
-    parsed = parse_message(message, mode)
+def nodes(reading):
+    message, parsed = reading.html, parse_message(reading.html, reading.mode)
     found, at, offset = [], 0, 0  # Python counts characters, and Stet counts bytes.
     for element, parent in zip(parsed.elements, parsed.parents):
         span = None
@@ -51,5 +51,5 @@ def nodes(message, mode):
     return found
 
 
-def resolve(sheet, message, mode, width):
-    return email_styles.resolve(parse_sheet(sheet), parse_message(message, mode), width)
+def resolve(sheet, reading, width):
+    return email_styles.resolve(parse_sheet(sheet), parse_message(reading.html, reading.mode), width)

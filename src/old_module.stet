@@ -6,6 +6,9 @@ import glue
 // open <p>. Mail clients drop or replace a doctype as they please, so any message may get either.
 pub type Mode = standards | quirks
 
+// A message, and one way that a mail client may read it.
+pub data Reading { html: Text, mode: Mode = :standards }
+
 // An element of a message, with those of the sheet's selectors that pick it.
 pub data Element {
   tag: Text,
@@ -51,13 +54,12 @@ pub port OldModule {
   untouchables(sheet: Str) readonly -> List<Text> fails glue.LibraryError
 
   // Lists a message's elements in the order that they open.
-  elements(message: Str, mode: Mode, selectors: [Text]) readonly -> List<Element>
+  elements(reading: Reading, selectors: [Text]) readonly -> List<Element>
     fails Unsupported | glue.LibraryError
 
   // Lists the same elements, with all that any selector could tell them apart by.
-  nodes(message: Str, mode: Mode) readonly -> List<Node> fails Unsupported | glue.LibraryError
+  nodes(reading: Reading) readonly -> List<Node> fails Unsupported | glue.LibraryError
 
   // Returns a style for each of those elements.
-  resolve(sheet: Str, message: Str, mode: Mode, width: Int) readonly -> List<Style>
-    fails glue.LibraryError
+  resolve(sheet: Str, reading: Reading, width: Int) readonly -> List<Style> fails glue.LibraryError
 }

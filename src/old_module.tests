@@ -109,7 +109,7 @@ test "a sheet with any odd fragment reads back as it's written, with either kind
 
 // Returns the tags that a selector picks.
 fn picked(message: Str, selector: Text, mode: Mode = :standards) -> Text {
-  elements = OldModule.elements(message, mode, [selector])
+  elements = OldModule.elements(Reading { html: message, mode }, [selector])
   elements.filter(element => element.selectors == [selector]).map(element => element.tag).join(" ")
 }
 
@@ -190,9 +190,10 @@ test "what's out of place in or around a table is read as a browser reads it" {
 
 // Lists each element inside the body with its parent's tag, in the order that a browser makes them.
 fn parentage(message: Str) -> Text {
-  selectors =
-    Set.of(OldModule.elements(message, :standards, []).map(element => "{element.tag}>*")).keys()
-  inside = OldModule.elements(message, :standards, selectors).filter_map(
+  selectors = Set.of(
+    OldModule.elements(Reading { html: message }, []).map(element => "{element.tag}>*")
+  ).keys()
+  inside = OldModule.elements(Reading { html: message }, selectors).filter_map(
     element => element.selectors.first().map(selector => selector.replace("*", element.tag))
   )
   inside.filter(pair => not pair.starts_with("html>")).join(" ")
@@ -259,7 +260,10 @@ test "a drawn message has just the elements that were drawn, and selectors pick 
   selectors = List.filled_by(known.size, at => path_to(known, at))
     + List.filled_by(30, _ => draw_selector(edit rng, known))
 
-  found = OldModule.elements(drawn.html, drawn.mode, selectors.map(selector => selector.text()))
+  found = OldModule.elements(
+    Reading { html: drawn.html, mode: drawn.mode },
+    selectors.map(selector => selector.text()),
+  )
   expect found.map(element => element.tag) == known.map(element => element.tag)
   for at, element in found {
     expect element.is_left_out == (known[at].line is none)
@@ -272,7 +276,7 @@ test "a drawn message has just the elements that were drawn, and selectors pick 
 test "a drawn message has just the parents and the <style> texts that were drawn" (seed: u64) {
   var rng = random.new(seed)
   drawn = draw_message(edit rng)
-  nodes = OldModule.nodes(drawn.html, drawn.mode)
+  nodes = OldModule.nodes(Reading { html: drawn.html, mode: drawn.mode })
   expect nodes.map(node => node.parent) == drawn.elements.map(element => element.parent)
   expect nodes.filter_map(node => node.sheet) == drawn.sheets
   expect not nodes.any(node => node.is_unended)
@@ -280,7 +284,7 @@ test "a drawn message has just the parents and the <style> texts that were drawn
 
 // Lists the text of each <style>, with "svg" for one that has none, and "…" for a missing end tag.
 fn sheets_in(message: Str) -> Text {
-  OldModule.nodes(message, :standards)
+  OldModule.nodes(Reading { html: message })
     .filter(node => node.tag == "style")
     .map(node => {
       span = node.sheet else return "svg"
@@ -315,7 +319,9 @@ test "tags in any order make one tree" (seed: u64) {
     })
     .join("")
 
-  elements = OldModule.elements(message, each(Mode.all), ["html *"]) catch Unsupported(found) {
+  elements = OldModule.elements(Reading { html: message, mode: each(Mode.all) }, [
+    "html *",
+  ]) catch Unsupported(found) {
     expect found.tag == "select" and message.contains("<select")
     return
   }
@@ -343,14 +349,15 @@ test "broken markup has the same tags and classes as Stet's html module finds" (
     (copy tag.name, (tag.get("class") else "").words().has("a"))
   })
 
-  found = OldModule.elements(message, :standards, [".a"]).filter(element => not element.is_left_out)
+  found =
+    OldModule.elements(Reading { html: message }, [".a"]).filter(element => not element.is_left_out)
   expect found.map(element => (copy element.tag, element.selectors == [".a"])) == expected
 }
 
 test "later rules win, at the widths where they apply" {
   text = `#x{color:red;top:0}p{color:blue}@media (min-width:300px) and (max-width:600px){p{top:1}}`
   for (width, top) in [(299, "0"), (300, "1"), (600, "1"), (601, "0")] {
-    expect OldModule.resolve(text, "<p id=x><b>", :standards, width)
+    expect OldModule.resolve(text, Reading { html: "<p id=x><b>" }, width)
       == [Map(), Map(), Map(), Map.of_pairs([("color", "blue"), ("top", top)]), Map()]
   }
 }

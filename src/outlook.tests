@@ -1,12 +1,12 @@
 import random { Rng }
 import ./drawn_messages { one_of }
-import ./old_module { Mode, OldModule }
+import ./old_module { Mode, OldModule, Reading }
 import ./shrink { Message }
 
 // Lists each element that Outlook has in the <div>, with its line.
 fn shown(content: Str) -> Text {
   html = reading("<div>{content}</div>", Client { mso: 16, ie: none, meets_unknown: true })
-  OldModule.elements(html, :standards, ["div *"])
+  OldModule.elements(Reading { html }, ["div *"])
     .filter(element => not element.selectors.is_empty())
     .map(element => "{element.tag}:{element.line}")
     .join(" ")
@@ -115,7 +115,7 @@ test "whatever a client shows of drawn conditions is one of the views that are c
   views = shrink.views_of([Message { name: "drawn", html }])
   for mode in Mode.all {
     expect views
-      .filter(view => view.mode == mode)
-      .any(view => OldModule.elements(view.html, mode, [])[3..].map(element => element.tag) == tags)
+      .filter(view => view.reading.mode == mode)
+      .any(view => OldModule.elements(view.reading, [])[3..].map(element => element.tag) == tags)
   }
 }

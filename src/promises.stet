@@ -31,9 +31,8 @@ spec fn is_no_longer_than_merged(original: Str, text: Str) -> Bool {
 // The message was searched for every selector in either sheet, and each of its elements ends up
 // with the same settings under both, whether or not a rule outside the language applies to it.
 spec fn keeps_settings(before: [Rule], after: [Rule], view: View, widths: [Int]) -> Bool {
-  any OldModule.elements(html, mode, selectors) returned elements {
-    html == view.html
-      and mode == view.mode
+  any OldModule.elements(reading, selectors) returned elements {
+    reading == view.reading
       and has_selectors_among(before, selectors)
       and has_selectors_among(after, selectors)
       and every element in elements { looks_the_same(before, after, element, widths) }
@@ -50,15 +49,13 @@ spec fn looks_the_same(before: [Rule], after: [Rule], element: Element, widths: 
 
 // The old module resolved both sheets, and gave the same styles for them.
 pub spec fn resolves_alike(original: Str, text: Str, view: View, width: Int) -> Bool {
-  any OldModule.resolve(first, first_html, first_mode, first_width) returned before {
+  any OldModule.resolve(first, first_reading, first_width) returned before {
     first == original
-      and first_html == view.html
-      and first_mode == view.mode
+      and first_reading == view.reading
       and first_width == width
-      and any OldModule.resolve(second, second_html, second_mode, second_width) returned after {
+      and any OldModule.resolve(second, second_reading, second_width) returned after {
         second == text
-          and second_html == view.html
-          and second_mode == view.mode
+          and second_reading == view.reading
           and second_width == width
           and after == before
       }

@@ -1,7 +1,7 @@
 // Makes the shorter sheet, and has both the old module and our own check confirm it.
 import ./cascade { Target }
 import ./lines
-import ./old_module { Element, Mode, OldModule, Unsupported }
+import ./old_module { Element, Mode, OldModule, Reading, Unsupported }
 import ./outlook
 import ./promises { resolves_alike }
 import ./reader
@@ -12,8 +12,8 @@ import ./templates
 
 pub data Message { name: Text, html: Text }
 
-// One way that a mail client may read a message.
-pub data View { name: Text, html: Text, mode: Mode }
+// A reading, with the name of its message.
+pub data View { name: Text, reading: Reading }
 
 pub data Outcome {
   text: Text,
@@ -160,14 +160,16 @@ pub fn views_of(messages: [Message]) -> List<View> {
   readings.map(reading => reading.view(:standards)) + readings.map(reading => reading.view(:quirks))
 }
 
-pub fn Message.view(self, mode: Mode) -> View { View { name: @name, html: @html, mode } }
+pub fn Message.view(self, mode: Mode) -> View {
+  View { name: @name, reading: Reading { html: @html, mode } }
+}
 
 fn as_outlook_reads(message: Message) -> List<Message> {
   outlook.readings(message.html).map(html => Message { name: message.name, html })
 }
 
 fn elements_in(view: View, selectors: [Text]) -> List<Element> {
-  OldModule.elements(view.html, view.mode, selectors) catch Unsupported(element) {
+  OldModule.elements(view.reading, selectors) catch Unsupported(element) {
     fail Uncheckable { message: view.name, element }
   }
 }
@@ -179,8 +181,8 @@ fn selectors_in(rules: [Rule]) -> List<Text> {
 }
 
 spec fn has_targets_for(targets: [Target], selectors: [Text], view: View) -> Bool {
-  any OldModule.elements(html, mode, asked) returned elements {
-    html == view.html and mode == view.mode and asked == selectors and every element in elements {
+  any OldModule.elements(reading, asked) returned elements {
+    reading == view.reading and asked == selectors and every element in elements {
       any target in targets {
         identical(target, Target { picked_by: Set.of(element.selectors) })
       }
@@ -208,8 +210,8 @@ fn compare_styles(original: Str, shorter: Str, view: View, widths: [Int]) {
   }
 
   for width in widths {
-    before = OldModule.resolve(original, view.html, view.mode, width)
-    after = OldModule.resolve(shorter, view.html, view.mode, width)
+    before = OldModule.resolve(original, view.reading, width)
+    after = OldModule.resolve(shorter, view.reading, width)
     if after == before { continue }
     for at, element in elements_in(view, []) {
       if after.get(at) != before.get(at) { fail Difference { message: view.name, element, width } }
