@@ -913,6 +913,32 @@ test "a drawn message gets the first form's text in each block, and keeps its se
   }
 }
 
+// What Outlook shows and skips, in both forms.
+
+test "a comment that mentions a condition hides nothing from the check" {
+  sheet = `.a{color:red}.b{color:blue}.c{color:red}`
+  message = `<!-- To hide from Outlook, use <![if !mso]> --><p class="a">1</p><p class="b c">2</p>`
+    + `<!--[if mso]><p class="a b">3</p><![endif]-->`
+  expect run_on(sheet, message) == 0 and logged().is_empty()
+  expect_saved(sheet, sheet, "0 rules", elements: 2)
+}
+
+test "nor does a <style>, an attribute or a <textarea> that mentions one" {
+  html = """
+    {three_rules}
+    <style data-keep>/* <!--[if !mso]> */</style>
+    <img alt="<!--[if !mso]>"><textarea><!--[if !mso]></textarea>
+    <!--[if !mso]><!--><p class="a">1</p><!-- <![endif]-->
+    <p class="b c">2</p><!--[if mso]><p class="a b">3</p><![endif]-->
+
+    """
+  given("m.html", html)
+  expect run_with("--embedded m.html -w 600 -o out") == 0 and logged().is_empty()
+  expect saved("out/m.html") == html
+  expect Stdout.out.starts_with("m.html: 285 -> 285 bytes (blocks: 1 done, 1 left)\n")
+  expect Stdout.out.contains("the same for 6 elements")
+}
+
 // --max-line, in both forms.
 
 const four_rules = ".a \{ color: red }\n.b \{ color: blue }\n.c \{ color: red }\n.d \{ top: 0 }\n"
