@@ -119,3 +119,61 @@ test "whatever a client shows of drawn conditions is one of the views that are c
       .any(view => OldModule.elements(view.reading, [])[3..].map(element => element.tag) == tags)
   }
 }
+
+// Lists the different trees that mail clients make of a message.
+fn trees_of(html: Str) -> Set<List<(Text, Int, Size?)>> {
+  Set.of(shrink.views_of([Message { name: "drawn", html }]).map(view => {
+    OldModule.nodes(view.reading).map(node => (copy node.tag, node.line, node.parent))
+  }))
+}
+
+// Markup in which the @ is only text.
+const holders: List<Text> = [
+  `<!-- @ -->`,
+  `<!-- Use @ here. -->`,
+  `<img alt="a > @">`,
+  `<img alt='@' title="'">`,
+  `<textarea></b>@</textarea>`,
+  `<STYLE/>/* @ */</style >`,
+  `<title>@</title>`,
+  `<script><!--<script></script>@--></script>`,
+  `<svg><title/><![CDATA[ > @ ]]><foreignObject><style>@</style></foreignObject></svg>`,
+]
+
+const mentions: List<Text> = [
+  "<![if !mso]>",
+  "<!--[if !mso]>",
+  "<!--[IF false]><!",
+  "<!--[if mso]><u>",
+  "<![endif]>",
+  "<![if IE]><u><![endif]>",
+  "<![endif]> ends <![if !mso]>",
+]
+
+// Returns markup with real conditions, and with text wherever there's an @.
+fn draw_with_holders(edit rng: Rng, depth: Int) -> Text {
+  var html = ""
+  for _ in 0..rng.below(4) {
+    html.add("<x{rng.below(1000)}>{holders[rng.below(holders.size)]}")
+    if depth == 0 { continue }
+
+    opening = "[if {draw_condition(edit rng, "a", 1).0}]>"
+    inside = draw_with_holders(edit rng, depth - 1)
+    html.add(one_of(edit rng, [
+      "<!--{opening}{inside}<![endif]-->",
+      "<!--{opening}<!-->{inside}<!--<![endif]-->",
+      "<!--{opening}<!-- -->{inside}<!-- <![endif]-->",
+      "<!{opening}{inside}<![endif]>",
+    ]))
+  }
+
+  html
+}
+
+test "no client's elements depend on what a comment, an attribute or raw text says" (seed: u64) {
+  var rng = random.new(seed)
+  pieces = draw_with_holders(edit rng, 2).split('@').list()
+  var html: Text = pieces[0]
+  for piece in pieces[1..] { html.add(mentions[rng.below(mentions.size)] + piece) }
+  expect trees_of(html) == trees_of(pieces.join("<u>"))
+}
