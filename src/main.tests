@@ -939,6 +939,38 @@ test "nor does a <style>, an attribute or a <textarea> that mentions one" {
   expect Stdout.out.contains("the same for 6 elements")
 }
 
+test "a line break in a part that Outlook skips doesn't move an unclosed <b>" {
+  sheet = `.a{color:red}div b{color:blue}.c{color:red}`
+  message = `<div><b class="c">1</b></div><p><b class="a">2</p><!--[if !mso]><!-->`
+    + "\n<img src=\"x\">\n<!--<![endif]--><div>3</div>"
+  expect run_on(sheet, message) == 0 and logged().is_empty()
+  expect_saved(sheet, sheet, "0 rules", elements: 7)
+}
+
+test "a block that Outlook skips may lose its line breaks" {
+  block = "\n.a \{ top: 0 }\n"
+  html =
+    "<p><b>x</p><!--[if !mso]><!--><style>{block}</style><!--<![endif]--><div class=\"a\">y</div>"
+  given("m.html", html)
+  expect run_with("--embedded m.html -w 600 -o out") == 0 and logged().is_empty()
+  expect saved("out/m.html") == html.replace(block, `.a{top:0}`)
+  expect Stdout.out.starts_with("m.html: 98 -> 92 bytes (blocks: 1 done, 0 left)\n")
+  expect Stdout.out.contains("the same for 5 elements")
+}
+
+test "an error after a skipped part gives its line in the file" {
+  message = """
+    <!--[if !mso]><!-->
+    <p class="a">1</p>
+    <!-- <![endif]-->
+    <p class="b c">2</p>
+    <!--[if mso]><p class="\{\{ kind }}">3</p><![endif]-->
+
+    """
+  expect run_on(`.a{color:red}.b{color:blue}.c{color:red}`, message) == 1
+  expect_templated("p", "class", line: 5)
+}
+
 // --max-line, in both forms.
 
 const four_rules = ".a \{ color: red }\n.b \{ color: blue }\n.c \{ color: red }\n.d \{ top: 0 }\n"
