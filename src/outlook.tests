@@ -177,3 +177,45 @@ test "no client's elements depend on what a comment, an attribute or raw text sa
   for piece in pieces[1..] { html.add(mentions[rng.below(mentions.size)] + piece) }
   expect trees_of(html) == trees_of(pieces.join("<u>"))
 }
+
+// Nothing here ends what a skipped part leaves open.
+const shown_scraps = "<p>|</p>|<b>|<a>|</b>|<div>|</div>|<table>|<td>|</table>|<svg>|</svg>|Hi|\n"
+
+const skipped_scraps =
+  "{shown_scraps}|\n|\r\n| |<template>|<select>|<p id=\{\{a}}>|<style>|<textarea>|<title/>|<p|<"
+
+fn draw_scraps(edit rng: Rng, scraps: Str) -> Text {
+  choices = scraps.split('|').list()
+  List.filled_by(rng.below(6), _ => one_of(edit rng, choices)).join("")
+}
+
+test "a client finds the same elements, on the same lines, with a comment for each part that it skips" (
+  seed: u64,
+) {
+  var rng = random.new(seed), html = "", commented = ""
+  for _ in 0..1 + rng.below(4) {
+    before = draw_scraps(edit rng, shown_scraps)
+    part = draw_scraps(edit rng, skipped_scraps)
+    html.add(
+      before + one_of(edit rng, [
+        "<!--[if false]>{part}<![endif]-->",
+        "<!--[if false]>{part}<p title='<![endif]-->",
+        "<!--[if false]><!-->{part}<!--<![endif]-->",
+        "<!--[if false]><!-->{part}<!-- End <![endif]-->",
+        "<![if false]>{part}<![endif]>",
+      ])
+    )
+    commented.add("{before}<!--{"\n".repeat(part.count("\n"))}-->")
+  }
+
+  last = draw_scraps(edit rng, shown_scraps)
+  message = Message { name: "drawn", html: html + last }
+  mode = each(Mode.all)
+  [obeying] = shrink.views_of([message])
+      .filter(view => view.reading.mode == mode and view != message.view(mode)) else {
+    panic("every client that obeys conditions skips those parts")
+  }
+
+  expect OldModule.nodes(obeying.reading)
+    == OldModule.nodes(Reading { html: commented + last, mode })
+}
