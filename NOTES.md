@@ -9,6 +9,11 @@
 - **May a line feed go between the rules inside an untouchable at-rule,** such as a block for dark mode?
   That would change its text, so rule 2 wins. One only goes after its last `}`, and a line that's too
   long is named. The alternative is to leave line feeds out of rule 2.
+- **Does a mention of `<![endif]>` end a part that Outlook skips?** The owner only said that a mention
+  starts no condition. We take it to end none either, unless the part has no other ending, or the mention
+  is the `<![endif]-->` where other clients end the part's comment. So if one `[if !mso]><!-->` part opens
+  a `<textarea>` or a `<style>` and a later one closes it, all that's between counts as skipped. There was
+  no Outlook to try that in. The alternative is to compare both ways, which doubles its readings.
 
 ## Rules that must always hold
 1. Every element in my messages ends up with exactly the same settings at every width that I list,
@@ -47,6 +52,11 @@
 - A message with `<!--[if …]>` or `<![if …]>` conditions is also compared as each client that obeys
   them reads it: Outlook from `mso 9` to `mso 16`, and clients built on `IE 5` to `IE 9`. Features
   other than `mso`, `IE` and `vml`, and conditions that can't be read, are tried all true and all false.
+- Text that only mentions a condition starts none: in a plain comment, in a tag, in SVG's CDATA, or in
+  an element that holds only text, such as `<textarea>`, `<style>`, `<script>` or `<title>`.
+- An opening without its `]>`, such as `<!--[if !mso]-->`, only counts if it names `mso`, `IE` or `vml`
+  and has no words after its `]`. A condition with no ending runs to the end of the message.
+- What a client skips counts for nothing in its reading. An error's line is still that of the file.
 - Only the first element that can't be checked is named. For a `<select>`, the line is its start tag's.
 - The report counts the elements of the first reading in standards mode, apart from an `<html>`,
   `<head>` or `<body>` that the message leaves out. Those are compared all the same.

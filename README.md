@@ -165,8 +165,8 @@ word. A "drawn" input is one that a test makes up at random.
 - That a client may drop any blocks. It follows from each block keeping its settings by itself, and is
   tested on drawn messages, with every choice of their blocks.
 - That no copy is left half written, on a simulated disk that fails, fills up or loses power.
-- Finding each way that Outlook reads a message. That's tested on drawn conditions, and not in Outlook.
-  REVIEWS.md has messages that it gets wrong.
+- Finding each way that Outlook reads a message. That's tested on drawn conditions, with text that only
+  mentions one and with broken markup in the skipped parts, and not in Outlook.
 - The whole command, on drawn sheets and messages, against styles worked out from the drawn trees.
 - That a selector in the language which picks nothing in the messages, such as a hook for one mail
   client, is treated as if it might pick anything. No check on a run would notice.
@@ -185,7 +185,7 @@ word. A "drawn" input is one that a test makes up at random.
 - src/lines.stet places the line feeds for `--max-line`, and src/templates.stet finds template tags.
 - src/search.stet picks among the changes that src/groups.stet and src/runs.stet plan.
   src/draft.stet says where a rule can stand.
-- src/outlook.stet and src/conditions.stet find the ways that Outlook reads a message.
-- legacy/email_styles.py is the old module, and legacy/email_html.py is its HTML reader.
-  src/old_module.py calls it, in a sandbox.
+- src/outlook.stet and src/conditions.stet find the ways that Outlook answers a message's conditions.
+- legacy/email_styles.py is the old module, and legacy/email_html.py is its HTML reader, which obeys
+  those answers. src/old_module.py calls it, in a sandbox.
 - src/drawn_messages.tests and src/drawn_sheets.tests draw the tests' inputs.

@@ -16,6 +16,15 @@ CDATA = re.compile(r"(?-i:<!\[CDATA\[) .*? (?:]]>|\Z)", FLAGS)
 SCRIPT_MARK = re.compile(r"<!(?=--) | --> | </?script(?=[\s/>])", FLAGS)
 TEMPLATE_TAG = re.compile(r"\{[{%]")
 
+# A condition's opening. One that lacks its "]>" has to name a client, and have no words after its "]".
+OPENING = re.compile(
+    r"""<!(?:--)?\[if (?= (?P<condition>(?:(?!<!)[^\]])*) )
+    (?: [^\]>]*\]\s*> | (?=[^\]>]*\b(?:mso|ie|vml)) (?![^\]>]*\][^\w<>]*\w) [^>]*>? )""",
+    FLAGS,
+)
+ENDING = re.compile(r"<!\[endif[^>]*>? | <!-- (?:\s*<!(?:--)?)? \[endif [^\w>]* -->", FLAGS)
+MENTIONED_ENDING = re.compile(r"<!(?:--)?\[endif[^>]*>?", FLAGS)
+
 
 def tags(words):
     return frozenset(words.split())
@@ -133,32 +142,85 @@ def find_text_end(html, at, tag):
     return len(html)
 
 
-def read(html, is_quirks):
-    """Returns the elements in the order that they open."""
+def read(html, is_quirks, verdicts):
+    """Returns the elements in the order that they open.
+
+    For a client that obeys conditions, `verdicts` says whether it meets each one. For others, it's empty.
+    """
     tree, at = Tree(is_quirks), 1 if html.startswith("\ufeff") else 0
-    while token := TOKEN.match(html, at):
-        end = token.end()
-        if token["close"]:
-            tree.check_tag(token["tag"].lower(), is_end=bool(token["end"]))
-        if token["close"] and token["end"]:
-            tree.end_tag(token["tag"].lower())
-        elif token["close"]:
-            tag = token["tag"].lower()
-            tree.start_tag(tag, read_attributes(token["attributes"]), has_slash=token["close"] == "/>")
-            if tag in RAW_TEXT and not tree.elements[-1].is_foreign:
-                end = find_text_end(html, end, tag)
-                tree.elements[-1].text = range(token.end(), end)
-                tree.elements[-1].is_unended = end == len(html) or not TOKEN.match(html, end)["close"]
-        elif token["text"]:
-            tree.text(token["text"])
-        elif tree.open and tree.open[-1].is_foreign and (section := CDATA.match(html, at)):
-            end = section.end()
+    unended = set()
+    while at < len(html):
+        if verdicts and (opening := OPENING.match(html, at)):
+            end = opening.end() if verdicts[opening["condition"]] else find_part_end(tree, html, opening, unended)
+        else:
+            end = read_token(tree, html, at)
         tree.line += html.count("\n", at, end)
         at = end
     if tree.select_line:
         raise Unsupported("select", tree.select_line)
     tree.supply("body")
     return tree.elements
+
+
+def read_token(tree, html, at):
+    """Gives the tree one token, along with any raw text that it opens. Returns where that ends."""
+    token = TOKEN.match(html, at)
+    end = token.end()
+    if token["close"]:
+        tree.check_tag(token["tag"].lower(), is_end=bool(token["end"]))
+    if token["close"] and token["end"]:
+        tree.end_tag(token["tag"].lower())
+    elif token["close"]:
+        tag = token["tag"].lower()
+        tree.start_tag(tag, read_attributes(token["attributes"]), has_slash=token["close"] == "/>")
+        if tag in RAW_TEXT and not tree.elements[-1].is_foreign:
+            end = find_text_end(html, end, tag)
+            tree.elements[-1].text = range(token.end(), end)
+            tree.elements[-1].is_unended = end == len(html) or not TOKEN.match(html, end)["close"]
+    elif token["text"]:
+        tree.text(token["text"])
+    elif tree.open and tree.open[-1].is_foreign and (section := CDATA.match(html, at)):
+        end = section.end()
+    return end
+
+
+def find_part_end(tree, html, opening, unended):
+    """Returns the end of the part that an opening begins, for a client that skips it.
+
+    Its ending may only seem to be a mention, as it does after a <textarea> that the part leaves open. So
+    mentions count if it has no other. `unended` gathers such openings, to spare each a search to the end.
+    """
+    for counts_mentions in [True] if opening.end() in unended else [False, True]:
+        waiting = []
+        for kind, end in find_marks(SkippedTree(tree), html, opening.start()):
+            if kind == "opening":
+                waiting.append(end)
+            elif kind == "ending" or counts_mentions:
+                waiting.pop()
+            if not waiting:
+                return end
+        unended.update(waiting)
+    return len(html)
+
+
+def find_marks(tree, html, at):
+    """Yields the kind and the end of each opening, ending and mentioned ending from `at` on."""
+    comment_end = at  # Where other clients end the comment that an opening began.
+    while at < len(html):
+        if mark := OPENING.match(html, at):
+            if comment_end <= at:
+                comment_end = TOKEN.match(html, at).end()
+            yield "opening", (end := mark.end())
+        elif mark := ENDING.match(html, at):
+            yield "ending", (end := mark.end())
+        else:
+            end = read_token(tree, html, at)
+            for mark in MENTIONED_ENDING.finditer(html, at, end):
+                if mark.end() == comment_end:  # Nothing that the comment leaves open can outlast it.
+                    yield "ending", (end := mark.end())
+                    break
+                yield "mentioned ending", mark.end()
+        at = end
 
 
 class Tree:
@@ -419,3 +481,18 @@ class Tree:
         active.insert(active.index(moved[-2] if len(moved) > 1 else element) + 1, inner)
         active.remove(element)
         self.open[depth:block_depth + 1] = [*moved, inner]
+
+
+class SkippedTree(Tree):
+    """Takes the tokens that a client skips, only to tell which tags open raw text. In SVG, none does."""
+
+    def __init__(self, shown):
+        super().__init__(shown.is_quirks)
+        if shown.is_in_foreign():
+            self.start_tag("svg", {}, has_slash=False)
+
+    def check_tag(self, tag, is_end):
+        pass
+
+    def check_names(self, element):
+        pass

@@ -198,9 +198,9 @@ def find_twin(merged, rule, families):
 class Message:
     """An email's elements, numbered in the order that they open."""
 
-    def __init__(self, html, is_quirks):
+    def __init__(self, html, is_quirks, verdicts):
         self.is_quirks = is_quirks
-        self.elements = email_html.read(html, is_quirks)
+        self.elements = email_html.read(html, is_quirks, verdicts)
         numbers = {element: number for number, element in enumerate(self.elements)}
         self.parents = [numbers.get(element.parent) for element in self.elements]
         self.children = defaultdict(list)

@@ -116,7 +116,7 @@ test "the old module has to agree about every message, in both modes, at every w
   (in_html, element) = each(
     ("<p class=a>", "<p> at a.html:2"),
     ("<p class=b>", "<p> at b.html:1"),
-    ("<![if mso]>", "<u> at outlook.html:1"),
+    ("<!--[if mso]>", "<u> at outlook.html:1"),
   )
   at_width = each(320, 600, 800)
   with OldModule = Dissenter { in_html, in_mode: each(Mode.all), at_width } {

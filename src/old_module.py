@@ -9,11 +9,16 @@ from stet import Element, Mode, Node, Span, Unsupported
 parse_sheet = functools.lru_cache(maxsize=2)(email_styles.parse)
 
 
+def parse_message(reading):
+    verdicts = tuple((verdict.condition, verdict.is_met) for verdict in reading.verdicts)
+    return parse_html(reading.html, reading.mode == Mode.quirks, verdicts)
+
+
 # Each of a message's blocks goes through all of its readings, in both modes. Few have more than 16.
 @functools.lru_cache(maxsize=32)
-def parse_message(message, mode):
+def parse_html(html, is_quirks, verdicts):
     try:
-        return email_styles.Message(message, is_quirks=mode == Mode.quirks)
+        return email_styles.Message(html, is_quirks, dict(verdicts))
     except email_html.Unsupported as found:
         raise Unsupported(found.tag, found.line, found.templated)
 
@@ -27,7 +32,7 @@ def untouchables(sheet):
 
 
 def elements(reading, selectors):
-    parsed = parse_message(reading.html, reading.mode)
+    parsed = parse_message(reading)
     picked_by = [[] for _ in parsed.elements]
     for selector in selectors:
         for number in parsed.select(selector):
@@ -39,7 +44,7 @@ def elements(reading, selectors):
 
 
 def nodes(reading):
-    message, parsed = reading.html, parse_message(reading.html, reading.mode)
+    message, parsed = reading.html, parse_message(reading)
     found, at, offset = [], 0, 0  # Python counts characters, and Stet counts bytes.
     for element, parent in zip(parsed.elements, parsed.parents):
         span = None
@@ -52,4 +57,4 @@ def nodes(reading):
 
 
 def resolve(sheet, reading, width):
-    return email_styles.resolve(parse_sheet(sheet), parse_message(reading.html, reading.mode), width)
+    return email_styles.resolve(parse_sheet(sheet), parse_message(reading), width)

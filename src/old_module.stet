@@ -6,8 +6,15 @@ import glue
 // open <p>. Mail clients drop or replace a doctype as they please, so any message may get either.
 pub type Mode = standards | quirks
 
+// Whether a client meets a condition, which is the text between an "[if" and its "]".
+pub data Verdict { condition: Text, is_met: Bool }
+
 // A message, and one way that a mail client may read it.
-pub data Reading { html: Text, mode: Mode = :standards }
+pub data Reading {
+  html: Text,
+  mode: Mode = :standards,
+  verdicts: List<Verdict> = [],  // A client with none takes conditions for plain comments.
+}
 
 // An element of a message, with those of the sheet's selectors that pick it.
 pub data Element {

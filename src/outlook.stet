@@ -1,36 +1,24 @@
 // Outlook obeys conditional comments. It shows the elements inside <!--[if mso]>, which other
 // clients take for a comment, and skips those that are marked [if !mso], which other clients show.
-import ./conditions { Client }
+import ./conditions
+import ./old_module { Verdict }
 
-// Returns each way that such a client reads the message, if that isn't just as it's written.
-pub fn readings(html: Str) -> List<Text> {
-  var found = Set<Text>()
-  for client in conditions.all_clients() { found.add(reading(html, client)) }
-  found.keys().filter(text => text != html)
-}
+// Returns each way that such a client answers the message's conditions. Only the HTML reader can
+// tell a real one from a mention of one, so there's a verdict on both.
+pub fn verdicts(html: Str) -> List<List<Verdict>> {
+  found = Set.of(html.split_text("<!").list()[1..].filter_map(condition_in))
+  if found.is_empty() { return [] }
 
-// The line numbers stay the same.
-fn reading(html: Str, client: Client) -> Text {
-  pieces = html.split_text("<!").list()
-  var text: Text = pieces[0], skipped_depth = 0
-  for piece in pieces[1..] {
-    opened = piece.trim_prefix("--")
-    heading = opened.cut(']').0.lower_ascii()
-    condition = heading.strip_prefix("[if")
-    if condition is some(words) and (skipped_depth > 0 or not client.meets(words)) {
-      skipped_depth += 1
-    } else if heading.starts_with("[endif") and skipped_depth > 0 {
-      skipped_depth -= 1
-    }
-
-    text.add(
-      if skipped_depth > 0 {
-        "\n".repeat(piece.count("\n"))
-      } else {
-        "<!{if condition is none { piece } else { opened }}"
-      }
-    )
+  var distinct = Set<List<Verdict>>()
+  for client in conditions.all_clients() {
+    distinct.add(found.map(condition => Verdict { condition, is_met: client.meets(condition) }))
   }
 
-  text
+  distinct.keys()
+}
+
+// `piece` is what follows a "<!", as far as the next.
+fn condition_in(piece: Str) -> Text? {
+  heading = piece.trim_prefix("--").cut(']').0
+  if heading.first_bytes(3).equals_no_case_ascii("[if") { copy heading[3..] } else { none }
 }

@@ -1,19 +1,23 @@
 import random { Rng }
+import ./conditions { Client }
 import ./drawn_messages { one_of }
 import ./old_module { Mode, OldModule, Reading }
 import ./shrink { Message }
 
 // Lists each element that Outlook has in the <div>, with its line.
 fn shown(content: Str) -> Text {
-  html = reading("<div>{content}</div>", Client { mso: 16, ie: none, meets_unknown: true })
-  OldModule.elements(Reading { html }, ["div *"])
+  html = "<div>{content}</div>"
+  client = Client { mso: 16, ie: none, meets_unknown: true }
+  answers =
+    verdicts(html)[0].map(other => Verdict { ..other, is_met: client.meets(other.condition) })
+  OldModule.elements(Reading { html, verdicts: answers }, ["div *"])
     .filter(element => not element.selectors.is_empty())
     .map(element => "{element.tag}:{element.line}")
     .join(" ")
 }
 
 test "a message with no conditions isn't read again" {
-  expect readings(`<p><!-- [a note] --><![CDATA[ ]]>`).is_empty()
+  expect verdicts(`<p><!-- [a note] --><![CDATA[ ]]>`).is_empty()
 }
 
 test "Outlook shows what's meant for it" {
@@ -37,14 +41,53 @@ test "Outlook skips what's meant for other clients, up to the end that matches" 
   expect shown("{opening}{inside}\n<b></b>{closing}<i>") == "i:2"
 }
 
+test "a condition still works if it's a little misspelled" {
+  opening =
+    each("<!--[if !mso]-->", "<!--[if !mso] ><!-->", `<!--[if !mso]\><!-->`, "<!--[if !mso]<!-->")
+  closing = each("<!--[endif]-->", "<!--\t<![endif] -->", "<![endif mso]>", "<!-- End <![endif]-->")
+  expect shown("{opening}<b></b>{closing}<i></i><!--[if mso]><u><![endif]-->") == "i:1 u:1"
+}
+
+test "a comment that only begins like an opening or an ending is neither" {
+  comment = each(
+    "<!--[if !mso] hides this from Outlook -->",
+    "<!--[if needed]-->",
+    "<!--[iframe goes here]-->",
+    "<!--[endif] ends it -->",
+    "<!-- Write <!--[if !mso]> and <![endif]-->",
+  )
+  expect shown("{comment}<b></b><![if !mso]>{comment}<u></u><![endif]><i>") == "b:1 i:1"
+}
+
+test "a condition with no ending runs to the end of the message" {
+  expect shown("<i></i><![if !mso]><b></b><!--[if mso]><u></u><![endif]--><s>") == "i:1"
+}
+
+test "raw text that a skipped comment leaves open doesn't reach the next part" {
+  expect shown("<!--[if IE]><textarea><![endif]--><i></i><!--[if IE]></textarea><![endif]-->")
+    == "i:1"
+}
+
+test "in SVG, a <title> has no raw text to hide a condition in" {
+  (before, after) =
+    each(("<svg><![if !mso]>", "<![endif]></svg>"), ("<![if !mso]><svg>", "</svg><![endif]>"))
+  html = "{before}<title/>{after}<i></i><![if !mso]><title></title><![endif]>"
+  expect shown(html).ends_with("i:1")
+  expect shown("<svg><title/><![if !mso]><g/><![endif]></svg>") == "svg:1 title:1"
+}
+
 test "clients that read a message alike share one reading" {
-  expect readings(`<!--[if mso]><b><![endif]-->`) == [`<![if mso]><b><![endif]-->`, `<![endif]-->`]
+  expect verdicts(`<!--[if mso]><b><![endif]-->`) == [
+    [Verdict { condition: " mso", is_met: true }],
+    [Verdict { condition: " mso", is_met: false }],
+  ]
 }
 
 test "a condition that we can't work out is tried both ways" {
   condition = each("!supportLists", "IE 5.5", "(mso", "mso &", "mso or ie", "", "(".repeat(100_000))
-  found = readings("<!--[if {condition}]><b><![endif]-->")
-  expect found.map(html => html.contains("<b>")).sorted() == [false, true]
+  html = "<!--[if {condition}]><b><![endif]-->"
+  found = verdicts(html).map(answers => OldModule.nodes(Reading { html, verdicts: answers }))
+  expect found.map(nodes => nodes.any(node => node.tag == "b")).sorted() == [false, true]
 }
 
 // Each test as it's written, and the mail clients that pass it: Outlook 2007, 2010, 2013 and 2016

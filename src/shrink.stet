@@ -1,7 +1,7 @@
 // Makes the shorter sheet, and has both the old module and our own check confirm it.
 import ./cascade { Target }
 import ./lines
-import ./old_module { Element, Mode, OldModule, Reading, Unsupported }
+import ./old_module { Element, Mode, OldModule, Reading, Unsupported, Verdict }
 import ./outlook
 import ./promises { resolves_alike }
 import ./reader
@@ -151,21 +151,26 @@ fn improve_on(old_text: Str, targets: [Target]) -> Text {
 pub fn views_of(messages: [Message]) -> List<View> {
   claim every message in messages {
     every mode: Mode {
-      result.has(message.view(mode))
-        and every opened in as_outlook_reads(message) { result.has(opened.view(mode)) }
+      result.has(message.view(mode)) and every verdicts in outlook.verdicts(message.html) {
+        result.has(message.view(mode, verdicts))
+      }
     }
   }
 
-  readings = messages + messages.flat_map(as_outlook_reads)
-  readings.map(reading => reading.view(:standards)) + readings.map(reading => reading.view(:quirks))
+  views_in(messages, :standards) + views_in(messages, :quirks)
 }
 
-pub fn Message.view(self, mode: Mode) -> View {
-  View { name: @name, reading: Reading { html: @html, mode } }
+fn views_in(messages: [Message], mode: Mode) -> List<View> {
+  messages.map(message => message.view(mode))
+    + messages.flat_map(message => as_outlook_reads(message, mode))
 }
 
-fn as_outlook_reads(message: Message) -> List<Message> {
-  outlook.readings(message.html).map(html => Message { name: message.name, html })
+pub fn Message.view(self, mode: Mode, verdicts: [Verdict] = []) -> View {
+  View { name: @name, reading: Reading { html: @html, mode, verdicts } }
+}
+
+fn as_outlook_reads(message: Message, mode: Mode) -> List<View> {
+  outlook.verdicts(message.html).map(verdicts => message.view(mode, verdicts))
 }
 
 fn elements_in(view: View, selectors: [Text]) -> List<Element> {

@@ -19,6 +19,9 @@ SHAPES = {
     "one rule with many selectors and properties": (many(".cN,", 3000) + "p{" + many("--vN:0;", 3000) + "}", "<p>"),
     "rules that pass many others outside the language": (many(".cN{top:0}.cN:hover{color:red}", 3000), "<p>"),
     "end tags that were all forgotten": (many(".cN p{top:Npx}", 300), many("<div class=cN><p>Hi</p>", 4000)),
+    "parts whose endings all look like mentions": (
+        "p{top:0}", many("<!--[if !mso]><!--><p>Hi</p><!-- End N <![endif]--><p>Hi</p>", 3000)
+    ),
 }
 
 for name, (sheet, message) in SHAPES.items():
