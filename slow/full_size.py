@@ -1,0 +1,37 @@
+#!/usr/bin/env python3
+"""Times the built program, $PROGRAM, on large runs. That takes minutes, so run it by hand, in an empty folder."""
+import os
+import subprocess
+import time
+
+
+def seconds(name, files, *options):
+    for path, text in files.items():
+        with open(path, "w") as file:
+            file.write(text)
+    start = time.monotonic()
+    command = [os.environ["PROGRAM"], *options, *files, "-w", "320", "-w", "600"]
+    subprocess.run(command, check=True, timeout=120, stdout=subprocess.DEVNULL)
+    taken = time.monotonic() - start
+    print(f"{name}: {taken:.0f} s", flush=True)
+    return taken
+
+
+def time_both_forms(wrapper):
+    sheet = "".join(f"{wrapper}.c{number} {{ color: #{number % 7}00 }}\n" for number in range(1000))
+    messages = {
+        f"{first}.html": "<!--[if mso]><br><![endif]--><table class=mail>"
+        + "".join(f"<tr><td><p class=c{number}><a>x</a></p></td></tr>" for number in range(first, first + 500))
+        + "</table>"
+        for first in range(20)
+    }
+    with_blocks = {path: f"<style>{sheet}</style>{html}" for path, html in messages.items()}
+    return [
+        seconds(f"{wrapper}.cN in a sheet", {"in.css": sheet, **messages}, "-o", "out.css"),
+        seconds(f"{wrapper}.cN in blocks", with_blocks, "--embedded", "-o", "out"),
+    ]
+
+
+plain = time_both_forms("")
+for wrapper in [".mail ", ".mail td "]:
+    assert all(taken < 1.5 * usual for taken, usual in zip(time_both_forms(wrapper), plain))
