@@ -1,0 +1,44 @@
+#!/usr/bin/env python3
+"""Runs the built program, $PROGRAM, on pairs of inputs, and checks that its time is in step with its work."""
+import os
+import subprocess
+import time
+
+
+def seconds(files, *options):
+    for path, text in files.items():
+        with open(path, "w") as file:
+            file.write(text)
+    start = time.monotonic()
+    subprocess.run([os.environ["PROGRAM"], *options, *files, "-w", "600"], check=True, stdout=subprocess.DEVNULL)
+    return time.monotonic() - start
+
+
+def is_in_step(name, run, usual):
+    """Says whether `run` takes under 2.5 times as long as `usual`. A busy machine gets three tries."""
+    for _ in range(3):
+        taken, expected = run(), usual()
+        print(f"{name}: {taken:.2f} s, against {expected:.2f} s", flush=True)
+        if taken < 2.5 * expected:
+            return True
+    return False
+
+
+# Each selector picks one element, however many others its first steps pick or hold.
+RULES = 1500
+SELECTORS = [
+    ".mail .cN", ".mail td .cN", "* * * .cN", ".mail>tbody>tr>td>.cN", "body tr>td p.cN",
+    ".wN .cN", ".wN .mail .cN", ".cN a", ".cN>a", ".mail td .cN a",
+]
+WRAPPERS = "".join(f"<div class='{' '.join(f'w{n}' for n in range(first, RULES, 50))}'>" for first in range(50))
+ROWS = "".join(f"<tr><td><p class=c{n}><a>x</a></p></td></tr>" for n in range(RULES))
+
+
+def with_selector(selector):
+    sheet = "".join(f"{selector.replace('N', str(n))}{{color:#{n % 7}00}}" for n in range(RULES))
+    return lambda: seconds({"in.css": sheet, "m.html": f"{WRAPPERS}<table class=mail>{ROWS}</table>"}, "-o", "out.css")
+
+
+results = [is_in_step(selector, with_selector(selector), with_selector(".cN")) for selector in SELECTORS]
+
+assert all(results)
