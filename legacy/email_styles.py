@@ -3,8 +3,10 @@ import functools
 import math
 import re
 import string
+from bisect import bisect
 from collections import defaultdict
 from dataclasses import dataclass, field
+from itertools import chain
 
 import email_html
 
@@ -203,14 +205,34 @@ class Message:
         self.elements = email_html.read(html, is_quirks, verdicts)
         numbers = {element: number for number, element in enumerate(self.elements)}
         self.parents = [numbers.get(element.parent) for element in self.elements]
-        self.children = defaultdict(list)
-        for number, parent in enumerate(self.parents):
-            self.children[parent].append(number)
         self.named = defaultdict(set)  # The elements that each of "*", "td", ".class" and "#id" picks.
         for element, number in numbers.items():
             for name in element.names():
                 self.named[self.key(name)].add(number)
+        self.order, self.spans = self.lay_out()
+
+        # Many selectors begin alike, or share a step, so none of this is worked out twice.
         self.select = functools.cache(self.select)
+        self.take_step = functools.cache(self.take_step)
+        self.named_by = functools.cache(self.named_by)
+        self.cover = functools.cache(self.cover)
+
+    def lay_out(self):
+        """Returns an order in which each element is followed by all that's inside it, and each one's span there."""
+        children = defaultdict(list)
+        for number, parent in enumerate(self.parents):
+            children[parent].append(number)
+        order, waiting = [], children[None]
+        while waiting:
+            order.append(waiting.pop())
+            waiting += children.get(order[-1], ())
+        sizes, spans = [1] * len(order), [None] * len(order)
+        for place in reversed(range(len(order))):
+            number = order[place]
+            spans[number] = (place, place + sizes[number])
+            if self.parents[number] is not None:
+                sizes[self.parents[number]] += sizes[number]
+        return order, spans
 
     def key(self, name):
         """Returns a name as it's compared. The case of a class or an id counts, except in quirks mode."""
@@ -218,27 +240,33 @@ class Message:
 
     def select(self, selector):
         """Returns the numbers of the elements that a selector picks: none, if it's outside the language."""
-        if not SIMPLE_SELECTOR.fullmatch(selector):
-            return set()
-        picked = set()
-        for joint, step in re.findall("([ >]?)([^ >]+)", selector):
-            names = map(self.key, re.findall("[.#]?[^.#]+", step))
-            named = set.intersection(*(self.named[name] for name in names))
-            if joint == ">":
-                picked = {number for number in named if self.parents[number] in picked}
-            elif joint == " ":
-                picked = named & self.descendants(picked)
-            else:
-                picked = named
+        picked = frozenset()
+        if SIMPLE_SELECTOR.fullmatch(selector):
+            for joint, step in re.findall("([ >]?)([^ >]+)", selector):
+                picked = self.take_step(picked, joint, step) if joint else self.named_by(step)
         return picked
 
-    def descendants(self, numbers):
-        found, waiting = set(), list(numbers)
-        while waiting:
-            new = [child for child in self.children[waiting.pop()] if child not in found]
-            found.update(new)
-            waiting += new
-        return found
+    def named_by(self, step):
+        names = map(self.key, re.findall("[.#]?[^.#]+", step))
+        return frozenset(set.intersection(*(self.named[name] for name in names)))
+
+    def take_step(self, picked, joint, step):
+        """Looks through the elements that the step names, or those inside the picked ones, whichever are fewer."""
+        named, (bounds, count) = self.named_by(step), self.cover(picked)
+        if count < len(named):
+            runs = (self.order[start:stop] for start, stop in zip(bounds[::2], bounds[1::2]))
+            inside = named.intersection(chain.from_iterable(runs))
+        else:
+            inside = (number for number in named if bisect(bounds, self.spans[number][0]) % 2)
+        return frozenset(inside if joint == " " else (number for number in inside if self.parents[number] in picked))
+
+    def cover(self, picked):
+        """Returns where each run of elements inside the picked ones starts and stops, and how many they are."""
+        bounds = []
+        for place, stop in sorted(self.spans[number] for number in picked):
+            if not bounds or place >= bounds[-1]:
+                bounds += (place + 1, stop)
+        return bounds, sum(bounds[1::2]) - sum(bounds[::2])
 
 
 def resolve(rules, message, width):

@@ -330,6 +330,32 @@ test "tags in any order make one tree" (seed: u64) {
   expect elements[1..].all(element => element.selectors == ["html *"])
 }
 
+// Here an element may open before its parent, or be moved out of a table.
+test "in any tree, a selector's last step picks by the parents that are reported" (seed: u64) {
+  var rng = random.new(seed)
+  tags = "table td p div a b".words().list()
+  reading = Reading {
+    html: List
+      .filled_by(
+        rng.below(40),
+        _ => "{one_of(edit rng, ["<", "<", "</"])}{one_of(edit rng, tags)}>",
+      )
+      .join(""),
+  }
+
+  nodes = OldModule.nodes(reading)
+  (outer, joint, inner) = (one_of(edit rng, tags), each(" ", ">"), one_of(edit rng, tags))
+  for at, element in OldModule.elements(reading, [outer + joint + inner]) {
+    var above = nodes[at].parent
+    while joint == " " and above is some(ancestor) and nodes[ancestor].tag != outer {
+      above = nodes[ancestor].parent
+    }
+
+    is_picked = element.tag == inner and above is some(found) and nodes[found].tag == outer
+    expect element.selectors.is_empty() == not is_picked
+  }
+}
+
 const scraps: Text =
   `<div|<span|<style>|</style|<title>|</TITLE>|</div|<|>|>|>|/| |<!--|-->|--|!|<?`
     + "|\n| class=| class=a|CLASS|=|\"|'|a|&#97;|\u{a0}"
