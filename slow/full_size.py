@@ -35,3 +35,16 @@ def time_both_forms(wrapper):
 plain = time_both_forms("")
 for wrapper in [".mail ", ".mail td "]:
     assert all(taken < 1.5 * usual for taken, usual in zip(time_both_forms(wrapper), plain))
+
+# With all of these, no two clients answer alike.
+CONDITIONS = ["mso", "mso 12", "mso 14", "mso 15", "mso 16", "lt IE 9", "IEMobile"]
+CONDITIONS += ["mso 9", "mso 10", "IE 5", "IE 6", "IE 7"]
+
+for count in [6, 7, len(CONDITIONS)]:
+    html = (
+        "<style>.a { top: 0 }</style>" * 50
+        + "".join(f"<!--[if {condition}]><br><![endif]-->" for condition in CONDITIONS[:count])
+        + "<div class=a><p>x</p><p>y</p></div>" * 1500
+    )
+    taken = seconds(f"{count} conditions", {"m.html": html}, "--embedded", "-o", "out")
+    assert taken < (30 if count <= 7 else 90)
