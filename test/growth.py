@@ -41,4 +41,18 @@ def with_selector(selector):
 
 results = [is_in_step(selector, with_selector(selector), with_selector(".cN")) for selector in SELECTORS]
 
+# Each reading of a message takes as long, however many it has. With all of these, no two clients answer alike.
+CONDITIONS = ["mso 12", "mso 14", "mso 15", "mso 16", "IE 5", "IE 6", "IE 7", "IE 8", "mso 9", "mso 10", "mso", "IEMobile"]
+BLOCKS = "".join(f"<style>.a {{ top: {n}px }}</style>" for n in range(20))
+
+
+def with_conditions(count, readings):
+    parts = "".join(f"<!--[if {condition}]><br id=b{n}><![endif]-->" for n, condition in enumerate(CONDITIONS[:count]))
+    html = BLOCKS + parts + "<div class=a><p>x</p><p>y</p></div>" * 200
+    return lambda: seconds({"m.html": html}, "--embedded", "-o", "out") / readings
+
+
+for count, readings in [(9, 15), (10, 20), (11, 25), (12, 49)]:
+    results.append(is_in_step(f"each of {readings} readings", with_conditions(count, readings), with_conditions(8, 10)))
+
 assert all(results)
