@@ -11,10 +11,16 @@ parse_sheet = functools.lru_cache(maxsize=2)(email_styles.parse)
 
 def parse_message(reading):
     verdicts = tuple((verdict.condition, verdict.is_met) for verdict in reading.verdicts)
-    return parse_html(reading.html, reading.mode == Mode.quirks, verdicts)
+    return parser_for(reading.html)(reading.mode == Mode.quirks, verdicts)
 
 
-# Each of a message's blocks goes through all of its readings, in both modes. Few have more than 16.
+# Each of a message's blocks goes through all of its readings, so they're kept however many there are.
+@functools.lru_cache(maxsize=1)
+def parser_for(html):
+    return functools.cache(functools.partial(parse_html, html))
+
+
+# A sheet goes through all of its messages a few times, and a message is compared with its copy.
 @functools.lru_cache(maxsize=32)
 def parse_html(html, is_quirks, verdicts):
     try:
