@@ -197,18 +197,32 @@ def find_twin(merged, rule, families):
     return None
 
 
+def find_kinds(elements):
+    """Numbers each element's kind. Those of one kind have the same names, and parents of one kind."""
+    kinds, kind_of = {}, {}
+    for element in elements:
+        parent = kind_of.get(element.parent, element.parent)  # One that opens later stands for itself.
+        kind_of[element] = kinds.setdefault((parent, element.is_left_out, *element.names()), len(kinds))
+    return kind_of
+
+
 class Message:
-    """An email's elements, numbered in the order that they open."""
+    """An email's elements. No selector can tell those of one kind apart, so it picks from a tree of the kinds."""
 
     def __init__(self, html, is_quirks, verdicts):
         self.is_quirks = is_quirks
         self.elements = email_html.read(html, is_quirks, verdicts)
-        numbers = {element: number for number, element in enumerate(self.elements)}
-        self.parents = [numbers.get(element.parent) for element in self.elements]
-        self.named = defaultdict(set)  # The elements that each of "*", "td", ".class" and "#id" picks.
-        for element, number in numbers.items():
-            for name in element.names():
-                self.named[self.key(name)].add(number)
+        self.kinds = []  # The positions of each kind's elements.
+        self.parents = []
+        self.named = defaultdict(set)  # The kinds that each of "*", "td", ".class" and "#id" picks.
+        kind_of = find_kinds(self.elements)
+        for position, (element, kind) in enumerate(kind_of.items()):
+            if kind == len(self.kinds):
+                self.kinds.append([])
+                self.parents.append(kind_of.get(element.parent))
+                for name in element.names():
+                    self.named[self.key(name)].add(kind)
+            self.kinds[kind].append(position)
         self.order, self.spans = self.lay_out()
 
         # Many selectors begin alike, or share a step, so none of this is worked out twice.
@@ -218,20 +232,20 @@ class Message:
         self.cover = functools.cache(self.cover)
 
     def lay_out(self):
-        """Returns an order in which each element is followed by all that's inside it, and each one's span there."""
+        """Returns an order in which each kind is followed by all that's inside it, and each one's span there."""
         children = defaultdict(list)
-        for number, parent in enumerate(self.parents):
-            children[parent].append(number)
+        for kind, parent in enumerate(self.parents):
+            children[parent].append(kind)
         order, waiting = [], children[None]
         while waiting:
             order.append(waiting.pop())
             waiting += children.get(order[-1], ())
         sizes, spans = [1] * len(order), [None] * len(order)
         for place in reversed(range(len(order))):
-            number = order[place]
-            spans[number] = (place, place + sizes[number])
-            if self.parents[number] is not None:
-                sizes[self.parents[number]] += sizes[number]
+            kind = order[place]
+            spans[kind] = (place, place + sizes[kind])
+            if self.parents[kind] is not None:
+                sizes[self.parents[kind]] += sizes[kind]
         return order, spans
 
     def key(self, name):
@@ -239,7 +253,7 @@ class Message:
         return name if name[0] in ".#" and not self.is_quirks else name.translate(LOWER_ASCII)
 
     def select(self, selector):
-        """Returns the numbers of the elements that a selector picks: none, if it's outside the language."""
+        """Returns the kinds that a selector picks: none, if it's outside the language."""
         picked = frozenset()
         if SIMPLE_SELECTOR.fullmatch(selector):
             for joint, step in re.findall("([ >]?)([^ >]+)", selector):
@@ -251,30 +265,30 @@ class Message:
         return frozenset(set.intersection(*(self.named[name] for name in names)))
 
     def take_step(self, picked, joint, step):
-        """Looks through the elements that the step names, or those inside the picked ones, whichever are fewer."""
+        """Looks through the kinds that the step names, or those inside the picked ones, whichever are fewer."""
         named, (bounds, count) = self.named_by(step), self.cover(picked)
         if count < len(named):
             runs = (self.order[start:stop] for start, stop in zip(bounds[::2], bounds[1::2]))
             inside = named.intersection(chain.from_iterable(runs))
         else:
-            inside = (number for number in named if bisect(bounds, self.spans[number][0]) % 2)
-        return frozenset(inside if joint == " " else (number for number in inside if self.parents[number] in picked))
+            inside = (kind for kind in named if bisect(bounds, self.spans[kind][0]) % 2)
+        return frozenset(inside if joint == " " else (kind for kind in inside if self.parents[kind] in picked))
 
     def cover(self, picked):
-        """Returns where each run of elements inside the picked ones starts and stops, and how many they are."""
+        """Returns where each run of kinds inside the picked ones starts and stops, and how many they are."""
         bounds = []
-        for place, stop in sorted(self.spans[number] for number in picked):
+        for place, stop in sorted(self.spans[kind] for kind in picked):
             if not bounds or place >= bounds[-1]:
                 bounds += (place + 1, stop)
         return bounds, sum(bounds[1::2]) - sum(bounds[::2])
 
 
 def resolve(rules, message, width):
-    """Returns each element's settings on a screen of this width. Later rules win."""
-    styles = [{} for _ in message.elements]
+    """Returns the settings of each kind of element on a screen of this width. Later rules win."""
+    styles = [{} for _ in message.kinds]
     for rule in rules:
         if rule.media.min_width <= width <= rule.media.max_width:
             for selector in rule.selectors:
-                for number in message.select(selector):
-                    styles[number].update(rule.settings)
+                for kind in message.select(selector):
+                    styles[kind].update(rule.settings)
     return styles

@@ -47,4 +47,4 @@ for count in [6, 7, len(CONDITIONS)]:
         + "<div class=a><p>x</p><p>y</p></div>" * 1500
     )
     taken = seconds(f"{count} conditions", {"m.html": html}, "--embedded", "-o", "out")
-    assert taken < (30 if count <= 7 else 90)
+    assert taken < (30 if count <= 7 else 60)

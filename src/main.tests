@@ -206,6 +206,18 @@ fn styles_in(
   })
 }
 
+test "the old module gives each drawn element its settings" (seed: u64) {
+  var rng = random.new(seed)
+  message = draw_message(edit rng)
+  sheet = draw_sheet(edit rng, [message])
+  reading = Reading { html: message.html, mode: message.mode }
+  expected = styles_in(message, sheet.rules, sheet.selectors, 600)
+  styles = OldModule.resolve(sheet.text, reading, 600)
+  for at, element in OldModule.elements(reading, []) {
+    expect element.alike.all(position => expected[position] == styles[at])
+  }
+}
+
 test "a drawn sheet is shortened, and keeps all three promises for its drawn messages" (seed: u64) {
   var rng = random.new(seed)
   messages = List.filled_by(1 + rng.below(3), _ => draw_message(edit rng))

@@ -39,21 +39,23 @@ def untouchables(sheet):
 
 def elements(reading, selectors):
     parsed = parse_message(reading)
-    picked_by = [[] for _ in parsed.elements]
+    picked_by = [[] for _ in parsed.kinds]
     for selector in selectors:
-        for number in parsed.select(selector):
-            picked_by[number].append(selector)
+        for kind in parsed.select(selector):
+            picked_by[kind].append(selector)
+    firsts = (parsed.elements[alike[0]] for alike in parsed.kinds)
     return [
-        Element(element.tag, element.line, element.is_left_out, picks)
-        for element, picks in zip(parsed.elements, picked_by)
+        Element(first.tag, first.line, first.is_left_out, picks, alike)
+        for first, picks, alike in zip(firsts, picked_by, parsed.kinds)
     ]
 
 
 def nodes(reading):
     message, parsed = reading.html, parse_message(reading)
+    numbers = {element: number for number, element in enumerate(parsed.elements)}
     found, at, offset = [], 0, 0  # Python counts characters, and Stet counts bytes.
-    for element, parent in zip(parsed.elements, parsed.parents):
-        span = None
+    for element in parsed.elements:
+        parent, span = numbers.get(element.parent), None
         if element.is_a(["style"]):
             start = offset + len(message[at:element.text.start].encode())
             at, offset = element.text.stop, start + len(message[element.text.start:element.text.stop].encode())

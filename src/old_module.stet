@@ -16,12 +16,15 @@ pub data Reading {
   verdicts: List<Verdict> = [],  // A client with none takes conditions for plain comments.
 }
 
-// An element of a message, with those of the sheet's selectors that pick it.
+// An element of a message, with those of the sheet's selectors that pick it. It stands for any
+// later ones that have the same tag, classes and id, and whose parents are alike too, since no
+// selector in the language can tell them from it.
 pub data Element {
   tag: Text,
   line: Int,
   is_left_out: Bool,  // It has no start tag in the message, but a mail client supplies one.
   selectors: List<Text>,
+  alike: List<Size>,  // The positions of all those among the nodes, beginning with its own.
 }
 
 // A stretch of a message, in bytes.
@@ -60,13 +63,13 @@ pub port OldModule {
   // Lists the text of each untouchable rule, in order.
   untouchables(sheet: Str) readonly -> List<Text> fails glue.LibraryError
 
-  // Lists a message's elements in the order that they open.
+  // Lists a message's elements in the order that they open, with one for all that are alike.
   elements(reading: Reading, selectors: [Text]) readonly -> List<Element>
     fails Unsupported | glue.LibraryError
 
-  // Lists the same elements, with all that any selector could tell them apart by.
+  // Lists every element, with all that any selector could tell them apart by.
   nodes(reading: Reading) readonly -> List<Node> fails Unsupported | glue.LibraryError
 
-  // Returns a style for each of those elements.
+  // Returns a style for each of the items that `elements` lists.
   resolve(sheet: Str, reading: Reading, width: Int) readonly -> List<Style> fails glue.LibraryError
 }

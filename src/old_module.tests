@@ -1,6 +1,7 @@
 import html
 import random
 import ./drawn_messages { draw_message, draw_selector, one_of, path_to }
+import ./found_elements { find_elements }
 import ./reader
 import ./sheet
 
@@ -109,7 +110,7 @@ test "a sheet with any odd fragment reads back as it's written, with either kind
 
 // Returns the tags that a selector picks.
 fn picked(message: Str, selector: Text, mode: Mode = :standards) -> Text {
-  elements = OldModule.elements(Reading { html: message, mode }, [selector])
+  elements = find_elements(Reading { html: message, mode }, [selector])
   elements.filter(element => element.selectors == [selector]).map(element => element.tag).join(" ")
 }
 
@@ -136,6 +137,13 @@ test "in quirks mode, a table and what follows it stay in an open paragraph" {
   message = `<p><table></table><i></i><div>`
   expect picked(message, "p>*", :quirks) == "table i"
   expect picked(message, "p>*", :standards) == ""
+}
+
+test "elements are only alike if their names are, and their ancestors' too" {
+  html = "<p><b></b>\n<b title=a></b><b class=a></b><b id=a></b><p><b></b><p class=a><b>"
+  expect OldModule.elements(Reading { html }, [])[3..]
+      .map(element => (element.line, copy element.alike))
+    == [(1, [3, 8]), (1, [4, 5, 9]), (2, [6]), (2, [7]), (2, [10]), (2, [11])]
 }
 
 test "tags that HTML leaves out are supplied" {
@@ -190,10 +198,9 @@ test "what's out of place in or around a table is read as a browser reads it" {
 
 // Lists each element inside the body with its parent's tag, in the order that a browser makes them.
 fn parentage(message: Str) -> Text {
-  selectors = Set.of(
-    OldModule.elements(Reading { html: message }, []).map(element => "{element.tag}>*")
-  ).keys()
-  inside = OldModule.elements(Reading { html: message }, selectors).filter_map(
+  selectors =
+    Set.of(find_elements(Reading { html: message }, []).map(element => "{element.tag}>*")).keys()
+  inside = find_elements(Reading { html: message }, selectors).filter_map(
     element => element.selectors.first().map(selector => selector.replace("*", element.tag))
   )
   inside.filter(pair => not pair.starts_with("html>")).join(" ")
@@ -260,7 +267,7 @@ test "a drawn message has just the elements that were drawn, and selectors pick 
   selectors = List.filled_by(known.size, at => path_to(known, at))
     + List.filled_by(30, _ => draw_selector(edit rng, known))
 
-  found = OldModule.elements(
+  found = find_elements(
     Reading { html: drawn.html, mode: drawn.mode },
     selectors.map(selector => selector.text()),
   )
@@ -319,7 +326,7 @@ test "tags in any order make one tree" (seed: u64) {
     })
     .join("")
 
-  elements = OldModule.elements(Reading { html: message, mode: each(Mode.all) }, [
+  elements = find_elements(Reading { html: message, mode: each(Mode.all) }, [
     "html *",
   ]) catch Unsupported(found) {
     expect found.tag == "select" and message.contains("<select")
@@ -345,7 +352,7 @@ test "in any tree, a selector's last step picks by the parents that are reported
 
   nodes = OldModule.nodes(reading)
   (outer, joint, inner) = (one_of(edit rng, tags), each(" ", ">"), one_of(edit rng, tags))
-  for at, element in OldModule.elements(reading, [outer + joint + inner]) {
+  for at, element in find_elements(reading, [outer + joint + inner]) {
     var above = nodes[at].parent
     while joint == " " and above is some(ancestor) and nodes[ancestor].tag != outer {
       above = nodes[ancestor].parent
@@ -376,7 +383,7 @@ test "broken markup has the same tags and classes as Stet's html module finds" (
   })
 
   found =
-    OldModule.elements(Reading { html: message }, [".a"]).filter(element => not element.is_left_out)
+    find_elements(Reading { html: message }, [".a"]).filter(element => not element.is_left_out)
   expect found.map(element => (copy element.tag, element.selectors == [".a"])) == expected
 }
 

@@ -1,6 +1,7 @@
 import random { Rng }
 import ./conditions { Client }
 import ./drawn_messages { one_of }
+import ./found_elements { find_elements }
 import ./old_module { Mode, OldModule, Reading }
 import ./shrink { Message }
 
@@ -10,7 +11,7 @@ fn shown(content: Str) -> Text {
   client = Client { mso: 16, ie: none, meets_unknown: true }
   answers =
     verdicts(html)[0].map(other => Verdict { ..other, is_met: client.meets(other.condition) })
-  OldModule.elements(Reading { html, verdicts: answers }, ["div *"])
+  find_elements(Reading { html, verdicts: answers }, ["div *"])
     .filter(element => not element.selectors.is_empty())
     .map(element => "{element.tag}:{element.line}")
     .join(" ")
@@ -159,7 +160,7 @@ test "whatever a client shows of drawn conditions is one of the views that are c
   for mode in Mode.all {
     expect views
       .filter(view => view.reading.mode == mode)
-      .any(view => OldModule.elements(view.reading, [])[3..].map(element => element.tag) == tags)
+      .any(view => find_elements(view.reading, [])[3..].map(element => element.tag) == tags)
   }
 }
 

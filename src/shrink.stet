@@ -132,7 +132,7 @@ fn confirm(original: Str, text: Str, views: [View], requirements: Requirements) 
 }
 
 pub fn count_elements(message: Message) -> Int {
-  elements_in(message.view(:standards), []).count(is_reported)
+  elements_in(message.view(:standards), []).filter(is_reported).sum(element => element.alike.size)
 }
 
 // Every message has these three, so they're only counted where the user wrote them.
