@@ -18,7 +18,8 @@
 ## Rules that must always hold
 1. Every element in my messages ends up with exactly the same settings at every width that I list,
    in every reading, in standards mode and in quirks mode, whether or not a rule outside the style
-   language applies to it, and whichever `<style>` blocks a client drops.
+   language applies to it, whichever `<style>` blocks a client drops, and whatever my comments say or
+   the parts that a client skips hold.
 2. The rules that I mark untouchable keep their text and their order.
 3. The new sheet never has more bytes than the old module's. A copy of a message is never longer than
    the message, or than the old module's version of it.

@@ -21,8 +21,8 @@ its line. That's any that has, in any reading, Outlook's included:
 - a `<select>` with no `</select>`, or with any tag before that but those of `option` and `optgroup`;
 - an element whose `class` or `id` has `{{` or `{%`, since that hides which rules will apply.
 
-Text that only looks like a tag, as in a plain comment, doesn't count. Other template tags count as
-plain text, so the check doesn't see what they'd add to a message or take out of it.
+Text that only looks like a tag or a condition, as in a plain comment, doesn't count. Other template tags
+count as plain text, so the check doesn't see what they'd add to a message or take out of it.
 
 **A sheet with `{{`, `{%` or `{#` may not suit a template engine.** A tag in a comment is dropped with
 the comment, and `@media all { #top { … } }` gains a `{#`, which starts a comment in Jinja. If the old
@@ -68,8 +68,10 @@ its line and the reason, if:
 Nothing is written until every message is confirmed, and no copy is left half written. It exits with
 2 if two messages have the same file name, or if a copy would go over a message or a symbolic link.
 
-Each block is checked against the whole message. With 4,500 elements and a few of Outlook's
-conditions, one block takes about 2 seconds, 10 take 4, and 50 take 9.
+Each block is checked against the whole message, in each way that a client reads it. With 4,500 elements
+and a few of Outlook's conditions, 50 blocks take about 3 seconds, or 9 if hardly any elements are alike.
+The time grows in step with the number of readings. Conditions that tell every client apart give the
+most, which is 49, and take about eight times as long.
 
 ## Keeping lines short enough to mail
 A mail server may break a line of over 998 bytes anywhere, even inside a name. In either form,
@@ -155,6 +157,8 @@ word. A "drawn" input is one that a test makes up at random.
   out, forgotten or stray, and on broken markup against Stet's own tokenizer. Overlapping tags, and
   content that's out of place in a table, have only fixed examples. It hasn't been compared with a
   real browser or mail client.
+- That one element may stand for all those with the same tag, classes and id, whose ancestors are alike
+  too. Both checks rely on that, and it's tested on the same drawn messages.
 - Finding a message's blocks, which is tested on drawn messages. Choosing those to leave, such as one
   with `data-keep`, is tested on examples.
 - Choosing where line feeds go, so that lines are short wherever they can be and none is added without
@@ -189,3 +193,5 @@ word. A "drawn" input is one that a test makes up at random.
 - legacy/email_styles.py is the old module, and legacy/email_html.py is its HTML reader, which obeys
   those answers. src/old_module.py calls it, in a sandbox.
 - src/drawn_messages.tests and src/drawn_sheets.tests draw the tests' inputs.
+- test/growth.py checks that no wrapper or extra condition makes a run much slower. slow/full_size.py
+  does that at full size, and is run by hand.

@@ -1,4 +1,6 @@
 # Reviews
+Bugs 1 to 4 have been fixed since these were written. The owner has settled item 1, and the first two
+examples of item 2. The other items are still open.
 
 ## 2027-01-09, at 80c3414
 **Tried,** all through the built program:
