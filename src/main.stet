@@ -9,13 +9,14 @@ import io
 import scan
 import system
 import ./embedded { Done, Left, ReadDifferently, Shortened }
+import ./failures
 import ./folder { Clash }
-import ./lines
+import ./notices
+import ./options { Options }
 import ./promises
 import ./report
 import ./requirements { Fault, Requirements }
 import ./shrink { Difference, Message, Outcome, Uncheckable }
-import ./templates
 
 // With a sheet, the only thing that's ever written is a text that has passed the check.
 claim before io.save(_, bytes, _) {
@@ -65,14 +66,15 @@ claim before io.save(_, bytes, _) {
 // A sheet with a line over --max-line isn't written until that has been said.
 claim before io.save(_, bytes, _) {
   any cli.read<Options>(_, _, _, _, _) returned options {
-    options.embedded or fits_or_was_named(bytes, options.max_line)
+    options.embedded or notices.fits_or_was_named(bytes, options.max_line)
   }
 }
 
-// Nor is one with a template tag in its old or its new text, which `check_tags` claims to name.
+// Nor is one with a template tag in its old or its new text, which `notices.name_any_template_tag`
+// claims to name.
 claim before io.save(_, bytes, _) {
   any cli.read<Options>(_, _, _, _, _) returned options {
-    options.embedded or any check_tags(_, original, text) returned _ {
+    options.embedded or any notices.name_any_template_tag(_, original, text) returned _ {
       was_read(options.files[0], original) and text.bytes == bytes
     }
   }
@@ -155,18 +157,6 @@ spec fn is_made_from(
   }
 }
 
-spec fn fits_or_was_named(text: [u8], max_line: Int?) -> Bool {
-  if max_line is some(limit) {
-    lines.lines_fit(text, limit) or any name_long_line(_, outcome, named) returned _ {
-      outcome.text.bytes == text and named == limit
-    }
-  }
-}
-
-spec fn were_measured(done: [Done], max_line: Int?) -> Bool {
-  every block in done { fits_or_was_named(block.outcome.text.bytes, max_line) }
-}
-
 // `shorten` claims that whatever it returns keeps a copy's promises. Each of its done blocks that
 // has a line over the limit has been named.
 spec fn is_copy_of(file: cli.File, bytes: [u8], widths: [Int], max_line: Int?) -> Bool {
@@ -175,7 +165,7 @@ spec fn is_copy_of(file: cli.File, bytes: [u8], widths: [Int], max_line: Int?) -
       and asked == widths
       and limit == max_line
       and shorter.html.bytes == bytes
-      and were_measured(shorter.done, max_line)
+      and notices.were_measured(shorter.done, max_line)
   }
 }
 
@@ -191,50 +181,17 @@ spec fn are_saved(files: [cli.File], out: cli.File) -> Bool {
   }
 }
 
-// Regroups an email's style rules into fewer bytes, without changing any element's settings.
-data Options {
-  files: List<cli.File>,  // SHEET MESSAGE..., or with --embedded just MESSAGE...
-  embedded: Bool,         // shorten the <style> blocks in a copy of each message
-  widths: Widths,         // a screen width to compare the styles at
-  max_line: MaxLine?,     // add line feeds between rules, to keep each line to this length
-  out: cli.File,          // where to write the shorter sheet, or the folder for the copies
-}
-  where embedded or files.size >= 2, "too few arguments for SHEET MESSAGE...: expected at least 2",
-    files.size > 0, "too few arguments for MESSAGE...: expected at least 1"
-
-type Widths = List<Int> where it.size > 0 and it.all(width => width > 0), "needs a width above 0"
-type MaxLine = Int where it > 0, "needs a whole number above 0"
-
-Options is cli.Cli {
-  files as "FILE",
-  widths as "-w --width PIXELS",
-  max_line as "--max-line BYTES",
-  out as "-o --out PATH"
-}
-
-table Trouble | exit_code: u8 {
-  unconfirmed | 1
-  bad_input   | 2
-  lost_output | 3
-}
-
-type Failure { trouble: Trouble, message: Text }
-
-fn bad_input(error: io.Error) -> Failure {
-  Failure { trouble: :bad_input, message: "{error.unquoted()}" }
-}
-
 fn read_text(file: cli.File) -> Text {
-  io.read_text(file.path()) catch e { fail bad_input(e) }
+  io.read_text(file.path()) catch e { fail failures.unreadable(e) }
 }
 
 fn read_input(file: cli.File, out: cli.File) -> Text {
   claim if succeeds { was_read(file, result) and is_apart(file, out.path()) }
 
   text = read_text(file)
-  is_output = io.is_same_file(file.path(), out.path()) catch e { fail bad_input(e) }
+  is_output = io.is_same_file(file.path(), out.path()) catch e { fail failures.unreadable(e) }
   if is_output {
-    fail Failure { trouble: :bad_input, message: "--out would overwrite {file.text()}" }
+    fail failures.bad_input("--out would overwrite {file.text()}")
   }
 
   text
@@ -251,58 +208,6 @@ fn read_messages(files: [cli.File], out: cli.File) -> List<Message> {
   }
 
   messages
-}
-
-fn unconfirmed(reason: Str) -> Failure {
-  Failure { trouble: :unconfirmed, message: "no sheet was written, because {reason}" }
-}
-
-fn explain(found: Uncheckable) -> Text {
-  element = found.element
-  reason = "the <{element.tag}> at {found.message}:{element.line} can't be checked"
-  if element.templated is some(name) { return "{reason}: its {name} has a template tag" }
-  if element.tag != "select" { return reason }
-  "{reason}: it needs a </select>, with only <option> and <optgroup> tags before that"
-}
-
-fn describe(found: Difference) -> Text {
-  element = found.element
-  "it changes the <{element.tag}> at {found.message}:{element.line}, at width {found.width}"
-}
-
-fn notify(notice: Str) { Log.line("smaller-styles: {system.unquoted_line(notice)}") }
-
-fn check_lines(place: Str, outcome: Outcome, max_line: MaxLine?) {
-  claim fits_or_was_named(outcome.text.bytes, max_line)
-
-  if max_line is some(limit) and lines.has_long_line(outcome.text, limit) {
-    name_long_line(place, outcome, limit)
-  }
-}
-
-fn name_long_line(place: Str, outcome: Outcome, limit: Int) {
-  claim Log.line called
-
-  unit = if limit == 1 { "byte" } else { "bytes" }
-  reason = if outcome.lacks_room {
-    ", and more line feeds would make the output too large"
-  } else {
-    ""
-  }
-
-  notify("{place}: a line is longer than {limit} {unit}{reason}")
-}
-
-fn check_tags(name: Str, original: Str, text: Str) {
-  claim (Log.line called) == (templates.has_tag(original.bytes) or templates.has_tag(text.bytes))
-  claim Log.line.calls.size <= 1
-
-  risk = "which a template engine would take for a tag"
-  if templates.find_opening(original) is some(opening) {
-    notify("{name}: its text has {opening}, {risk}")
-  } else if templates.find_opening(text) is some(opening) {
-    notify("{name}: its new text has {opening}, {risk}")
-  }
 }
 
 fn shorten_sheet(original: Str, messages: [Message], widths: [Int], max_line: Int?) -> Outcome {
@@ -326,40 +231,25 @@ fn run_with_sheet(options: Options) {
   messages = read_messages(options.files[1..], options.out)
   outcome = shorten_sheet(original, messages, options.widths, options.max_line) catch e {
     fail match e {
-      scan.ParseError(mistake) => Failure {
-        trouble: :bad_input,
-        message: "{sheet.text()}:{mistake.line}:{mistake.column}: {mistake.message}",
-      }
-      glue.LibraryError(error) => unconfirmed("the old module failed: {error.message}")
-      Fault(fault) => unconfirmed(fault.message)
-      Uncheckable(found) => unconfirmed(explain(found))
-      Difference(found) => unconfirmed(describe(found))
+      scan.ParseError(mistake) => failures.mistake_in(sheet.text(), mistake)
+      else => failures.no_sheet(() => fail e)
     }
   }
 
-  check_tags(sheet.text(), original, outcome.text)
-  check_lines(options.out.text(), outcome, options.max_line)
+  notices.name_any_template_tag(sheet.text(), original, outcome.text)
+  notices.name_any_long_line(options.out.text(), outcome, options.max_line)
 
   {
     io.save(options.out.path(), outcome.text)
     io.write_stdout(report.of_sheet(original, outcome, messages.size, options.widths))
   } catch e {
-    fail Failure { trouble: :lost_output, message: "{e.unquoted()}" }
+    fail failures.lost_output(e)
   }
 }
 
 fn shorten_message(message: Message, widths: [Int], max_line: Int?) -> Shortened {
   embedded.shorten(message, widths, max_line) catch e {
-    doubt = "{message.name} can't be confirmed"
-    reason = match e {
-      Uncheckable(found) => explain(found)
-      glue.LibraryError(error) => "{doubt}: the old module failed: {error.message}"
-      Fault(fault) => "{doubt} with a block's new text: {fault.message}"
-      Difference(found) => "{doubt} with a block's new text: {describe(found)}"
-      ReadDifferently(_) => "{doubt}: some mail client would read its copy differently"
-    }
-
-    fail Failure { trouble: :unconfirmed, message: "no copy was written, because {reason}" }
+    fail failures.no_copy(message.name, () => fail e)
   }
 }
 
@@ -398,34 +288,17 @@ fn shorten_each(messages: [Message], widths: [Int], max_line: Int?) -> List<Shor
   copies
 }
 
-fn name_left_blocks(name: Str, blocks: [Left]) {
-  for block in blocks {
-    reason = block.reason else continue
-    notify("{name}:{block.line}: a block was left as it is: {reason}")
-  }
-}
-
-fn name_blocks(messages: [Message], copies: [Shortened], max_line: MaxLine?) {
-  claim every shorter in copies { were_measured(shorter.done, max_line) }
-
-  for at, shorter in copies {
-    name = messages[at].name
-    name_left_blocks(name, shorter.left)
-    for block in shorter.done { check_lines("{name}:{block.line}", block.outcome, max_line) }
-  }
-}
-
 fn run_embedded(options: Options) {
   messages = read_each(options.files)
   folder.check_places(options.files, options.out) catch e {
     fail match e {
-      Clash(clash) => Failure { trouble: :bad_input, message: clash.reason }
-      io.Error(error) => Failure { trouble: :lost_output, message: "{error.unquoted()}" }
+      Clash(clash) => failures.bad_input(clash.reason)
+      io.Error(error) => failures.lost_output(error)
     }
   }
 
   copies = shorten_each(messages, options.widths, options.max_line)
-  name_blocks(messages, copies, options.max_line)
+  notices.name_blocks(messages, copies, options.max_line)
 
   {
     io.make_folders(options.out.path())
@@ -437,7 +310,7 @@ fn run_embedded(options: Options) {
 
     io.write_stdout(system.raw_name_bytes(report.of_copies(messages, copies, options.widths)))
   } catch e {
-    fail Failure { trouble: :lost_output, message: "{e.unquoted()}" }
+    fail failures.lost_output(e)
   }
 }
 
