@@ -1,4 +1,5 @@
 // These tests run the real main, and the real old module, on a simulated disk.
+import glue
 import random
 import system { FakeDisk, FakeEnv, FakeLog, FakeStdout }
 import ./drawn_messages { Drawn, Selector, draw_message, one_of }
