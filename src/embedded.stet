@@ -1,9 +1,9 @@
 // Shortens a message's own <style> blocks. A client may drop any of them, so each is shortened by
 // itself, as if it were the message's only sheet.
 import scan
-import ./old_module { Mode, Node, OldModule, Span, Unsupported }
+import ./old_module { Mode, Node, OldModule, Reading, Span, Unsupported }
 import ./promises { is_shrunk, spliced }
-import ./shrink { Message, Outcome, Uncheckable, View }
+import ./shrink { Message, Outcome, Uncheckable }
 import ./templates
 
 // A block whose text gives way to the outcome's. The line is its start tag's.
@@ -58,16 +58,16 @@ pub fn shorten(message: Message, widths: [Int], max_line: Int? = none) -> Shorte
   Shortened { html, old_size, element_count: shrink.count_elements(message), done, left }
 }
 
-fn nodes_in(view: View) -> List<Node> {
-  OldModule.nodes(view.reading) catch Unsupported(element) {
-    fail Uncheckable { message: view.name, element }
+fn nodes_in(reading: Reading) -> List<Node> {
+  OldModule.nodes(reading) catch Unsupported(element) {
+    fail Uncheckable { file_name: reading.file_name, element }
   }
 }
 
 // The two modes may disagree about where SVG or MathML ends. Then a block counts as part of that.
 fn blocks_in(message: Message) -> List<Node> {
-  blocks = nodes_in(message.view(:standards)).filter(node => node.tag == "style")
-  in_quirks = Set.of(nodes_in(message.view(:quirks)).filter_map(node => node.sheet))
+  blocks = nodes_in(message.reading(:standards)).filter(node => node.tag == "style")
+  in_quirks = Set.of(nodes_in(message.reading(:quirks)).filter_map(node => node.sheet))
   blocks.map(block => {
     is_html = block.sheet is some(span) and in_quirks.has(span)
     Node { ..block, sheet: if is_html { block.sheet } else { none } }
@@ -213,15 +213,15 @@ fn with_new_texts(html: Str, done: [Done]) -> Text {
 fn compare_readings(original: Message, shorter: Message, done: [Done]) {
   changes =
     Set.of(done.map(block => (copy block.span.text_in(original.html), copy block.outcome.text)))
-  before = shrink.views_of([original])
-  after = shrink.views_of([shorter])
+  before = shrink.readings_of([original])
+  after = shrink.readings_of([shorter])
   if after.size != before.size { fail ReadDifferently {} }
-  for at, view in before {
-    if not reads_alike(view, after[at], changes) { fail ReadDifferently {} }
+  for at, reading in before {
+    if not reads_alike(reading, after[at], changes) { fail ReadDifferently {} }
   }
 }
 
-fn reads_alike(before: View, after: View, changes: Set<(Text, Text)>) -> Bool {
+fn reads_alike(before: Reading, after: Reading, changes: Set<(Text, Text)>) -> Bool {
   old_nodes = nodes_in(before)
   new_nodes = nodes_in(after)
   if new_nodes.size != old_nodes.size { return false }
@@ -238,6 +238,6 @@ fn reads_alike(before: View, after: View, changes: Set<(Text, Text)>) -> Bool {
   true
 }
 
-fn sheet_of(node: Node, view: View) -> Text {
-  if node.sheet is some(span) { span.text_in(view.reading.html) } else { "" }
+fn sheet_of(node: Node, reading: Reading) -> Text {
+  if node.sheet is some(span) { span.text_in(reading.html) } else { "" }
 }

@@ -74,7 +74,7 @@ fn explain(
 
 fn explain_uncheckable(found: Uncheckable) -> Text {
   element = found.element
-  reason = "the <{element.tag}> at {found.message}:{element.line} can't be checked"
+  reason = "the <{element.tag}> at {found.file_name}:{element.line} can't be checked"
   if element.templated is some(name) { return "{reason}: its {name} has a template tag" }
   if element.tag != "select" { return reason }
   "{reason}: it needs a </select>, with only <option> and <optgroup> tags before that"
@@ -82,5 +82,5 @@ fn explain_uncheckable(found: Uncheckable) -> Text {
 
 fn explain_difference(found: Difference) -> Text {
   element = found.element
-  "it changes the <{element.tag}> at {found.message}:{element.line}, at width {found.width}"
+  "it changes the <{element.tag}> at {found.file_name}:{element.line}, at width {found.width}"
 }

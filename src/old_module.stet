@@ -11,6 +11,7 @@ pub data Verdict { condition: Text, is_met: Bool }
 
 // A message, and one way that a mail client may read it.
 pub data Reading {
+  file_name: Text = "",  // This is only for naming the message in an error.
   html: Text,
   mode: Mode = :standards,
   verdicts: List<Verdict> = [],  // A client with none takes conditions for plain comments.

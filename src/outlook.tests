@@ -150,24 +150,24 @@ fn draw_conditional(edit rng: Rng, client: Str, depth: Int) -> (Text, List<Text>
   (html, tags)
 }
 
-test "whatever a client shows of drawn conditions is one of the views that are compared" (
+test "whatever a client shows of drawn conditions is one of the readings that are compared" (
   seed: u64,
 ) {
   var rng = random.new(seed)
   client = one_of(edit rng, ["a", "b", "c", "d", "e", "f"])
   (html, tags) = draw_conditional(edit rng, client, 2)
-  views = shrink.views_of([Message { name: "drawn", html }])
+  readings = shrink.readings_of([Message { name: "drawn", html }])
   for mode in Mode.all {
-    expect views
-      .filter(view => view.reading.mode == mode)
-      .any(view => find_elements(view.reading, [])[3..].map(element => element.tag) == tags)
+    expect readings
+      .filter(reading => reading.mode == mode)
+      .any(reading => find_elements(reading, [])[3..].map(element => element.tag) == tags)
   }
 }
 
 // Lists the different trees that mail clients make of a message.
 fn trees_of(html: Str) -> Set<List<(Text, Int, Size?)>> {
-  Set.of(shrink.views_of([Message { name: "drawn", html }]).map(view => {
-    OldModule.nodes(view.reading).map(node => (copy node.tag, node.line, node.parent))
+  Set.of(shrink.readings_of([Message { name: "drawn", html }]).map(reading => {
+    OldModule.nodes(reading).map(node => (copy node.tag, node.line, node.parent))
   }))
 }
 
@@ -255,11 +255,10 @@ test "a client finds the same elements, on the same lines, with a comment for ea
   last = draw_scraps(edit rng, shown_scraps)
   message = Message { name: "drawn", html: html + last }
   mode = each(Mode.all)
-  [obeying] = shrink.views_of([message])
-      .filter(view => view.reading.mode == mode and view != message.view(mode)) else {
+  [obeying] = shrink.readings_of([message])
+      .filter(reading => reading.mode == mode and reading != message.reading(mode)) else {
     panic("every client that obeys conditions skips those parts")
   }
 
-  expect OldModule.nodes(obeying.reading)
-    == OldModule.nodes(Reading { html: commented + last, mode })
+  expect OldModule.nodes(obeying) == OldModule.nodes(Reading { html: commented + last, mode })
 }

@@ -3,11 +3,11 @@
 import ./cascade { Target }
 import ./embedded { Done, Shortened }
 import ./lines
-import ./old_module { Element, OldModule, Span }
+import ./old_module { Element, OldModule, Reading, Span }
 import ./outside
 import ./requirements { has_selectors_among, read_back, untouchables }
 import ./sheet { Rule }
-import ./shrink { Message, Outcome, View, views_of }
+import ./shrink { Message, Outcome, readings_of }
 import ./templates
 
 pub spec fn are_kept(original: Str, text: Str, messages: [Message], widths: [Int]) -> Bool {
@@ -18,9 +18,9 @@ pub spec fn keeps_styles(original: Str, text: Str, messages: [Message], widths: 
   read_back(original) is some(before)
     and read_back(text) is some(after)
     and untouchables(after) == untouchables(before)
-    and every view in views_of(messages) {
-      keeps_settings(before, after, view, widths)
-        and every width in widths { resolves_alike(original, text, view, width) }
+    and every reading in readings_of(messages) {
+      keeps_settings(before, after, reading, widths)
+        and every width in widths { resolves_alike(original, text, reading, width) }
     }
 }
 
@@ -30,9 +30,9 @@ spec fn is_no_longer_than_merged(original: Str, text: Str) -> Bool {
 
 // The message was searched for every selector in either sheet, and each of its elements ends up
 // with the same settings under both, whether or not a rule outside the language applies to it.
-spec fn keeps_settings(before: [Rule], after: [Rule], view: View, widths: [Int]) -> Bool {
-  any OldModule.elements(reading, selectors) returned elements {
-    reading == view.reading
+spec fn keeps_settings(before: [Rule], after: [Rule], reading: Reading, widths: [Int]) -> Bool {
+  any OldModule.elements(given, selectors) returned elements {
+    given == reading
       and has_selectors_among(before, selectors)
       and has_selectors_among(after, selectors)
       and every element in elements { looks_the_same(before, after, element, widths) }
@@ -48,16 +48,13 @@ spec fn looks_the_same(before: [Rule], after: [Rule], element: Element, widths: 
 }
 
 // The old module resolved both sheets, and gave the same styles for them.
-pub spec fn resolves_alike(original: Str, text: Str, view: View, width: Int) -> Bool {
+pub spec fn resolves_alike(original: Str, text: Str, reading: Reading, width: Int) -> Bool {
   any OldModule.resolve(first, first_reading, first_width) returned before {
     first == original
-      and first_reading == view.reading
+      and first_reading == reading
       and first_width == width
       and any OldModule.resolve(second, second_reading, second_width) returned after {
-        second == text
-          and second_reading == view.reading
-          and second_width == width
-          and after == before
+        second == text and second_reading == reading and second_width == width and after == before
       }
   }
 }

@@ -12,9 +12,6 @@ import ./templates
 
 pub data Message { name: Text, html: Text }
 
-// A reading, with the name of its message.
-pub data View { name: Text, reading: Reading }
-
 pub data Outcome {
   text: Text,
   old_size: Size,
@@ -24,9 +21,9 @@ pub data Outcome {
 }
 
 // An element that the old module styles differently under the new sheet.
-pub data Difference { message: Text, element: Element, width: Int }
+pub data Difference { file_name: Text, element: Element, width: Int }
 
-pub data Uncheckable { message: Text, element: Unsupported }
+pub data Uncheckable { file_name: Text, element: Unsupported }
 
 pub fn shrink(original: Str, messages: [Message], widths: [Int]) -> Outcome {
   claim if succeeds { promises.are_kept(original, result.text, messages, widths) }
@@ -47,9 +44,9 @@ pub fn shrink(original: Str, messages: [Message], widths: [Int]) -> Outcome {
   }
 
   rules = reader.read(original)
-  views = views_of(messages)
+  readings = readings_of(messages)
   selectors = selectors_in(rules)
-  targets = find_targets(selectors, views)
+  targets = find_targets(selectors, readings)
   old_text = OldModule.merge(original)
   var text = sheet.write(search.regroup(rules, targets))
   if text.size > old_text.size { text = improve_on(old_text, targets) }
@@ -62,7 +59,7 @@ pub fn shrink(original: Str, messages: [Message], widths: [Int]) -> Outcome {
     old_size: old_text.size,
   }
 
-  confirm(original, text, views, requirements)
+  confirm(original, text, readings, requirements)
 
   element_count = messages.map(message => count_elements(message)).sum()
   untouchable_count = rules.count(rule => rule.untouchable_text is not none)
@@ -100,11 +97,11 @@ pub fn break_lines(
   // other.
   text = lines.add_feeds(plain.text, feeds)
   rules = reader.read(original) catch _ { panic("shrink has read it") }
-  views = views_of(messages)
+  readings = readings_of(messages)
   selectors = selectors_in(rules)
-  targets = find_targets(selectors, views)
+  targets = find_targets(selectors, readings)
   old_size = plain.text.size + room
-  confirm(original, text, views, Requirements {
+  confirm(original, text, readings, Requirements {
     original: rules,
     selectors,
     targets,
@@ -116,13 +113,13 @@ pub fn break_lines(
   Outcome { ..plain, text, lacks_room }
 }
 
-fn confirm(original: Str, text: Str, views: [View], requirements: Requirements) {
-  for at, view in views {
-    invariant every done in views[..at] {
+fn confirm(original: Str, text: Str, readings: [Reading], requirements: Requirements) {
+  for at, reading in readings {
+    invariant every done in readings[..at] {
       every width in requirements.widths { resolves_alike(original, text, done, width) }
     }
 
-    compare_styles(original, text, view, requirements.widths)
+    compare_styles(original, text, reading, requirements.widths)
   }
 
   requirements.check(text)
@@ -132,7 +129,9 @@ fn confirm(original: Str, text: Str, views: [View], requirements: Requirements) 
 }
 
 pub fn count_elements(message: Message) -> Int {
-  elements_in(message.view(:standards), []).filter(is_reported).sum(element => element.alike.size)
+  elements_in(message.reading(:standards), [])
+    .filter(is_reported)
+    .sum(element => element.alike.size)
 }
 
 // Every message has these three, so they're only counted where the user wrote them.
@@ -148,34 +147,34 @@ fn improve_on(old_text: Str, targets: [Target]) -> Text {
   if text.size < old_text.size { text } else { old_text }
 }
 
-pub fn views_of(messages: [Message]) -> List<View> {
+pub fn readings_of(messages: [Message]) -> List<Reading> {
   claim every message in messages {
     every mode: Mode {
-      result.has(message.view(mode)) and every verdicts in outlook.verdicts(message.html) {
-        result.has(message.view(mode, verdicts))
+      result.has(message.reading(mode)) and every verdicts in outlook.verdicts(message.html) {
+        result.has(message.reading(mode, verdicts))
       }
     }
   }
 
-  views_in(messages, :standards) + views_in(messages, :quirks)
+  readings_in(messages, :standards) + readings_in(messages, :quirks)
 }
 
-fn views_in(messages: [Message], mode: Mode) -> List<View> {
-  messages.map(message => message.view(mode))
+fn readings_in(messages: [Message], mode: Mode) -> List<Reading> {
+  messages.map(message => message.reading(mode))
     + messages.flat_map(message => as_outlook_reads(message, mode))
 }
 
-pub fn Message.view(self, mode: Mode, verdicts: [Verdict] = []) -> View {
-  View { name: @name, reading: Reading { html: @html, mode, verdicts } }
+pub fn Message.reading(self, mode: Mode, verdicts: [Verdict] = []) -> Reading {
+  Reading { file_name: @name, html: @html, mode, verdicts }
 }
 
-fn as_outlook_reads(message: Message, mode: Mode) -> List<View> {
-  outlook.verdicts(message.html).map(verdicts => message.view(mode, verdicts))
+fn as_outlook_reads(message: Message, mode: Mode) -> List<Reading> {
+  outlook.verdicts(message.html).map(verdicts => message.reading(mode, verdicts))
 }
 
-fn elements_in(view: View, selectors: [Text]) -> List<Element> {
-  OldModule.elements(view.reading, selectors) catch Unsupported(element) {
-    fail Uncheckable { message: view.name, element }
+fn elements_in(reading: Reading, selectors: [Text]) -> List<Element> {
+  OldModule.elements(reading, selectors) catch Unsupported(element) {
+    fail Uncheckable { file_name: reading.file_name, element }
   }
 }
 
@@ -185,9 +184,9 @@ fn selectors_in(rules: [Rule]) -> List<Text> {
   Set.of(rules.flat_map(rule => rule.selectors)).keys()
 }
 
-spec fn has_targets_for(targets: [Target], selectors: [Text], view: View) -> Bool {
-  any OldModule.elements(reading, asked) returned elements {
-    reading == view.reading and asked == selectors and every element in elements {
+spec fn has_targets_for(targets: [Target], selectors: [Text], reading: Reading) -> Bool {
+  any OldModule.elements(given, asked) returned elements {
+    given == reading and asked == selectors and every element in elements {
       any target in targets {
         identical(target, Target { picked_by: Set.of(element.selectors) })
       }
@@ -196,30 +195,32 @@ spec fn has_targets_for(targets: [Target], selectors: [Text], view: View) -> Boo
 }
 
 // Returns one target for all the elements that the same selectors pick.
-fn find_targets(selectors: [Text], views: [View]) -> List<Target> {
+fn find_targets(selectors: [Text], readings: [Reading]) -> List<Target> {
   claim if succeeds {
-    every view in views { has_targets_for(result, selectors, view) }
+    every reading in readings { has_targets_for(result, selectors, reading) }
   }
 
   var distinct = Set<List<Text>>()
-  for view in views {
-    for element in elements_in(view, selectors) { distinct.add(element.selectors) }
+  for reading in readings {
+    for element in elements_in(reading, selectors) { distinct.add(element.selectors) }
   }
 
   distinct.map(picks => Target { picked_by: Set.of(picks) })
 }
 
-fn compare_styles(original: Str, shorter: Str, view: View, widths: [Int]) {
+fn compare_styles(original: Str, shorter: Str, reading: Reading, widths: [Int]) {
   claim if succeeds {
-    every width in widths { resolves_alike(original, shorter, view, width) }
+    every width in widths { resolves_alike(original, shorter, reading, width) }
   }
 
   for width in widths {
-    before = OldModule.resolve(original, view.reading, width)
-    after = OldModule.resolve(shorter, view.reading, width)
+    before = OldModule.resolve(original, reading, width)
+    after = OldModule.resolve(shorter, reading, width)
     if after == before { continue }
-    for at, element in elements_in(view, []) {
-      if after.get(at) != before.get(at) { fail Difference { message: view.name, element, width } }
+    for at, element in elements_in(reading, []) {
+      if after.get(at) != before.get(at) {
+        fail Difference { file_name: reading.file_name, element, width }
+      }
     }
 
     panic("the old module gives one style for each element")

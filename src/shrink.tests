@@ -45,7 +45,7 @@ test "where the greedy search loses to plain merging, the merged sheet is used" 
   (rules, merged) = (reader.read(text), OldModule.merge(text))
 
   expect sheet.write(
-    search.regroup(rules, find_targets(selectors_in(rules), views_of(messages)))
+    search.regroup(rules, find_targets(selectors_in(rules), readings_of(messages)))
   ).size > merged.size
   expect shrink(text, messages, [600]).text == merged
 }
