@@ -1,7 +1,7 @@
 // Shortens a message's own <style> blocks. A client may drop any of them, so each is shortened by
 // itself, as if it were the message's only sheet.
 import scan
-import ./old_module { Mode, Node, OldModule, Reading, Span, Unsupported }
+import ./old_module { Element, Mode, OldModule, Reading, Span, Unsupported }
 import ./promises { is_shrunk, spliced }
 import ./shrink { Message, Outcome, Uncheckable }
 import ./templates
@@ -58,26 +58,26 @@ pub fn shorten(message: Message, widths: [Int], max_line: Int? = none) -> Shorte
   Shortened { html, old_size, element_count: shrink.count_elements(message), done, left }
 }
 
-fn nodes_in(reading: Reading) -> List<Node> {
-  OldModule.nodes(reading) catch Unsupported(element) {
+fn elements_in(reading: Reading) -> List<Element> {
+  OldModule.elements(reading) catch Unsupported(element) {
     fail Uncheckable { file_name: reading.file_name, element }
   }
 }
 
 // The two modes may disagree about where SVG or MathML ends. Then a block counts as part of that.
-fn blocks_in(message: Message) -> List<Node> {
-  blocks = nodes_in(message.reading(:standards)).filter(node => node.tag == "style")
-  in_quirks = Set.of(nodes_in(message.reading(:quirks)).filter_map(node => node.sheet))
+fn blocks_in(message: Message) -> List<Element> {
+  blocks = elements_in(message.reading(:standards)).filter(element => element.tag == "style")
+  in_quirks = Set.of(elements_in(message.reading(:quirks)).filter_map(element => element.sheet))
   blocks.map(block => {
     is_html = block.sheet is some(span) and in_quirks.has(span)
-    Node { ..block, sheet: if is_html { block.sheet } else { none } }
+    Element { ..block, sheet: if is_html { block.sheet } else { none } }
   })
 }
 
-fn leave(block: Node, reason: Str) -> Left { Left { line: block.line, reason } }
+fn leave(block: Element, reason: Str) -> Left { Left { line: block.line, reason } }
 
 // Fails with Left if the block's tag, its place or its text rules out a change.
-fn text_to_shorten(block: Node, html: Str) -> Span {
+fn text_to_shorten(block: Element, html: Str) -> Span {
   if block.attributes.has("data-keep") { fail Left { line: block.line, reason: none } }
   if block.attributes.get("type") is some(kind) and kind.lower_ascii() is not "" | "text/css" {
     fail leave(block, "its type isn't text/css")
@@ -96,7 +96,7 @@ spec fn is_no_longer(block: Done) -> Bool {
   block.outcome.text.size <= min(block.outcome.old_size, block.span.end - block.span.start)
 }
 
-fn shorten_block(block: Node, message: Message, widths: [Int]) -> Done {
+fn shorten_block(block: Element, message: Message, widths: [Int]) -> Done {
   claim if succeeds {
     is_no_longer(result) and is_shrunk(message, result.span, result.outcome, widths)
   }
@@ -222,22 +222,24 @@ fn compare_readings(original: Message, shorter: Message, done: [Done]) {
 }
 
 fn reads_alike(before: Reading, after: Reading, changes: Set<(Text, Text)>) -> Bool {
-  old_nodes = nodes_in(before)
-  new_nodes = nodes_in(after)
-  if new_nodes.size != old_nodes.size { return false }
-  for at, node in old_nodes {
-    other = new_nodes[at]
-    if other.tag != node.tag or other.attributes != node.attributes or other.parent != node.parent {
+  old_elements = elements_in(before)
+  new_elements = elements_in(after)
+  if new_elements.size != old_elements.size { return false }
+  for at, element in old_elements {
+    other = new_elements[at]
+    if other.tag != element.tag
+        or other.attributes != element.attributes
+        or other.parent != element.parent {
       return false
     }
 
-    texts = (sheet_of(node, before), sheet_of(other, after))
+    texts = (sheet_of(element, before), sheet_of(other, after))
     if texts.0 != texts.1 and not changes.has(texts) { return false }
   }
 
   true
 }
 
-fn sheet_of(node: Node, reading: Reading) -> Text {
-  if node.sheet is some(span) { span.text_in(reading.html) } else { "" }
+fn sheet_of(element: Element, reading: Reading) -> Text {
+  if element.sheet is some(span) { span.text_in(reading.html) } else { "" }
 }

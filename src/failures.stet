@@ -81,6 +81,5 @@ fn explain_uncheckable(found: Uncheckable) -> Text {
 }
 
 fn explain_difference(found: Difference) -> Text {
-  element = found.element
-  "it changes the <{element.tag}> at {found.file_name}:{element.line}, at width {found.width}"
+  "it changes the <{found.kind.tag}> at {found.file_name}:{found.kind.line}, at width {found.width}"
 }

@@ -1,13 +1,20 @@
-// The old module gives one answer for the elements that are alike. This spreads it over all of
-// them.
-import ./old_module { Element, OldModule, Reading }
+// The old module gives one answer for each kind of element. This spreads it over the kind's
+// members.
+import ./old_module { Kind, OldModule, Reading }
 
-pub fn find_elements(reading: Reading, selectors: [Text]) -> List<Element> {
-  var firsts = Map<Size, Element>()
-  for element in OldModule.elements(reading, selectors) {
-    for at in element.alike { firsts[at] = element }
+pub data FoundElement { tag: Text, line: Int, is_left_out: Bool, selectors: List<Text> }
+
+pub fn find_elements(reading: Reading, selectors: [Text]) -> List<FoundElement> {
+  var kind_of = Map<Size, Kind>()
+  for kind in OldModule.kinds(reading, selectors) {
+    for at in kind.members { kind_of[at] = kind }
   }
 
-  nodes = OldModule.nodes(reading)
-  List.filled_by(nodes.size, at => Element { ..firsts[at], line: nodes[at].line })
+  elements = OldModule.elements(reading)
+  List.filled_by(elements.size, at => FoundElement {
+    tag: kind_of[at].tag,
+    line: elements[at].line,
+    is_left_out: kind_of[at].is_left_out,
+    selectors: kind_of[at].selectors,
+  })
 }

@@ -102,7 +102,7 @@ test "nothing is written if the old module's shorter sheet is wrong" {
 type Dissenter { in_html: Text, in_mode: Mode, at_width: Int }
 
 Dissenter is OldModule {
-  forward merge, untouchables, elements, nodes
+  forward merge, untouchables, kinds, elements
 
   fn resolve(self, sheet: Str, reading: Reading, width: Int) -> List<Style>
       fails glue.LibraryError {
@@ -141,7 +141,7 @@ test "the old module has to agree about the untouchable rules" {
 type Broken {}
 
 Broken is OldModule {
-  forward merge, untouchables, elements, nodes
+  forward merge, untouchables, kinds, elements
 
   fn resolve(self, _sheet: Str, _reading: Reading, _width: Int) -> List<Style>
       fails glue.LibraryError {
@@ -163,7 +163,7 @@ test "nothing is written if the old module fails" {
 type Careless { merged: Text }
 
 Careless is OldModule {
-  forward untouchables, elements, nodes
+  forward untouchables, kinds, elements
 
   fn merge(self, _sheet: Str) -> Text fails glue.LibraryError { @merged }
 
@@ -214,8 +214,8 @@ test "the old module gives each drawn element its settings" (seed: u64) {
   reading = Reading { html: message.html, mode: message.mode }
   expected = styles_in(message, sheet.rules, sheet.selectors, 600)
   styles = OldModule.resolve(sheet.text, reading, 600)
-  for at, element in OldModule.elements(reading, []) {
-    expect element.alike.all(position => expected[position] == styles[at])
+  for at, kind in OldModule.kinds(reading, []) {
+    expect kind.members.all(position => expected[position] == styles[at])
   }
 }
 

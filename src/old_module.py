@@ -3,7 +3,7 @@ import functools
 
 import email_html
 import email_styles
-from stet import Element, Mode, Node, Span, Unsupported
+from stet import Element, Kind, Mode, Span, Unsupported
 
 # Two sheets are resolved against one message at a time, at each width in turn.
 parse_sheet = functools.lru_cache(maxsize=2)(email_styles.parse)
@@ -37,20 +37,20 @@ def untouchables(sheet):
     return [rule.untouchable_text for rule in parse_sheet(sheet) if rule.untouchable_text]
 
 
-def elements(reading, selectors):
+def kinds(reading, selectors):
     parsed = parse_message(reading)
     picked_by = [[] for _ in parsed.kinds]
     for selector in selectors:
         for kind in parsed.select(selector):
             picked_by[kind].append(selector)
-    firsts = (parsed.elements[alike[0]] for alike in parsed.kinds)
+    firsts = (parsed.elements[members[0]] for members in parsed.kinds)
     return [
-        Element(first.tag, first.line, first.is_left_out, picks, alike)
-        for first, picks, alike in zip(firsts, picked_by, parsed.kinds)
+        Kind(first.tag, first.line, first.is_left_out, picks, members)
+        for first, picks, members in zip(firsts, picked_by, parsed.kinds)
     ]
 
 
-def nodes(reading):
+def elements(reading):
     message, parsed = reading.html, parse_message(reading)
     numbers = {element: number for number, element in enumerate(parsed.elements)}
     found, at, offset = [], 0, 0  # Python counts characters, and Stet counts bytes.
@@ -60,7 +60,7 @@ def nodes(reading):
             start = offset + len(message[at:element.text.start].encode())
             at, offset = element.text.stop, start + len(message[element.text.start:element.text.stop].encode())
             span = Span(start, offset)
-        found.append(Node(element.tag, element.attributes, element.line, parent, span, element.is_unended))
+        found.append(Element(element.tag, element.attributes, element.line, parent, span, element.is_unended))
     return found
 
 

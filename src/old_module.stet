@@ -17,17 +17,6 @@ pub data Reading {
   verdicts: List<Verdict> = [],  // A client with none takes conditions for plain comments.
 }
 
-// An element of a message, with those of the sheet's selectors that pick it. It stands for any
-// later ones that have the same tag, classes and id, and whose parents are alike too, since no
-// selector in the language can tell them from it.
-pub data Element {
-  tag: Text,
-  line: Int,
-  is_left_out: Bool,  // It has no start tag in the message, but a mail client supplies one.
-  selectors: List<Text>,
-  alike: List<Size>,  // The positions of all those among the nodes, beginning with its own.
-}
-
 // A stretch of a message, in bytes.
 pub data Span { start: Size, end: Size } where start <= end
 
@@ -35,13 +24,23 @@ pub fn Span.size(self) -> Size { @end - @start }
 pub fn Span.text_in(self, message: Str) -> Str { message[@start..@end] }
 
 // An element of a message, with its place in the tree.
-pub data Node {
+pub data Element {
   tag: Text,
   attributes: Map<Text, Text>,
   line: Int,
   parent: Size?,
   sheet: Span?,      // Where its text is, if it's a <style> that isn't part of SVG or MathML.
   is_unended: Bool,  // It holds only text, and has no end tag.
+}
+
+// Elements are of one kind if they have the same tag, classes and id, and their parents are of one
+// kind too. No selector in the language can tell them apart, so the first stands for them all.
+pub data Kind {
+  tag: Text,
+  line: Int,
+  is_left_out: Bool,      // It has no start tag in the message, but a mail client supplies one.
+  selectors: List<Text>,  // Those of the sheet's selectors that pick it.
+  members: List<Size>,    // The positions of its elements among the message's, in order.
 }
 
 // A <template>, <frameset> or <plaintext>, or a <select> that isn't closed or holds more than its
@@ -64,13 +63,13 @@ pub port OldModule {
   // Lists the text of each untouchable rule, in order.
   untouchables(sheet: Str) readonly -> List<Text> fails glue.LibraryError
 
-  // Lists a message's elements in the order that they open, with one for all that are alike.
-  elements(reading: Reading, selectors: [Text]) readonly -> List<Element>
+  // Lists the kinds of a message's elements, in the order that the first of each opens.
+  kinds(reading: Reading, selectors: [Text]) readonly -> List<Kind>
     fails Unsupported | glue.LibraryError
 
   // Lists every element, with all that any selector could tell them apart by.
-  nodes(reading: Reading) readonly -> List<Node> fails Unsupported | glue.LibraryError
+  elements(reading: Reading) readonly -> List<Element> fails Unsupported | glue.LibraryError
 
-  // Returns a style for each of the items that `elements` lists.
+  // Returns a style for each of the kinds, in their order.
   resolve(sheet: Str, reading: Reading, width: Int) readonly -> List<Style> fails glue.LibraryError
 }

@@ -139,10 +139,9 @@ test "in quirks mode, a table and what follows it stay in an open paragraph" {
   expect picked(message, "p>*", :standards) == ""
 }
 
-test "elements are only alike if their names are, and their ancestors' too" {
+test "elements are only of one kind if they have the same names, and their ancestors do too" {
   html = "<p><b></b>\n<b title=a></b><b class=a></b><b id=a></b><p><b></b><p class=a><b>"
-  expect OldModule.elements(Reading { html }, [])[3..]
-      .map(element => (element.line, copy element.alike))
+  expect OldModule.kinds(Reading { html }, [])[3..].map(kind => (kind.line, copy kind.members))
     == [(1, [3, 8]), (1, [4, 5, 9]), (2, [6]), (2, [7]), (2, [10]), (2, [11])]
 }
 
@@ -283,19 +282,19 @@ test "a drawn message has just the elements that were drawn, and selectors pick 
 test "a drawn message has just the parents and the <style> texts that were drawn" (seed: u64) {
   var rng = random.new(seed)
   drawn = draw_message(edit rng)
-  nodes = OldModule.nodes(Reading { html: drawn.html, mode: drawn.mode })
-  expect nodes.map(node => node.parent) == drawn.elements.map(element => element.parent)
-  expect nodes.filter_map(node => node.sheet) == drawn.sheets
-  expect not nodes.any(node => node.is_unended)
+  elements = OldModule.elements(Reading { html: drawn.html, mode: drawn.mode })
+  expect elements.map(element => element.parent) == drawn.elements.map(element => element.parent)
+  expect elements.filter_map(element => element.sheet) == drawn.sheets
+  expect not elements.any(element => element.is_unended)
 }
 
 // Lists the text of each <style>, with "svg" for one that has none, and "…" for a missing end tag.
 fn sheets_in(message: Str) -> Text {
-  OldModule.nodes(Reading { html: message })
-    .filter(node => node.tag == "style")
-    .map(node => {
-      span = node.sheet else return "svg"
-      "{message[span.start..span.end]}{if node.is_unended { "…" } else { "" }}"
+  OldModule.elements(Reading { html: message })
+    .filter(element => element.tag == "style")
+    .map(element => {
+      span = element.sheet else return "svg"
+      "{message[span.start..span.end]}{if element.is_unended { "…" } else { "" }}"
     })
     .join(" ")
 }
@@ -350,15 +349,15 @@ test "in any tree, a selector's last step picks by the parents that are reported
       .join(""),
   }
 
-  nodes = OldModule.nodes(reading)
+  elements = OldModule.elements(reading)
   (outer, joint, inner) = (one_of(edit rng, tags), each(" ", ">"), one_of(edit rng, tags))
   for at, element in find_elements(reading, [outer + joint + inner]) {
-    var above = nodes[at].parent
-    while joint == " " and above is some(ancestor) and nodes[ancestor].tag != outer {
-      above = nodes[ancestor].parent
+    var above = elements[at].parent
+    while joint == " " and above is some(ancestor) and elements[ancestor].tag != outer {
+      above = elements[ancestor].parent
     }
 
-    is_picked = element.tag == inner and above is some(found) and nodes[found].tag == outer
+    is_picked = element.tag == inner and above is some(found) and elements[found].tag == outer
     expect element.selectors.is_empty() == not is_picked
   }
 }

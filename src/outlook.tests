@@ -87,8 +87,9 @@ test "clients that read a message alike share one reading" {
 test "a condition that we can't work out is tried both ways" {
   condition = each("!supportLists", "IE 5.5", "(mso", "mso &", "mso or ie", "", "(".repeat(100_000))
   html = "<!--[if {condition}]><b><![endif]-->"
-  found = verdicts(html).map(answers => OldModule.nodes(Reading { html, verdicts: answers }))
-  expect found.map(nodes => nodes.any(node => node.tag == "b")).sorted() == [false, true]
+  found = verdicts(html).map(answers => OldModule.elements(Reading { html, verdicts: answers }))
+  expect found.map(elements => elements.any(element => element.tag == "b")).sorted()
+    == [false, true]
 }
 
 // Each test as it's written, and the mail clients that pass it: Outlook 2007, 2010, 2013 and 2016
@@ -167,7 +168,7 @@ test "whatever a client shows of drawn conditions is one of the readings that ar
 // Lists the different trees that mail clients make of a message.
 fn trees_of(html: Str) -> Set<List<(Text, Int, Size?)>> {
   Set.of(shrink.readings_of([Message { name: "drawn", html }]).map(reading => {
-    OldModule.nodes(reading).map(node => (copy node.tag, node.line, node.parent))
+    OldModule.elements(reading).map(element => (copy element.tag, element.line, element.parent))
   }))
 }
 
@@ -260,5 +261,5 @@ test "a client finds the same elements, on the same lines, with a comment for ea
     panic("every client that obeys conditions skips those parts")
   }
 
-  expect OldModule.nodes(obeying) == OldModule.nodes(Reading { html: commented + last, mode })
+  expect OldModule.elements(obeying) == OldModule.elements(Reading { html: commented + last, mode })
 }

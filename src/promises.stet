@@ -3,7 +3,7 @@
 import ./cascade { Target }
 import ./embedded { Done, Shortened }
 import ./lines
-import ./old_module { Element, OldModule, Reading, Span }
+import ./old_module { Kind, OldModule, Reading, Span }
 import ./outside
 import ./requirements { has_selectors_among, read_back, untouchables }
 import ./sheet { Rule }
@@ -28,21 +28,21 @@ spec fn is_no_longer_than_merged(original: Str, text: Str) -> Bool {
   any OldModule.merge(given) returned merged { given == original and text.size <= merged.size }
 }
 
-// The message was searched for every selector in either sheet, and each of its elements ends up
+// The message was searched for every selector in either sheet, and each kind of element ends up
 // with the same settings under both, whether or not a rule outside the language applies to it.
 spec fn keeps_settings(before: [Rule], after: [Rule], reading: Reading, widths: [Int]) -> Bool {
-  any OldModule.elements(given, selectors) returned elements {
+  any OldModule.kinds(given, selectors) returned kinds {
     given == reading
       and has_selectors_among(before, selectors)
       and has_selectors_among(after, selectors)
-      and every element in elements { looks_the_same(before, after, element, widths) }
+      and every kind in kinds { looks_the_same(before, after, kind, widths) }
   }
 }
 
-spec fn looks_the_same(before: [Rule], after: [Rule], element: Element, widths: [Int]) -> Bool {
+spec fn looks_the_same(before: [Rule], after: [Rule], kind: Kind, widths: [Int]) -> Bool {
   opaque
   any target: Target {
-    identical(target, Target { picked_by: Set.of(element.selectors) })
+    identical(target, Target { picked_by: Set.of(kind.selectors) })
       and outside.same_settings(before, after, target, widths)
   }
 }

@@ -1,7 +1,7 @@
 // Makes the shorter sheet, and has both the old module and our own check confirm it.
 import ./cascade { Target }
 import ./lines
-import ./old_module { Element, Mode, OldModule, Reading, Unsupported, Verdict }
+import ./old_module { Kind, Mode, OldModule, Reading, Unsupported, Verdict }
 import ./outlook
 import ./promises { resolves_alike }
 import ./reader
@@ -20,8 +20,8 @@ pub data Outcome {
   lacks_room: Bool = false,  // It needs more line feeds, but they'd make the output too long.
 }
 
-// An element that the old module styles differently under the new sheet.
-pub data Difference { file_name: Text, element: Element, width: Int }
+// A kind of element that the old module styles differently under the new sheet.
+pub data Difference { file_name: Text, kind: Kind, width: Int }
 
 pub data Uncheckable { file_name: Text, element: Unsupported }
 
@@ -129,14 +129,12 @@ fn confirm(original: Str, text: Str, readings: [Reading], requirements: Requirem
 }
 
 pub fn count_elements(message: Message) -> Int {
-  elements_in(message.reading(:standards), [])
-    .filter(is_reported)
-    .sum(element => element.alike.size)
+  kinds_in(message.reading(:standards), []).filter(is_reported).sum(kind => kind.members.size)
 }
 
 // Every message has these three, so they're only counted where the user wrote them.
-fn is_reported(element: Element) -> Bool {
-  not (element.is_left_out and element.tag is "html" | "head" | "body")
+fn is_reported(kind: Kind) -> Bool {
+  not (kind.is_left_out and kind.tag is "html" | "head" | "body")
 }
 
 // The search is greedy, so it can be led away from merges that the old module finds. Then it starts
@@ -172,8 +170,8 @@ fn as_outlook_reads(message: Message, mode: Mode) -> List<Reading> {
   outlook.verdicts(message.html).map(verdicts => message.reading(mode, verdicts))
 }
 
-fn elements_in(reading: Reading, selectors: [Text]) -> List<Element> {
-  OldModule.elements(reading, selectors) catch Unsupported(element) {
+fn kinds_in(reading: Reading, selectors: [Text]) -> List<Kind> {
+  OldModule.kinds(reading, selectors) catch Unsupported(element) {
     fail Uncheckable { file_name: reading.file_name, element }
   }
 }
@@ -185,10 +183,10 @@ fn selectors_in(rules: [Rule]) -> List<Text> {
 }
 
 spec fn has_targets_for(targets: [Target], selectors: [Text], reading: Reading) -> Bool {
-  any OldModule.elements(given, asked) returned elements {
-    given == reading and asked == selectors and every element in elements {
+  any OldModule.kinds(given, asked) returned kinds {
+    given == reading and asked == selectors and every kind in kinds {
       any target in targets {
-        identical(target, Target { picked_by: Set.of(element.selectors) })
+        identical(target, Target { picked_by: Set.of(kind.selectors) })
       }
     }
   }
@@ -202,7 +200,7 @@ fn find_targets(selectors: [Text], readings: [Reading]) -> List<Target> {
 
   var distinct = Set<List<Text>>()
   for reading in readings {
-    for element in elements_in(reading, selectors) { distinct.add(element.selectors) }
+    for kind in kinds_in(reading, selectors) { distinct.add(kind.selectors) }
   }
 
   distinct.map(picks => Target { picked_by: Set.of(picks) })
@@ -217,12 +215,12 @@ fn compare_styles(original: Str, shorter: Str, reading: Reading, widths: [Int]) 
     before = OldModule.resolve(original, reading, width)
     after = OldModule.resolve(shorter, reading, width)
     if after == before { continue }
-    for at, element in elements_in(reading, []) {
+    for at, kind in kinds_in(reading, []) {
       if after.get(at) != before.get(at) {
-        fail Difference { file_name: reading.file_name, element, width }
+        fail Difference { file_name: reading.file_name, kind, width }
       }
     }
 
-    panic("the old module gives one style for each element")
+    panic("the old module gives one style for each kind")
   }
 }
