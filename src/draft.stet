@@ -8,7 +8,7 @@ import ./sheet { Media, Rule }
 import ./terms { Term, Terms }
 
 // A rule, with numbers for its parts. No term appears in it twice.
-pub data Block {
+pub data NumberedRule {
   media: Size,
   selectors: List<Term>,
   settings: List<Term>,
@@ -16,22 +16,26 @@ pub data Block {
   is_outside: Bool = false,
 }
 
-// Places to put a block, from `first` to `last` inclusive. Gap n is just before block n.
+// Places to put a rule, from `first` to `last` inclusive. Gap n is just before rule n.
 pub data Gaps { first: Size, last: Size }
 
-// Puts `added` in a gap. Each block that's listed, in order, is replaced or else removed.
-pub data Change { gap: Size, added: List<Block>, replaced: List<(Size, Block?)> }
+// Puts `added` in a gap. Each rule that's listed, in order, is replaced or else removed.
+pub data Change { gap: Size, added: List<NumberedRule>, replaced: List<(Size, NumberedRule?)> }
 
-pub type Draft { pub readonly terms: Terms, pub readonly blocks: List<Block>, media: List<Media> }
+pub type Draft {
+  pub readonly terms: Terms,
+  pub readonly rules: List<NumberedRule>,
+  media: List<Media>,
+}
 
 const top_level = 0  // The number of the Media that's outside any @media block.
 
 pub fn Draft.new(rules: [Rule], targets: [Target]) -> Draft {
   terms = Terms.new(rules, targets)
   var media: List<Media> = [Media {}]
-  blocks = rules.map(rule => {
+  numbered = rules.map(rule => {
     media.push_unique(rule.media)
-    Block {
+    NumberedRule {
       media: media.find(rule.media) else panic("it was just added"),
       selectors: without_repeats(rule.selectors.map(selector => terms.of_selector(selector))),
       settings: without_repeats(rule.settings.map(setting => terms.of_setting(setting))),
@@ -40,39 +44,39 @@ pub fn Draft.new(rules: [Rule], targets: [Target]) -> Draft {
     }
   })
 
-  Draft { terms, blocks, media }
+  Draft { terms, rules: numbered, media }
 }
 
 // Keeps the last of each term, since that's the one that wins.
 pub fn without_repeats(terms: [Term]) -> List<Term> { Set.of(terms.reversed()).keys().reversed() }
 
-pub fn Draft.rules(self) -> List<Rule> {
-  @blocks.map(block => Rule {
-    media: @media[block.media],
-    selectors: block.selectors.map(term => @terms.selector(term)),
-    settings: block.settings.map(term => @terms.setting(term)),
-    untouchable_text: block.untouchable_text,
-    is_outside: block.is_outside,
+pub fn Draft.sheet_rules(self) -> List<Rule> {
+  @rules.map(rule => Rule {
+    media: @media[rule.media],
+    selectors: rule.selectors.map(term => @terms.selector(term)),
+    settings: rule.settings.map(term => @terms.setting(term)),
+    untouchable_text: rule.untouchable_text,
+    is_outside: rule.is_outside,
   })
 }
 
-// Returns the gaps that `moving` can get to without passing a block that it clashes with. It's free
+// Returns the gaps that `moving` can get to without passing a rule that it clashes with. It's free
 // to stand anywhere in `start`.
-pub fn Draft.reach(self, moving: Block, start: Gaps) -> Gaps {
+pub fn Draft.reach(self, moving: NumberedRule, start: Gaps) -> Gaps {
   var conflicts = BitSet.new(), gaps = start
   for term in moving.selectors + moving.settings { conflicts.add_all(@terms.conflicts[term]) }
-  while gaps.first > 0 and not @clashes(moving.media, conflicts, @blocks[gaps.first - 1]) {
+  while gaps.first > 0 and not @clashes(moving.media, conflicts, @rules[gaps.first - 1]) {
     gaps.first -= 1
   }
 
-  while gaps.last < @blocks.size and not @clashes(moving.media, conflicts, @blocks[gaps.last]) {
+  while gaps.last < @rules.size and not @clashes(moving.media, conflicts, @rules[gaps.last]) {
     gaps.last += 1
   }
 
   gaps
 }
 
-fn Draft.clashes(self, media: Size, conflicts: BitSet, other: Block) -> Bool {
+fn Draft.clashes(self, media: Size, conflicts: BitSet, other: NumberedRule) -> Bool {
   // We can't tell what an at-rule does, so nothing passes one.
   if other.selectors.is_empty() { return true }
 
@@ -85,8 +89,8 @@ fn Draft.clashes(self, media: Size, conflicts: BitSet, other: Block) -> Bool {
 
 // Returns the bytes that @media blocks would gain from a new rule in this gap.
 pub fn Draft.wrapping_cost(self, media: Size, gap: Size) -> Int {
-  before = @blocks.get(gap - 1)?.media else top_level
-  after = @blocks.get(gap)?.media else top_level
+  before = @rules.get(gap - 1)?.media else top_level
+  after = @rules.get(gap)?.media else top_level
   @opening_cost(before, media) + @opening_cost(media, after) - @opening_cost(before, after)
 }
 
@@ -94,21 +98,20 @@ fn Draft.opening_cost(self, previous: Size, media: Size) -> Int {
   if media == previous { 0 } else { @media[media].wrapper_size() }
 }
 
-fn Draft.size_of(self, block: Block) -> Int {
-  block.untouchable_text?.size
-    else (@terms.size_of(block.selectors) + @terms.size_of(block.settings))
+fn Draft.size_of(self, rule: NumberedRule) -> Int {
+  rule.untouchable_text?.size else (@terms.size_of(rule.selectors) + @terms.size_of(rule.settings))
 }
 
 // Returns how many bytes shorter the written sheet would be.
 pub fn Draft.saving(self, change: Change) -> Int {
-  var saved = -change.added.sum(block => @size_of(block))
+  var saved = -change.added.sum(rule => @size_of(rule))
   for (at, rest) in change.replaced {
-    saved += @size_of(@blocks[at]) - (rest.map(block => @size_of(block)) else 0)
+    saved += @size_of(@rules[at]) - (rest.map(rule => @size_of(rule)) else 0)
   }
 
-  var media = @blocks.map(block => block.media)
+  var media = @rules.map(rule => rule.media)
   saved += @wrappers_size(media)
-  change.rearrange(edit media, block => block.media)
+  change.rearrange(edit media, rule => rule.media)
   saved - @wrappers_size(media)
 }
 
@@ -116,19 +119,19 @@ fn Draft.wrappers_size(self, media: [Size]) -> Int {
   media.chunks_by(each => each).map(run => @media[run[0]].wrapper_size()).sum()
 }
 
-pub fn Draft.apply(edit self, change: Change) { change.rearrange(edit @blocks, block => block) }
+pub fn Draft.apply(edit self, change: Change) { change.rearrange(edit @rules, rule => rule) }
 
-// Makes the change to a list that has an item for each block.
-fn Change.rearrange<T: Copy + Owned>(self, edit items: List<T>, item_for: fn(Block) -> T) {
+// Makes the change to a list that has an item for each rule.
+fn Change.rearrange<T: Copy + Owned>(self, edit items: List<T>, item_for: fn(NumberedRule) -> T) {
   var gap = @gap
   for (at, rest) in reverse @replaced {
-    if rest is some(block) {
-      items[at] = item_for(block)
+    if rest is some(rule) {
+      items[at] = item_for(rule)
     } else {
       _ = items.remove(at)
       if at < gap { gap -= 1 }
     }
   }
 
-  for block in reverse @added { items.insert(gap, item_for(block)) }
+  for rule in reverse @added { items.insert(gap, item_for(rule)) }
 }

@@ -8,12 +8,12 @@ fn draft_of(text: Str) -> Draft {
 
 fn reach_of(text: Str, at: Size) -> (Size, Size) {
   draft = draft_of(text)
-  gaps = draft.reach(draft.blocks[at], Gaps { first: at, last: at + 1 })
+  gaps = draft.reach(draft.rules[at], Gaps { first: at, last: at + 1 })
   (gaps.first, gaps.last)
 }
 
 test "a repeat within a rule is dropped, and a fallback is kept" {
-  expect sheet.write(draft_of(`a,a{top:0;top:1;top:0}`).rules()) == `a{top:1;top:0}`
+  expect sheet.write(draft_of(`a,a{top:0;top:1;top:0}`).sheet_rules()) == `a{top:1;top:0}`
 }
 
 test "a rule passes others until one could override it on the same element" {
@@ -32,16 +32,16 @@ test "nothing passes an at-rule" {
 
 test "a change saves just what the written sheet loses" {
   var draft = draft_of(`a{top:0}@media all{b{top:0}}i{top:0;left:0}@media all{a{left:0}}`)
-  before = sheet.write(draft.rules()).size
+  before = sheet.write(draft.sheet_rules()).size
   change = Change {
     gap: each(0..=4),
-    added: [draft.blocks[each(0, 1)]],
-    replaced: [(1, none), (2, each(none, some(draft.blocks[0])))],
+    added: [draft.rules[each(0, 1)]],
+    replaced: [(1, none), (2, each(none, some(draft.rules[0])))],
   }
 
   saving = draft.saving(change)
   draft.apply(change)
-  expect sheet.write(draft.rules()).size == before - saving
+  expect sheet.write(draft.sheet_rules()).size == before - saving
 }
 
 test "a rule is cheapest beside others with its condition" {

@@ -9,7 +9,7 @@ fn outcomes(text: Str) -> List<Text> {
   find(before).filter_map(group => {
     var after = copy before
     after.apply(try group.plan(before))
-    sheet.write(after.rules())
+    sheet.write(after.sheet_rules())
   })
 }
 

@@ -8,7 +8,7 @@ import ./sheet { Media, Rule, Setting }
 pub data Entry { media: Media, selector: Text, setting: Setting }
 
 // How many outside rules stand before an entry's first place in a sheet, and before its last.
-data Span { first: Int, last: Int }
+data Extent { first: Int, last: Int }
 
 spec fn holds(rule: Rule, entry: Entry) -> Bool {
   not rule.is_outside
@@ -71,13 +71,13 @@ pub fn keep_their_sides(a: [Rule], b: [Rule]) -> Bool {
   outside = a.filter(rule => rule.is_outside)
   if outside != b.filter(rule => rule.is_outside) { return false }
   if outside.is_empty() { return true }
-  before = spans_in(a)
-  after = spans_in(b)
-  before.all((entry, span) => stays(entry, span, after.get(entry), outside))
-    and after.all((entry, span) => before.has(entry) or stays(entry, none, span, outside))
+  before = extents_in(a)
+  after = extents_in(b)
+  before.all((entry, extent) => stays(entry, extent, after.get(entry), outside))
+    and after.all((entry, extent) => before.has(entry) or stays(entry, none, extent, outside))
 }
 
-fn stays(entry: Entry, before: Span?, after: Span?, outside: [Rule]) -> Bool {
+fn stays(entry: Entry, before: Extent?, after: Extent?, outside: [Rule]) -> Bool {
   claim result == every number, rule in outside {
     if may_clash(rule, entry) { sides(before, number) == sides(after, number) }
   }
@@ -89,12 +89,12 @@ fn stays(entry: Entry, before: Span?, after: Span?, outside: [Rule]) -> Bool {
   true
 }
 
-fn sides(span: Span?, number: Int) -> (Bool, Bool) {
-  Span { first, last } = span else return (false, false)
+fn sides(extent: Extent?, number: Int) -> (Bool, Bool) {
+  Extent { first, last } = extent else return (false, false)
   (first <= number, last > number)
 }
 
-fn spans_in(rules: [Rule]) -> Map<Entry, Span> {
+fn extents_in(rules: [Rule]) -> Map<Entry, Extent> {
   claim every entry: Entry {
     every number: Int {
       sides(result.get(entry), number)
@@ -102,17 +102,17 @@ fn spans_in(rules: [Rule]) -> Map<Entry, Span> {
     }
   }
 
-  var spans = Map<Entry, Span>(), passed = 0
+  var extents = Map<Entry, Extent>(), passed = 0
   for at, rule in rules {
     invariant passed == rules_among(rules[..at]).size
     invariant every entry: Entry {
-      if spans.get(entry) is some(span) { span.first <= passed and span.last <= passed }
+      if extents.get(entry) is some(extent) { extent.first <= passed and extent.last <= passed }
     }
 
-    if rule.is_outside { passed += 1 } else { record(entries_in(rule), passed, edit spans) }
+    if rule.is_outside { passed += 1 } else { record(entries_in(rule), passed, edit extents) }
   }
 
-  spans
+  extents
 }
 
 fn entries_in(rule: Rule) -> List<Entry> {
@@ -127,18 +127,18 @@ fn entries_in(rule: Rule) -> List<Entry> {
   }))
 }
 
-fn record(entries: [Entry], passed: Int, edit spans: Map<Entry, Span>) {
+fn record(entries: [Entry], passed: Int, edit extents: Map<Entry, Extent>) {
   claim every entry: Entry {
     if entries.has(entry) {
-      spans.get(entry) == stretched((old spans).get(entry), passed)
+      extents.get(entry) == stretched((old extents).get(entry), passed)
     } else {
-      spans.get(entry) == (old spans).get(entry)
+      extents.get(entry) == (old extents).get(entry)
     }
   }
 
-  for entry in entries { spans[entry] = stretched(spans.get(entry), passed) }
+  for entry in entries { extents[entry] = stretched(extents.get(entry), passed) }
 }
 
-fn stretched(span: Span?, passed: Int) -> Span {
-  Span { first: span?.first else passed, last: passed }
+fn stretched(extent: Extent?, passed: Int) -> Extent {
+  Extent { first: extent?.first else passed, last: passed }
 }

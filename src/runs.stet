@@ -5,17 +5,17 @@ import ./draft { Change, Draft, Gaps }
 // Returns the cheapest safe move for the run that starts at `start`, or none if there's no such run
 // or it can't move.
 pub fn plan(draft: Draft, start: Size) -> Change? {
-  media = draft.blocks[start].media
-  if draft.blocks.get(start - 1)?.media == media { return none }
+  media = draft.rules[start].media
+  if draft.rules.get(start - 1)?.media == media { return none }
   size =
-    draft.blocks[start..].find_where(block => block.media != media) else (draft.blocks.size - start)
+    draft.rules[start..].find_where(rule => rule.media != media) else (draft.rules.size - start)
   end = start + size
-  run = draft.blocks[start..end]
-  if run.any(block => block.untouchable_text is not none) { return none }
+  run = draft.rules[start..end]
+  if run.any(rule => rule.untouchable_text is not none) { return none }
 
-  var first: Size = 0, last = draft.blocks.size
-  for block in run {
-    gaps = draft.reach(block, Gaps { first: start, last: end })
+  var first: Size = 0, last = draft.rules.size
+  for rule in run {
+    gaps = draft.reach(rule, Gaps { first: start, last: end })
     (first, last) = (max(first, gaps.first), min(last, gaps.last))
   }
 

@@ -15,13 +15,13 @@ pub fn regroup(rules: [Rule], targets: [Target]) -> List<Rule> {
     if not combine_groups(edit draft) and not has_joined { break }
   }
 
-  draft.rules()
+  draft.sheet_rules()
 }
 
 // Returns whether it changed anything.
 fn join_runs(edit draft: Draft) -> Bool {
   var has_changed = false
-  for start in reverse 0..draft.blocks.size {
+  for start in reverse 0..draft.rules.size {
     if runs.plan(draft, start) is some(change) and draft.saving(change) > 0 {
       draft.apply(change)
       has_changed = true
@@ -31,7 +31,7 @@ fn join_runs(edit draft: Draft) -> Bool {
   has_changed
 }
 
-// Returns whether it changed anything. New blocks can form new groups, which wait for the next
+// Returns whether it changed anything. New rules can form new groups, which wait for the next
 // call.
 fn combine_groups(edit draft: Draft) -> Bool {
   found = groups.find(draft)
@@ -49,7 +49,7 @@ fn combine_groups(edit draft: Draft) -> Bool {
       has_changed = true
     }
 
-    // A group that was just combined goes back too, since its other blocks may meet somewhere else.
+    // A group that was just combined goes back too, since its other rules may meet somewhere else.
     enqueue(edit queue, saving, at)
   }
 
