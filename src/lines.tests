@@ -64,7 +64,8 @@ const rules: List<Text> = [
   "@media print \{ a \{ top: 0 }\n\nb \{ top: 0 } }",
 ]
 
-// The ticket's rule, for a sheet that has already been cut at each place.
+// A plain model, for a sheet that has already been cut at each place. A line feed goes before a
+// piece if the line would otherwise pass the limit.
 fn slowly_broken(pieces: [Text], max_line: Int) -> Text {
   var text = ""
   for piece in pieces {
@@ -76,7 +77,7 @@ fn slowly_broken(pieces: [Text], max_line: Int) -> Text {
   text
 }
 
-test "a drawn sheet is broken as the ticket says, and keeps its rules" (seed: u64) {
+test "a drawn sheet is broken where a plain model breaks it, and keeps its rules" (seed: u64) {
   var rng = random.new(seed), pieces = List<Text>()
   for _ in 0..rng.below(12) {
     is_in_media = rng.below(4) == 0

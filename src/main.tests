@@ -26,21 +26,52 @@ with Env = FakeEnv.new(),
   Log = FakeLog.new(),
   Stdout, Console = FakeStdout.new()
 
+fn given(name: Str, text: Str) { Fs.files[name] = copy text.bytes }
+fn saved(name: Str) -> Text { Fs.files[name].utf8_lossy() }
+fn logged() -> List<Text> { Log.lines.map(line => copy line.trim()) }
+
 fn run_with(arguments: Str) -> u8 {
   Env.arguments = arguments.words().map(word => copy word)
   main()
 }
 
-// Expects the command to fail with this code and message, and to change no file.
-fn expect_refusal(arguments: Str, exit_code: u8, message: Str) {
-  expect run_with(arguments) == exit_code
-  expect Log.lines[0].trim() == "smaller-styles: {message}"
-  expect Fs.files == inputs().files and Stdout.out == ""
+// Saves a sheet and a message, and returns the arguments that shorten the sheet into out.css.
+fn given_sheet(sheet: Str, message: Str, width: Int = 600) -> Text {
+  given("s.css", sheet)
+  given("m.html", message)
+  "s.css m.html -w {width} -o out.css"
 }
 
-test "it writes the shorter sheet and compares it" {
+fn run_on(sheet: Str, message: Str, width: Int = 600) -> u8 {
+  run_with(given_sheet(sheet, message, width))
+}
+
+// Expects the command to fail with this code and just this message, and to change no file or
+// folder.
+fn expect_refusal(arguments: Str, exit_code: u8, message: Str) {
+  _ = io.list(".")  // The fake disk only adds the folders for new files once it's used.
+  before = (copy Fs.files, copy Fs.folders)
+  expect run_with(arguments) == exit_code
+  expect logged() == ["smaller-styles: {message}"]
+  expect (Fs.files, Fs.folders) == before and Stdout.out == ""
+}
+
+// For a sheet that the old module can't shorten.
+fn expect_saved(sheet: Str, shorter: Str, untouchable: Str, elements: Int, width: Int = 600) {
+  expect saved("out.css") == shorter
+  expect Stdout.out == """
+    Original:    {sheet.size} bytes
+    Old module:  {sheet.size} bytes
+    New sheet:   {shorter.size} bytes
+    Untouchable: {untouchable} kept
+    Styles:      the same for {elements} elements in 1 message, at {width}px
+
+    """
+}
+
+test "the shorter sheet is written and compared" {
   expect run_with("in.css a.html b.html -w 320 -w 600 -o out.css") == 0
-  expect Fs.files["out.css"] == `.a,.b{color:red}.b{left:0}/* keep */ p { top: 0 }`.bytes
+  expect saved("out.css") == `.a,.b{color:red}.b{left:0}/* keep */ p { top: 0 }`
   expect Stdout.out == """
     Original:    68 bytes
     Old module:  56 bytes
@@ -51,7 +82,7 @@ test "it writes the shorter sheet and compares it" {
     """
 }
 
-test "it needs a message, a width above 0 and somewhere to write" {
+test "the command needs a message, a width above 0 and somewhere to write" {
   arguments = each(
     "in.css -w 600 -o out.css",
     "in.css a.html -o out.css",
@@ -176,15 +207,14 @@ Careless is OldModule {
 test "our own check covers every message at every width, without the old module's comparison" {
   selector = each("div", "p.b", "u", ".B")
   width = each(320, 600, 800)
-  Fs.files["in.css"] =
-    copy "@media (min-width:{width}px) and (max-width:{width}px)\{{selector}\{top:0}}".bytes
+  given("in.css", "@media (min-width:{width}px) and (max-width:{width}px)\{{selector}\{top:0}}")
   with OldModule = Careless { merged: "" } {
-    expect run_with("in.css a.html b.html outlook.html -w 320 -w 600 -w 800 -o out.css") == 1
+    expect_refusal(
+      "in.css a.html b.html outlook.html -w 320 -w 600 -w 800 -o out.css",
+      1,
+      "no sheet was written, because it changes an element's settings",
+    )
   }
-
-  expect Log.lines[0].trim()
-    == "smaller-styles: no sheet was written, because it changes an element's settings"
-  expect Fs.files["out.css"] == "earlier".bytes
 }
 
 // Works out each element's settings from the drawn tree, without the old module or our cascade.
@@ -225,17 +255,17 @@ test "a drawn sheet is shortened, and keeps all three promises for its drawn mes
   original = draw_sheet(edit rng, messages)
   widths = rng.sample(telling_widths, 1 + rng.below(3))
 
-  Fs.files["in.css"] = copy original.text.bytes
+  given("in.css", original.text)
   var arguments: Text = "in.css -o out.css"
   for number, message in messages {
-    Fs.files["{number}.html"] = copy message.html.bytes
+    given("{number}.html", message.html)
     arguments.add(" {number}.html")
   }
 
   for width in widths { arguments.add(" -w {width}") }
   expect run_with(arguments) == 0
 
-  text = Fs.files["out.css"].utf8_lossy()
+  text = saved("out.css")
   rules = reader.read(text)
   for message in messages {
     for width in widths {
@@ -260,19 +290,18 @@ test "a drawn sheet is shortened, and keeps all three promises for its drawn mes
 // cell.
 test "a forgotten end tag doesn't hide a rule that's in the way" {
   text = `.a{color:red}tr>td>p{color:blue}.c{color:red}`
-  Fs.files["in.css"] = copy text.bytes
-  Fs.files["a.html"] =
-    copy `<table><tr><td><p></p><font><td><p class=a></p><p class=c></p></table>`.bytes
+  given("in.css", text)
+  given("a.html", `<table><tr><td><p></p><font><td><p class=a></p><p class=c></p></table>`)
   expect run_with("in.css a.html -w 600 -o out.css") == 0
-  expect Fs.files["out.css"] == text.bytes
+  expect saved("out.css") == text
 }
 
 // Text that's pasted from a web page or a word processor often has no-break spaces.
 test "a mark counts whatever kind of space is around its word" {
   text = "/*\u{a0}keep\u{a0}*/ .a \{ color: red }.b\{color:red}"
-  Fs.files["in.css"] = copy text.bytes
+  given("in.css", text)
   expect run_with("in.css a.html b.html -w 600 -o out.css") == 0
-  expect Fs.files["out.css"].utf8_lossy() == text
+  expect saved("out.css") == text
 }
 
 // The second is what comes of joining a header to a file that starts with a byte-order mark.
@@ -281,28 +310,9 @@ test "a sheet from a Windows editor is shortened like any other" {
     ("p \{ content: 'a\\\r\nb' }", "p\{content:'a\\\r\nb'}"),
     ("/* Brand */\u{feff}p\{top:0}", "\u{feff}\u{feff}p\{top:0}"),
   )
-  Fs.files["in.css"] = copy text.bytes
+  given("in.css", text)
   expect run_with("in.css a.html -w 600 -o out.css") == 0
-  expect Fs.files["out.css"] == shorter.bytes
-}
-
-fn run_on(sheet: Str, message: Str, width: Int = 600) -> u8 {
-  Fs.files["s.css"] = copy sheet.bytes
-  Fs.files["m.html"] = copy message.bytes
-  run_with("s.css m.html -w {width} -o out.css")
-}
-
-// For a sheet that the old module can't shorten.
-fn expect_saved(sheet: Str, saved: Str, untouchable: Str, elements: Int, width: Int = 600) {
-  expect Fs.files["out.css"].utf8_lossy() == saved
-  expect Stdout.out == """
-    Original:    {sheet.size} bytes
-    Old module:  {sheet.size} bytes
-    New sheet:   {saved.size} bytes
-    Untouchable: {untouchable} kept
-    Styles:      the same for {elements} elements in 1 message, at {width}px
-
-    """
+  expect saved("out.css") == shorter
 }
 
 test "a class that only matches in quirks mode keeps two rules apart, whatever the doctype" {
@@ -327,7 +337,7 @@ test "Outlook's reading is compared in quirks mode too" {
   expect_saved(sheet, sheet, "0 rules", elements: 2)
 }
 
-test "rules still combine where that's safe in both modes" {
+test "rules combine where that's safe in both modes" {
   sheet = `.a{color:red}.b{color:blue}.c{color:red}`
   message = `<!-- no <template> here --><p class="A">1</p><p class="a">2</p><select class="b">`
     + `<optgroup label="x"><option>3<option>4</optgroup></select><p class="c">5</p>`
@@ -341,20 +351,17 @@ test "the report counts the elements of standards mode" {
   expect_saved(`table{top:0}`, `table{top:0}`, "0 rules", elements: 3)
 }
 
-fn expect_no_sheet(message: Str) {
-  expect Log.lines.map(line => copy line.trim()) == ["smaller-styles: {message}"]
-  expect Fs.files["out.css"] == "earlier".bytes and Stdout.out == ""
-}
-
-fn expect_unsupported(tag: Str, line: Int) {
+fn expect_unsupported(arguments: Str, tag: Str, line: Int) {
   hint = if tag == "select" {
     ": it needs a </select>, with only <option> and <optgroup> tags before that"
   } else {
     ""
   }
 
-  expect_no_sheet(
-    "no sheet was written, because the <{tag}> at m.html:{line} can't be checked{hint}"
+  expect_refusal(
+    arguments,
+    1,
+    "no sheet was written, because the <{tag}> at m.html:{line} can't be checked{hint}",
   )
 }
 
@@ -364,8 +371,8 @@ test "a message is refused where an unclosed tag could give later elements the w
     (`<select><option>2<input class="a b"><p class="b c">3</p></div>`, "select"),
   )
   message = "<!DOCTYPE html><div><i class=\"b\">1</i>\n{rest}"
-  expect run_on(`.a{color:red}div>.b{color:blue}.c{color:red}`, message) == 1
-  expect_unsupported(tag, line: 2)
+  arguments = given_sheet(`.a{color:red}div>.b{color:blue}.c{color:red}`, message)
+  expect_unsupported(arguments, tag, line: 2)
 }
 
 // Returns an element's tag, and markup that begins with it and that can't be checked.
@@ -400,8 +407,8 @@ test "an element that can't be checked is refused anywhere in a drawn message, i
   is_hidden = rng.below(2) == 0 and not markup.contains("-->")
   added = if is_hidden { "<!--[if {condition}]>{markup}<![endif]-->" } else { markup }
 
-  expect run_on(`p{top:0}`, drawn.html[..at] + added + drawn.html[at..]) == 1
-  expect_unsupported(tag, line: 1 + drawn.html[..at].count("\n"))
+  arguments = given_sheet(`p{top:0}`, drawn.html[..at] + added + drawn.html[at..])
+  expect_unsupported(arguments, tag, line: 1 + drawn.html[..at].count("\n"))
 }
 
 test "a <select> is refused if only some clients see its end, or see another tag in it" {
@@ -411,8 +418,8 @@ test "a <select> is refused if only some clients see its end, or see another tag
     "<!--[if mso]><br><![endif]--></select>",
     "</select",
   )
-  expect run_on(`p{top:0}`, "<!--[if mso]>\n<![endif]-->\n<select>\n<option>{rest}") == 1
-  expect_unsupported("select", line: 3)
+  arguments = given_sheet(`p{top:0}`, "<!--[if mso]>\n<![endif]-->\n<select>\n<option>{rest}")
+  expect_unsupported(arguments, "select", line: 3)
 }
 
 test "text in SVG or in a script that only looks like a tag isn't refused" {
@@ -424,9 +431,11 @@ test "text in SVG or in a script that only looks like a tag isn't refused" {
   expect_saved(`table{top:0}`, `table{top:0}`, "0 rules", elements: 2)
 }
 
-fn expect_templated(tag: Str, attribute: Str, line: Int) {
-  expect_no_sheet(
-    "no sheet was written, because the <{tag}> at m.html:{line} can't be checked: its {attribute} has a template tag"
+fn expect_templated(arguments: Str, tag: Str, attribute: Str, line: Int) {
+  expect_refusal(
+    arguments,
+    1,
+    "no sheet was written, because the <{tag}> at m.html:{line} can't be checked: its {attribute} has a template tag",
   )
 }
 
@@ -439,8 +448,8 @@ test "a template tag in a class or an id is refused, wherever the element comes 
     (`<svg><g id="a{%"/></svg>`, "g", "id"),
     (`<!--[if mso]><div class="{{x}}"><![endif]-->`, "div", "class"),
   )
-  expect run_on(`p{top:0}`, "<p>Hi</p>\n{markup}") == 1
-  expect_templated(tag, attribute, line: 2)
+  arguments = given_sheet(`p{top:0}`, "<p>Hi</p>\n{markup}")
+  expect_templated(arguments, tag, attribute, line: 2)
 }
 
 test "a template tag in a class is refused anywhere in a drawn message" (seed: u64) {
@@ -448,11 +457,11 @@ test "a template tag in a class is refused anywhere in a drawn message" (seed: u
   drawn = draw_message(edit rng)
   at = drawn.tag_places[rng.below(drawn.tag_places.size)]
   markup = one_of(edit rng, [`<u class="a {{b}}">`, `<!--[if mso]><u class='{%b%}'><![endif]-->`])
-  expect run_on(`p{top:0}`, drawn.html[..at] + markup + drawn.html[at..]) == 1
-  expect_templated("u", "class", line: 1 + drawn.html[..at].count("\n"))
+  arguments = given_sheet(`p{top:0}`, drawn.html[..at] + markup + drawn.html[at..])
+  expect_templated(arguments, "u", "class", line: 1 + drawn.html[..at].count("\n"))
 }
 
-test "other template tags count as plain text" {
+test "a template tag outside a class or an id counts as plain text" {
   message = each(
     `{% if x %}<p title="{{a}}" data-class="{{b}}">{{name}}</p>{% endif %}<br>`,
     `<p class="{a} { {b %}" id="{#c#}"><br>`,
@@ -463,17 +472,19 @@ test "other template tags count as plain text" {
 }
 
 test "a sheet is refused if dropping its empty rules would bring an @import to life" {
-  expect run_on(`.a{}@import url(x.css);.b{color:red}`, `<p class="b">1</p>`) == 2
-  expect_no_sheet(
-    "s.css:1:5: mail clients ignore this @import, but wouldn't once the empty rules before it are dropped"
+  expect_refusal(
+    given_sheet(`.a{}@import url(x.css);.b{color:red}`, `<p class="b">1</p>`),
+    2,
+    "s.css:1:5: mail clients ignore this @import, but wouldn't once the empty rules before it are dropped",
   )
 }
 
 // Alive, this one would stop `.b` from picking any element of HTML.
-test "so is one where that would bring a @namespace to life" {
-  expect run_on(`.a{}@namespace "x";.b{color:red}`, `<p class="b">1</p>`) == 2
-  expect_no_sheet(
-    "s.css:1:5: mail clients ignore this @namespace, but wouldn't once the empty rules before it are dropped"
+test "a sheet is refused if dropping its empty rules would bring a @namespace to life" {
+  expect_refusal(
+    given_sheet(`.a{}@namespace "x";.b{color:red}`, `<p class="b">1</p>`),
+    2,
+    "s.css:1:5: mail clients ignore this @namespace, but wouldn't once the empty rules before it are dropped",
   )
 }
 
@@ -494,9 +505,10 @@ test "nothing is written if a rule has been moved past one that's outside the la
   between = each(`@media (max-width:30em){.b{color:blue}}`, `[data-ogsc]{color:blue}`)
   OldModule.merge.answer_next(`.a,.c{color:red}` + between)
   sheet = `.a{color:red}` + between + `.c{color:red}`
-  expect run_on(sheet, `<p class="a b" data-ogsc><p class="b c" data-ogsc>`, width: 320) == 1
-  expect_no_sheet(
-    "no sheet was written, because it moves a setting past a rule that's outside the style language"
+  expect_refusal(
+    given_sheet(sheet, `<p class="a b" data-ogsc><p class="b c" data-ogsc>`, width: 320),
+    1,
+    "no sheet was written, because it moves a setting past a rule that's outside the style language",
   )
 }
 
@@ -504,15 +516,14 @@ test "nothing is written if a rule has been moved past one that's outside the la
 test "a rule that's outside the language doesn't hide a change from the check" {
   OldModule.merge.answer_next(`.a,.c{color:red}.b{color:blue}p,a:hover{color:green}`)
   sheet = `.a{color:red}.b{color:blue}.c{color:red}p,a:hover{color:green}`
-  expect run_on(sheet, `<p class="a b"><p class="b c">`) == 1
-  expect_no_sheet("no sheet was written, because it changes an element's settings")
+  expect_refusal(
+    given_sheet(sheet, `<p class="a b"><p class="b c">`),
+    1,
+    "no sheet was written, because it changes an element's settings",
+  )
 }
 
 // The second form, which shortens the messages' own blocks.
-
-fn given(name: Str, html: Str) { Fs.files[name] = copy html.bytes }
-fn saved(name: Str) -> Text { Fs.files[name].utf8_lossy() }
-fn logged() -> List<Text> { Log.lines.map(line => copy line.trim()) }
 
 const loose_block = "\r\n.a \{ color: red }\r\n.b \{ color: blue }\r\n.c \{ color: red }\r\n"
 
@@ -523,7 +534,7 @@ fn cafe_message(block: Str) -> Text {
     + "</body></html>\r\n"
 }
 
-test "it writes a copy with a shorter block, which then can't be shortened again" {
+test "a copy is written with a shorter block, which then can't be shortened again" {
   given("m.html", cafe_message(loose_block))
   expect run_with("--embedded m.html -w 320 -w 600 -o out") == 0
   expect run_with("--embedded out/m.html -w 600 -o again/deep") == 0
@@ -661,7 +672,7 @@ test "a block whose only \{# is in a comment is left and named" {
     """
 }
 
-test "so is one with a rule that the template switches off, and one that would gain a \{%" {
+test "a block is left and named if the template switches a rule off, or if it would gain a \{%" {
   html = """
     <style>/* \{# */ .a \{ color: red } /* #} */</style>
     <style>@media all \{ %a \{ top: 0 } }</style>
@@ -730,15 +741,6 @@ test "each message is shortened for its own elements, and replaces only its earl
 
 const one_rule = `<style>.a { color: red }</style><p class="a">1</p>`
 
-// Expects the second form to fail with this code and message, and to make no file or folder.
-fn expect_no_copies(arguments: Str, exit_code: u8, message: Str) {
-  _ = io.list(".")  // The fake disk only adds the folders for new files once it's used.
-  before = (copy Fs.files, copy Fs.folders)
-  expect run_with("--embedded -w 600 {arguments}") == exit_code
-  expect logged() == ["smaller-styles: {message}"]
-  expect (Fs.files, Fs.folders) == before and Stdout.out == ""
-}
-
 test "no copy is written if the messages can't be read, or can't all go in the folder" {
   for name in ["en/m.html", "fr/m.html", "a.html", "mail/b.html"] { given(name, one_rule) }
   (arguments, message) = each(
@@ -748,7 +750,7 @@ test "no copy is written if the messages can't be read, or can't all go in the f
     ("a.html latin1.html -o out", "latin1.html: it isn't UTF-8 text"),
     ("-o out", "too few arguments for MESSAGE...: expected at least 1 (see --help)"),
   )
-  expect_no_copies(arguments, 2, message)
+  expect_refusal("--embedded -w 600 {arguments}", 2, message)
 }
 
 test "no copy is written if a later message can't be checked" {
@@ -760,8 +762,8 @@ test "no copy is written if a later message can't be checked" {
       + "\n"
       + `<p class="b {% if x %}c{% endif %}">3</p>`,
   )
-  expect_no_copies(
-    "a.html b.html -o out",
+  expect_refusal(
+    "--embedded -w 600 a.html b.html -o out",
     1,
     "no copy was written, because the <p> at b.html:2 can't be checked: its class has a template tag",
   )
@@ -774,8 +776,8 @@ test "no copy is written if a block's new text is wrong" {
   )
   given("m.html", one_rule)
   OldModule.merge.answer_next(merged)
-  expect_no_copies(
-    "a.html m.html -o out",
+  expect_refusal(
+    "--embedded -w 600 a.html m.html -o out",
     1,
     "no copy was written, because m.html can't be confirmed with a block's new text: {reason}",
   )
@@ -784,8 +786,8 @@ test "no copy is written if a block's new text is wrong" {
 test "no copy is written if the old module fails" {
   given("m.html", one_rule)
   with OldModule = Broken {} {
-    expect_no_copies(
-      "a.html m.html -o out",
+    expect_refusal(
+      "--embedded -w 600 a.html m.html -o out",
       1,
       "no copy was written, because m.html can't be confirmed: the old module failed: out of order",
     )
@@ -794,8 +796,8 @@ test "no copy is written if the old module fails" {
 
 test "no copy is written if Outlook would read it differently" {
   given("m.html", "<!--[if mso]><style><![endif]-->{one_rule}")
-  expect_no_copies(
-    "a.html m.html -o out",
+  expect_refusal(
+    "--embedded -w 600 a.html m.html -o out",
     1,
     "no copy was written, because m.html can't be confirmed: some mail client would read its copy differently",
   )
@@ -812,7 +814,7 @@ test "a copy that can't be written is reported" {
     ("locked", "locked/a.html: access is denied"),
     ("gone/..", "gone/..: no such file or folder"),
   )
-  expect_no_copies("a.html -o {out}", 3, message)
+  expect_refusal("--embedded -w 600 a.html -o {out}", 3, message)
 }
 
 test "no copy is left half written, whenever the disk fails, fills up or loses power" {
@@ -936,7 +938,7 @@ test "a comment that mentions a condition hides nothing from the check" {
   expect_saved(sheet, sheet, "0 rules", elements: 2)
 }
 
-test "nor does a <style>, an attribute or a <textarea> that mentions one" {
+test "a <style>, an attribute or a <textarea> that mentions a condition hides nothing from the check" {
   html = """
     {three_rules}
     <style data-keep>/* <!--[if !mso]> */</style>
@@ -980,8 +982,8 @@ test "an error after a skipped part gives its line in the file" {
     <!--[if mso]><p class="\{\{ kind }}">3</p><![endif]-->
 
     """
-  expect run_on(`.a{color:red}.b{color:blue}.c{color:red}`, message) == 1
-  expect_templated("p", "class", line: 5)
+  arguments = given_sheet(`.a{color:red}.b{color:blue}.c{color:red}`, message)
+  expect_templated(arguments, "p", "class", line: 5)
 }
 
 // --max-line, in both forms.
@@ -990,9 +992,7 @@ const four_rules = ".a \{ color: red }\n.b \{ color: blue }\n.c \{ color: red }\
 const four_paragraphs = `<p class="a">1</p><p class="b">2</p><p class="c">3</p><p class="d">4</p>`
 
 fn run_with_limit(sheet: Str, max_line: Int) -> u8 {
-  given("s.css", sheet)
-  given("m.html", four_paragraphs)
-  run_with("s.css m.html -w 600 --max-line {max_line} -o out.css")
+  run_with("{given_sheet(sheet, four_paragraphs)} --max-line {max_line}")
 }
 
 fn with_feeds(text: Str) -> Text { text.replace("|", "\n") }
@@ -1063,11 +1063,11 @@ test "line feeds never make a sheet longer than the old module's" {
   ]
 }
 
-test "the limit has to be a whole number above 0" {
+test "--max-line has to be a whole number above 0" {
   form = each("in.css a.html -o out.css", "--embedded a.html -o out")
   limit = each("0", "-1", "1.5", "1e3", "0x10", "1,000", "12px", "")
   expect run_with("{form} -w 600 --max-line {limit}") == 2
-  expect Log.lines[0].contains("max-line") and Fs.files == inputs().files and Stdout.out == ""
+  expect logged()[0].contains("max-line") and Fs.files == inputs().files and Stdout.out == ""
 }
 
 test "each done block gets its line feeds, and is named by its start tag if a line is still too long" {
