@@ -8,66 +8,7 @@ import ./old_module { Mode, OldModule, Reading, Style }
 import ./reader
 import ./sheet { Rule }
 
-fn inputs() -> FakeDisk {
-  var disk = FakeDisk.new()
-  disk.files["in.css"] =
-    copy `.a { color: red } .b { color: red; left: 0 } /* keep */ p { top: 0 }`.bytes
-  disk.files["bad.css"] = copy "a \{\n  color red }".bytes
-  disk.files["a.html"] = copy "<div>\n<p class=a>Hi</p></div>".bytes
-  disk.files["b.html"] = copy "<p class=b>".bytes
-  disk.files["outlook.html"] = copy "<!--[if mso]><u class=b><![endif]-->".bytes
-  disk.files["latin1.html"] = [0xa3]
-  disk.files["out.css"] = copy "earlier".bytes
-  disk
-}
-
-with Env = FakeEnv.new(),
-  Fs, Disk, FileInfo, FileControl = inputs(),
-  Log = FakeLog.new(),
-  Stdout, Console = FakeStdout.new()
-
-fn given(name: Str, text: Str) { Fs.files[name] = copy text.bytes }
-fn saved(name: Str) -> Text { Fs.files[name].utf8_lossy() }
-fn logged() -> List<Text> { Log.lines.map(line => copy line.trim()) }
-
-fn run_with(arguments: Str) -> u8 {
-  Env.arguments = arguments.words().map(word => copy word)
-  main()
-}
-
-// Saves a sheet and a message, and returns the arguments that shorten the sheet into out.css.
-fn given_sheet(sheet: Str, message: Str, width: Int = 600) -> Text {
-  given("s.css", sheet)
-  given("m.html", message)
-  "s.css m.html -w {width} -o out.css"
-}
-
-fn run_on(sheet: Str, message: Str, width: Int = 600) -> u8 {
-  run_with(given_sheet(sheet, message, width))
-}
-
-// Expects the command to fail with this code and just this message, and to change no file or
-// folder.
-fn expect_refusal(arguments: Str, exit_code: u8, message: Str) {
-  _ = io.list(".")  // The fake disk only adds the folders for new files once it's used.
-  before = (copy Fs.files, copy Fs.folders)
-  expect run_with(arguments) == exit_code
-  expect logged() == ["smaller-styles: {message}"]
-  expect (Fs.files, Fs.folders) == before and Stdout.out == ""
-}
-
-// For a sheet that the old module can't shorten.
-fn expect_saved(sheet: Str, shorter: Str, untouchable: Str, elements: Int, width: Int = 600) {
-  expect saved("out.css") == shorter
-  expect Stdout.out == """
-    Original:    {sheet.size} bytes
-    Old module:  {sheet.size} bytes
-    New sheet:   {shorter.size} bytes
-    Untouchable: {untouchable} kept
-    Styles:      the same for {elements} elements in 1 message, at {width}px
-
-    """
-}
+with main
 
 test "the shorter sheet is written and compared" {
   expect run_with("in.css a.html b.html -w 320 -w 600 -o out.css") == 0
@@ -328,13 +269,6 @@ test "a table that's only inside a paragraph in quirks mode keeps two rules apar
     + `<table><tr><td class="a b">2</td><td class="b c">3</td></tr></table>`
   expect run_on(sheet, message) == 0
   expect_saved(sheet, sheet, "0 rules", elements: 7)
-}
-
-test "Outlook's reading is compared in quirks mode too" {
-  sheet = `.a{color:red}#b{color:blue}.c{color:red}`
-  message = `<p id=b><p><!--[if mso]><p class=a id=B><p class=c id=B><![endif]-->`
-  expect run_on(sheet, message) == 0
-  expect_saved(sheet, sheet, "0 rules", elements: 2)
 }
 
 test "rules combine where that's safe in both modes" {
@@ -710,8 +644,6 @@ test "a sheet with a template tag in its old or new text is written all the same
     == ["smaller-styles: s.css: its {found}, which a template engine would take for a tag"]
 }
 
-const three_rules = `<style>.a{color:red}.b{color:blue}.c{color:red}</style>`
-
 test "each message is shortened for its own elements, and replaces only its earlier copy" {
   given("mail/welcome.html", three_rules + `<p class="a">1</p><p class="b">2</p><p class="c">3</p>`)
   given(
@@ -738,8 +670,6 @@ test "each message is shortened for its own elements, and replaces only its earl
 
     """
 }
-
-const one_rule = `<style>.a { color: red }</style><p class="a">1</p>`
 
 test "no copy is written if the messages can't be read, or can't all go in the folder" {
   for name in ["en/m.html", "fr/m.html", "a.html", "mail/b.html"] { given(name, one_rule) }
@@ -792,15 +722,6 @@ test "no copy is written if the old module fails" {
       "no copy was written, because m.html can't be confirmed: the old module failed: out of order",
     )
   }
-}
-
-test "no copy is written if Outlook would read it differently" {
-  given("m.html", "<!--[if mso]><style><![endif]-->{one_rule}")
-  expect_refusal(
-    "--embedded -w 600 a.html m.html -o out",
-    1,
-    "no copy was written, because m.html can't be confirmed: some mail client would read its copy differently",
-  )
 }
 
 test "a copy that can't be written is reported" {
@@ -926,64 +847,6 @@ test "a drawn message gets the first form's text in each block, and keeps its se
     expect styles_in(message, rules_shown(after, shown), selectors, width)
       == styles_in(message, rules_shown(before, shown), selectors, width)
   }
-}
-
-// What Outlook shows and skips, in both forms.
-
-test "a comment that mentions a condition hides nothing from the check" {
-  sheet = `.a{color:red}.b{color:blue}.c{color:red}`
-  message = `<!-- To hide from Outlook, use <![if !mso]> --><p class="a">1</p><p class="b c">2</p>`
-    + `<!--[if mso]><p class="a b">3</p><![endif]-->`
-  expect run_on(sheet, message) == 0 and logged().is_empty()
-  expect_saved(sheet, sheet, "0 rules", elements: 2)
-}
-
-test "a <style>, an attribute or a <textarea> that mentions a condition hides nothing from the check" {
-  html = """
-    {three_rules}
-    <style data-keep>/* <!--[if !mso]> */</style>
-    <img alt="<!--[if !mso]>"><textarea><!--[if !mso]></textarea>
-    <!--[if !mso]><!--><p class="a">1</p><!-- <![endif]-->
-    <p class="b c">2</p><!--[if mso]><p class="a b">3</p><![endif]-->
-
-    """
-  given("m.html", html)
-  expect run_with("--embedded m.html -w 600 -o out") == 0 and logged().is_empty()
-  expect saved("out/m.html") == html
-  expect Stdout.out.starts_with("m.html: 285 -> 285 bytes (blocks: 1 done, 1 left)\n")
-  expect Stdout.out.contains("the same for 6 elements")
-}
-
-test "a line break in a part that Outlook skips doesn't move an unclosed <b>" {
-  sheet = `.a{color:red}div b{color:blue}.c{color:red}`
-  message = `<div><b class="c">1</b></div><p><b class="a">2</p><!--[if !mso]><!-->`
-    + "\n<img src=\"x\">\n<!--<![endif]--><div>3</div>"
-  expect run_on(sheet, message) == 0 and logged().is_empty()
-  expect_saved(sheet, sheet, "0 rules", elements: 7)
-}
-
-test "a block that Outlook skips may lose its line breaks" {
-  block = "\n.a \{ top: 0 }\n"
-  html =
-    "<p><b>x</p><!--[if !mso]><!--><style>{block}</style><!--<![endif]--><div class=\"a\">y</div>"
-  given("m.html", html)
-  expect run_with("--embedded m.html -w 600 -o out") == 0 and logged().is_empty()
-  expect saved("out/m.html") == html.replace(block, `.a{top:0}`)
-  expect Stdout.out.starts_with("m.html: 98 -> 92 bytes (blocks: 1 done, 0 left)\n")
-  expect Stdout.out.contains("the same for 5 elements")
-}
-
-test "an error after a skipped part gives its line in the file" {
-  message = """
-    <!--[if !mso]><!-->
-    <p class="a">1</p>
-    <!-- <![endif]-->
-    <p class="b c">2</p>
-    <!--[if mso]><p class="\{\{ kind }}">3</p><![endif]-->
-
-    """
-  arguments = given_sheet(`.a{color:red}.b{color:blue}.c{color:red}`, message)
-  expect_templated(arguments, "p", "class", line: 5)
 }
 
 // --max-line, in both forms.
