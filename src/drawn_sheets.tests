@@ -2,6 +2,7 @@
 // So tests know what a sheet says without asking a reader.
 import random { Rng }
 import ./drawn_messages { Drawn, Selector, draw_selector, one_of }
+import ./old_module { Style }
 import ./sheet { Media, Rule, Setting }
 
 pub data DrawnSheet { text: Text, rules: List<Rule>, selectors: Map<Text, Selector> }
@@ -104,5 +105,25 @@ fn DrawnSheet.add_rule(edit self, edit rng: Rng, media: Media) {
     selectors,
     settings,
     untouchable_text: if is_marked { text } else { none },
+  })
+}
+
+// Works out each element's settings from the drawn tree, without the old module or our cascade.
+pub fn styles_in(
+  message: Drawn,
+  rules: [Rule],
+  selectors: Map<Text, Selector>,
+  width: Int,
+) -> List<Style> {
+  List.filled_by(message.elements.size, at => {
+    var style: Style = Map()
+    for rule in rules {
+      is_picked = rule.selectors.any(text => selectors[text].picks(message, at))
+      if is_picked and rule.media.min_width <= width <= rule.media.max_width {
+        for setting in rule.settings { style[setting.name] = setting.value }
+      }
+    }
+
+    style
   })
 }

@@ -1,6 +1,8 @@
 // Runs the real main, and the real old module, on a simulated disk. A file of tests gets these
 // fakes by saying `with main`, and imports the helpers from ./main.
+import glue
 import system { FakeDisk, FakeEnv, FakeLog, FakeStdout }
+import ./old_module { OldModule, Reading, Style }
 
 pub fn inputs() -> FakeDisk {
   var disk = FakeDisk.new()
@@ -66,3 +68,15 @@ pub fn expect_saved(sheet: Str, shorter: Str, untouchable: Str, elements: Int, w
 pub const three_rules = `<style>.a{color:red}.b{color:blue}.c{color:red}</style>`
 
 pub const one_rule = `<style>.a { color: red }</style><p class="a">1</p>`
+
+// An old module that fails whenever it has to resolve a sheet.
+pub data Broken {}
+
+pub Broken is OldModule {
+  forward merge, untouchables, kinds, elements
+
+  fn resolve(self, _sheet: Str, _reading: Reading, _width: Int) -> List<Style>
+      fails glue.LibraryError {
+    fail glue.LibraryError { message: "out of order" }
+  }
+}
