@@ -1,6 +1,7 @@
 import html
 import random
 import ./drawn_messages { draw_message, draw_selector, one_of, path_to }
+import ./drawn_sheets { draw_sheet, styles_in }
 import ./found_elements { find_elements }
 import ./reader
 import ./sheet
@@ -391,6 +392,18 @@ test "later rules win, at the widths where they apply" {
   for (width, top) in [(299, "0"), (300, "1"), (600, "1"), (601, "0")] {
     expect OldModule.resolve(text, Reading { html: "<p id=x><b>" }, width)
       == [Map(), Map(), Map(), Map.of_pairs([("color", "blue"), ("top", top)]), Map()]
+  }
+}
+
+test "the old module gives each drawn element its settings" (seed: u64) {
+  var rng = random.new(seed)
+  message = draw_message(edit rng)
+  drawn = draw_sheet(edit rng, [message])
+  reading = Reading { html: message.html, mode: message.mode }
+  expected = styles_in(message, drawn.rules, drawn.selectors, 600)
+  styles = OldModule.resolve(drawn.text, reading, 600)
+  for at, kind in OldModule.kinds(reading, []) {
+    expect kind.members.all(position => expected[position] == styles[at])
   }
 }
 
