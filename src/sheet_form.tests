@@ -24,6 +24,37 @@ test "the shorter sheet is written and compared" {
     """
 }
 
+test "shared settings are written once, and each rule keeps the rest of its own" {
+  given(
+    "s.css",
+    """
+      h1 \{ font-family: Georgia, serif; color: #111111; margin: 0 }
+      .lead \{ font-family: Georgia, serif; color: #111111; padding: 8px }
+      /* keep */ .x \{ top: 0 }
+
+      """,
+  )
+  given("a.html", `<h1>Hi</h1><p class="lead">1</p>`)
+  given("b.html", `<p class="lead x">2</p>`)
+  expect run_with("s.css a.html b.html -w 320 -w 600 -o out.css") == 0
+  expect saved("out.css")
+    == `h1,.lead{font-family:Georgia, serif;color:#111111}h1{margin:0}.lead{padding:8px}/* keep */ .x { top: 0 }`
+  expect Stdout.out == """
+    Original:    155 bytes
+    Old module:  136 bytes
+    New sheet:   104 bytes
+    Untouchable: 1 rule kept
+    Styles:      the same for 3 elements in 2 messages, at 320px, 600px
+
+    """
+}
+
+test "a shorthand isn't moved past one of its parts" {
+  sheet = `.a{margin:0}.b{margin-top:8px}.c{margin:0}`
+  expect run_on(sheet, `<p class="a b">1</p><p class="b c">2</p>`) == 0
+  expect_saved(sheet, sheet, "0 rules", elements: 2)
+}
+
 test "a drawn sheet is shortened, and keeps all three promises for its drawn messages" (seed: u64) {
   var rng = random.new(seed)
   messages = List.filled_by(1 + rng.below(3), _ => draw_message(edit rng))
@@ -172,6 +203,14 @@ test "input that can't be read is named" {
 test "an input is never overwritten" {
   name = each("in.css", "a.html", "b.html")
   expect_refusal("in.css a.html b.html -w 600 -o ./{name}", 2, "--out would overwrite {name}")
+}
+
+test "of two mistakes in the inputs, the earlier is named" {
+  (messages, message) = each(
+    ("a.html gone.html", "--out would overwrite a.html"),
+    ("gone.html a.html", "gone.html: no such file or folder"),
+  )
+  expect_refusal("in.css {messages} -w 600 -o a.html", 2, message)
 }
 
 test "a sheet is refused if dropping its empty rules would bring an @import to life" {

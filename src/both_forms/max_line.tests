@@ -2,7 +2,9 @@
 import random
 import ../drawn_messages { draw_message }
 import ../drawn_sheets { draw_sheet }
-import ../main { given, given_sheet, inputs, logged, run_on, run_with, saved, three_rules }
+import ../main {
+  expect_saved, given, given_sheet, inputs, logged, run_on, run_with, saved, three_rules,
+}
 import ../old_module { OldModule }
 import ../reader
 
@@ -92,6 +94,16 @@ test "line feeds never make a sheet longer than the old module's" {
   ]
 }
 
+test "a sheet with no byte to spare is written as it was, and its long line is named" {
+  sheet = `.a{top:0}.b{top:1px}`
+  arguments = given_sheet(sheet, `<p class="a">1</p><p class="b">2</p>`)
+  expect run_with("{arguments} --max-line 16") == 0
+  expect_saved(sheet, sheet, "0 rules", elements: 2)
+  expect logged() == [
+    "smaller-styles: out.css: a line is longer than 16 bytes, and more line feeds would make the output too large",
+  ]
+}
+
 // Says whether `text` is `plain` with line feeds added, each after a `}` and none at the end.
 fn only_adds_feeds(plain: Str, text: Str) -> Bool {
   var at = 0
@@ -149,6 +161,23 @@ test "each done block gets its line feeds, and is named by its start tag if a li
     New total:   291 bytes
     Untouchable: 0 rules kept
     Styles:      the same for 7 elements in 1 message, at 600px
+
+    """
+}
+
+test "a block's line feed may use a byte that a later block saves" {
+  paragraphs = `<p class="a">1</p><p class="b">2</p><p class="c">3</p>`
+  given("m.html", `<style>.a{top:0}.b{top:1px}</style>` + three_rules + paragraphs)
+  expect run_with("--embedded m.html -w 600 --max-line 16 -o out") == 0 and logged().is_empty()
+  blocks = `<style>.a{top:0}|.b{top:1px}</style><style>.a,.c{color:red}|.b{color:blue}</style>`
+  expect saved("out/m.html") == with_feeds(blocks) + paragraphs
+  expect Stdout.out == """
+    m.html: 144 -> 136 bytes (blocks: 2 done, 0 left)
+    Original:    144 bytes
+    Old module:  144 bytes
+    New total:   136 bytes
+    Untouchable: 0 rules kept
+    Styles:      the same for 5 elements in 1 message, at 600px
 
     """
 }

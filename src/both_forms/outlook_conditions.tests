@@ -30,6 +30,14 @@ test "a <style>, an attribute or a <textarea> that mentions a condition hides no
   expect Stdout.out.contains("the same for 6 elements")
 }
 
+test "an attribute that mentions an ending doesn't end a skipped part" {
+  sheet = `.a{color:red}.b{color:blue}.c{color:red}`
+  message = `<p class="a">1</p><p class="b c">2</p>`
+    + `<!--[if false]><img alt="<![endif]>"><p class="a b">3</p><![endif]-->`
+  expect run_on(sheet, message) == 0
+  expect_saved(sheet, `.b{color:blue}.a,.c{color:red}`, "0 rules", elements: 2)
+}
+
 test "a line break in a part that Outlook skips doesn't move an unclosed <b>" {
   sheet = `.a{color:red}div b{color:blue}.c{color:red}`
   message = `<div><b class="c">1</b></div><p><b class="a">2</p><!--[if !mso]><!-->`
