@@ -1,4 +1,7 @@
-"""Reads a message into a tree of elements, by the parsing rules of the HTML standard."""
+"""Reads a message into a tree of elements, by the parsing rules of the HTML standard.
+
+Those take a condition for a plain comment. email_conditions.py is for the clients that obey one.
+"""
 import re
 from dataclasses import dataclass, replace
 from html import unescape
@@ -13,17 +16,8 @@ TOKEN = re.compile(
     FLAGS,
 )
 CDATA = re.compile(r"(?-i:<!\[CDATA\[) .*? (?:]]>|\Z)", FLAGS)
-SCRIPT_MARK = re.compile(r"<!(?=--) | --> | </?script(?=[\s/>])", FLAGS)
+SCRIPT_SWITCH = re.compile(r"<!(?=--) | --> | </?script(?=[\s/>])", FLAGS)
 TEMPLATE_TAG = re.compile(r"\{[{%]")
-
-# A condition's opening. One that lacks its "]>" has to name a client, and have no words after its "]".
-OPENING = re.compile(
-    r"""<!(?:--)?\[if (?= (?P<condition>(?:(?!<!)[^\]])*) )
-    (?: [^\]>]*\]\s*> | (?=[^\]>]*\b(?:mso|ie|vml)) (?![^\]>]*\][^\w<>]*\w) [^>]*>? )""",
-    FLAGS,
-)
-ENDING = re.compile(r"<!\[endif[^>]*>? | <!-- (?:\s*<!(?:--)?)? \[endif [^\w>]* -->", FLAGS)
-MENTIONED_ENDING = re.compile(r"<!(?:--)?\[endif[^>]*>?", FLAGS)
 
 
 def tags(words):
@@ -129,8 +123,8 @@ def find_text_end(html, at, tag):
     if tag != "script":
         return re.compile(rf"(?=</{tag}[\s/>])|\Z", FLAGS).search(html, at).end()
     state = "plain"
-    for mark in SCRIPT_MARK.finditer(html, at):
-        match state, mark[0].lower():
+    for switch in SCRIPT_SWITCH.finditer(html, at):
+        match state, switch[0].lower():
             case ("plain", "<!") | ("nested", "</script"):
                 state = "commented"
             case "commented", "<script":
@@ -138,28 +132,8 @@ def find_text_end(html, at, tag):
             case _, "-->":
                 state = "plain"
             case _, "</script":
-                return mark.start()
+                return switch.start()
     return len(html)
-
-
-def read(html, is_quirks, verdicts):
-    """Returns the elements in the order that they open.
-
-    For a client that obeys conditions, `verdicts` says whether it meets each one. For others, it's empty.
-    """
-    tree, at = Tree(is_quirks), 1 if html.startswith("\ufeff") else 0
-    unended = set()
-    while at < len(html):
-        if verdicts and (opening := OPENING.match(html, at)):
-            end = opening.end() if verdicts[opening["condition"]] else find_part_end(tree, html, opening, unended)
-        else:
-            end = read_token(tree, html, at)
-        tree.line += html.count("\n", at, end)
-        at = end
-    if tree.select_line:
-        raise Unsupported("select", tree.select_line)
-    tree.supply("body")
-    return tree.elements
 
 
 def read_token(tree, html, at):
@@ -184,43 +158,17 @@ def read_token(tree, html, at):
     return end
 
 
-def find_part_end(tree, html, opening, unended):
-    """Returns the end of the part that an opening begins, for a client that skips it.
-
-    Its ending may only seem to be a mention, as it does after a <textarea> that the part leaves open. So
-    mentions count if it has no other. `unended` gathers such openings, to spare each a search to the end.
-    """
-    for counts_mentions in [True] if opening.end() in unended else [False, True]:
-        waiting = []
-        for kind, end in find_marks(SkippedTree(tree), html, opening.start()):
-            if kind == "opening":
-                waiting.append(end)
-            elif kind == "ending" or counts_mentions:
-                waiting.pop()
-            if not waiting:
-                return end
-        unended.update(waiting)
-    return len(html)
-
-
-def find_marks(tree, html, at):
-    """Yields the kind and the end of each opening, ending and mentioned ending from `at` on."""
-    comment_end = at  # Where other clients end the comment that an opening began.
+def read(html, is_quirks, read_next=read_token):
+    """Returns the elements in the order that they open. `read_next` takes each step, as read_token does."""
+    tree, at = Tree(is_quirks), 1 if html.startswith("\ufeff") else 0
     while at < len(html):
-        if mark := OPENING.match(html, at):
-            if comment_end <= at:
-                comment_end = TOKEN.match(html, at).end()
-            yield "opening", (end := mark.end())
-        elif mark := ENDING.match(html, at):
-            yield "ending", (end := mark.end())
-        else:
-            end = read_token(tree, html, at)
-            for mark in MENTIONED_ENDING.finditer(html, at, end):
-                if mark.end() == comment_end:  # Nothing that the comment leaves open can outlast it.
-                    yield "ending", (end := mark.end())
-                    break
-                yield "mentioned ending", mark.end()
+        end = read_next(tree, html, at)
+        tree.line += html.count("\n", at, end)
         at = end
+    if tree.select_line:
+        raise Unsupported("select", tree.select_line)
+    tree.supply("body")
+    return tree.elements
 
 
 class Tree:
@@ -481,18 +429,3 @@ class Tree:
         active.insert(active.index(moved[-2] if len(moved) > 1 else element) + 1, inner)
         active.remove(element)
         self.open[depth:block_depth + 1] = [*moved, inner]
-
-
-class SkippedTree(Tree):
-    """Takes the tokens that a client skips, only to tell which tags open raw text. In SVG, none does."""
-
-    def __init__(self, shown):
-        super().__init__(shown.is_quirks)
-        if shown.is_in_foreign():
-            self.start_tag("svg", {}, has_slash=False)
-
-    def check_tag(self, tag, is_end):
-        pass
-
-    def check_names(self, element):
-        pass

@@ -8,7 +8,7 @@ from collections import defaultdict
 from dataclasses import dataclass, field
 from itertools import chain
 
-import email_html
+import email_conditions
 
 SPACES = " \t\r\n\f"
 TOKEN = re.compile(
@@ -211,7 +211,7 @@ class Message:
 
     def __init__(self, html, is_quirks, verdicts):
         self.is_quirks = is_quirks
-        self.elements = email_html.read(html, is_quirks, verdicts)
+        self.elements = email_conditions.read(html, is_quirks, verdicts)
         self.kinds = []  # The positions of each kind's elements.
         self.parents = []
         self.named = defaultdict(set)  # The kinds that each of "*", "td", ".class" and "#id" picks.

@@ -17,7 +17,8 @@ pub fn verdicts(html: Str) -> List<List<Verdict>> {
   distinct.keys()
 }
 
-// `piece` is what follows a "<!", as far as the next.
+// `piece` is what follows a "<!", as far as the next. This has to cut out just the text that
+// OPENING in legacy/email_conditions.py does, since the reader looks up each verdict by that text.
 fn condition_in(piece: Str) -> Text? {
   heading = piece.trim_prefix("--").cut(']').0
   if heading.first_bytes(3).equals_no_case_ascii("[if") { copy heading[3..] } else { none }

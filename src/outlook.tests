@@ -92,6 +92,16 @@ test "a condition that we can't work out is tried both ways" {
     == [false, true]
 }
 
+// The reader fails if it cuts out a condition's text differently, since it then has no verdict.
+test "the reader finds a verdict for every opening, however it's spelled" (seed: u64) {
+  var rng = random.new(seed)
+  scraps = "<!--[if|<![IF|<!----[if|<!| mso|!IE|é|]>|]|>|--|\n|<![endif]-->"
+  html = "<![if true]>" + List.filled_by(4, _ => draw_scraps(edit rng, scraps)).join("")
+  for answers in verdicts(html) {
+    expect OldModule.elements(Reading { html, verdicts: answers }) succeeds
+  }
+}
+
 // Each test as it's written, and the mail clients that pass it: Outlook 2007, 2010, 2013 and 2016
 // (a to d), Outlook 2003 over Internet Explorer 6 (e), and another client over version 9 (f).
 const known_tests: List<(Text, Text)> = [
