@@ -5,28 +5,41 @@ import email_html
 import email_styles
 from stet import Element, Kind, Mode, Span, Unsupported
 
-# Two sheets are resolved against one message at a time, at each width in turn.
-parse_sheet = functools.lru_cache(maxsize=2)(email_styles.parse)
 
-
-def parse_message(reading):
-    verdicts = tuple((verdict.condition, verdict.is_met) for verdict in reading.verdicts)
-    return parser_for(reading.html)(reading.mode == Mode.quirks, verdicts)
-
-
-# Each of a message's blocks goes through all of its readings, so they're kept however many there are.
-@functools.lru_cache(maxsize=1)
-def parser_for(html):
-    return functools.cache(functools.partial(parse_html, html))
-
-
-# A sheet goes through all of its messages a few times, and a message is compared with its copy.
-@functools.lru_cache(maxsize=32)
-def parse_html(html, is_quirks, verdicts):
+def parse_message(html, is_quirks, verdicts):
     try:
         return email_styles.Message(html, is_quirks, dict(verdicts))
     except email_html.Unsupported as found:
         raise Unsupported(found.tag, found.line, found.templated)
+
+
+class ReadingCache:
+    """Parses readings of messages, and keeps two sets of them.
+
+    - All those of the latest message, however many it has, since each of its blocks goes through them all.
+    - The last 32 of any message, since a sheet goes through its messages a few times, and a message is compared
+      with its copy.
+    """
+
+    def __init__(self):
+        self.latest = (None, {})  # A message and its readings. They're one value, since several threads may call.
+        self.parse_or_recall = functools.lru_cache(maxsize=32)(parse_message)
+
+    def parse(self, reading):
+        html, kept = self.latest
+        if html != reading.html:
+            html, kept = self.latest = (reading.html, {})
+        is_quirks = reading.mode == Mode.quirks
+        verdicts = tuple((verdict.condition, verdict.is_met) for verdict in reading.verdicts)
+        if (is_quirks, verdicts) not in kept:
+            kept[is_quirks, verdicts] = self.parse_or_recall(html, is_quirks, verdicts)
+        return kept[is_quirks, verdicts]
+
+
+readings = ReadingCache()
+
+# The old sheet and the new one are resolved in turn, so two are kept.
+parse_sheet = functools.lru_cache(maxsize=2)(email_styles.parse)
 
 
 def merge(sheet):
@@ -38,7 +51,7 @@ def untouchables(sheet):
 
 
 def kinds(reading, selectors):
-    parsed = parse_message(reading)
+    parsed = readings.parse(reading)
     picked_by = [[] for _ in parsed.kinds]
     for selector in selectors:
         for kind in parsed.select(selector):
@@ -51,7 +64,7 @@ def kinds(reading, selectors):
 
 
 def elements(reading):
-    message, parsed = reading.html, parse_message(reading)
+    message, parsed = reading.html, readings.parse(reading)
     numbers = {element: number for number, element in enumerate(parsed.elements)}
     found, at, offset = [], 0, 0  # Python counts characters, and Stet counts bytes.
     for element in parsed.elements:
@@ -65,4 +78,4 @@ def elements(reading):
 
 
 def resolve(sheet, reading, width):
-    return email_styles.resolve(parse_sheet(sheet), parse_message(reading), width)
+    return email_styles.resolve(parse_sheet(sheet), readings.parse(reading), width)
