@@ -11,7 +11,6 @@ pub data Requirements {
   selectors: List<Text>,  // The targets can only tell whether these pick them.
   targets: List<Target>,
   widths: List<Int>,
-  old_size: Size,  // The old module's bytes, or for a block's line feeds, what its copy allows.
 }
 
 pub table Fault       | message: Str {
@@ -37,9 +36,10 @@ pub spec fn has_selectors_among(rules: [Rule], known: [Text]) -> Bool {
   }
 }
 
-pub fn Requirements.check(self, text: Str) {
+// `max_size` is the old module's bytes, or for a block with line feeds, all that its copy allows.
+pub fn Requirements.check(self, text: Str, max_size: Size) {
   claim succeeds
-    == (text.size <= @old_size
+    == (text.size <= max_size
       and read_back(text) is some(new)
       and untouchables(new) == untouchables(@original)
       and has_selectors_among(new, @selectors)
@@ -50,7 +50,7 @@ pub fn Requirements.check(self, text: Str) {
       and every target in @targets { outside.same_settings(@original, new, target, @widths) }
   }
 
-  if text.size > @old_size { fail Fault.too_long }
+  if text.size > max_size { fail Fault.too_long }
   rules = read_back(text) else fail Fault.unreadable
   if rules.filter(is_untouchable) != @original.filter(is_untouchable) {
     fail Fault.untouchable_changed

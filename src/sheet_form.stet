@@ -15,7 +15,7 @@ import ./shrink { Message, Outcome }
 pub fn run(options: Options) {
   // The only thing that's ever written is a text that has passed the check.
   claim before io.save(_, bytes, _) {
-    any Requirements.check(_, checked) returned _ { checked.bytes == bytes }
+    any Requirements.check(_, checked, _) returned _ { checked.bytes == bytes }
   }
 
   // It's what `shorten` made of the sheet, the messages and the options.

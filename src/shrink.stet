@@ -1,4 +1,5 @@
 // Makes the shorter sheet, and has both the old module and our own check confirm it.
+import scan
 import ./cascade { Target }
 import ./lines
 import ./old_module { Kind, Mode, OldModule, Reading, Unsupported, Verdict }
@@ -38,28 +39,17 @@ pub fn shrink(original: Str, messages: [Message], widths: [Int]) -> Outcome {
   }
 
   claim if succeeds {
-    any Requirements.check(limits, checked) returned _ {
-      checked == result.text and limits.old_size == result.old_size
+    any Requirements.check(_, checked, max_size) returned _ {
+      checked == result.text and max_size == result.old_size
     }
   }
 
-  rules = reader.read(original)
-  readings = readings_of(messages)
-  selectors = selectors_in(rules)
-  targets = find_targets(selectors, readings)
+  (readings, requirements) = prepare(original, messages, widths)
+  rules = requirements.original
   old_text = OldModule.merge(original)
-  var text = sheet.write(search.regroup(rules, targets))
-  if text.size > old_text.size { text = improve_on(old_text, targets) }
-
-  requirements = Requirements {
-    original: rules,
-    selectors,
-    targets,
-    widths,
-    old_size: old_text.size,
-  }
-
-  confirm(original, text, readings, requirements)
+  var text = sheet.write(search.regroup(rules, requirements.targets))
+  if text.size > old_text.size { text = improve_on(old_text, requirements.targets) }
+  confirm(original, text, readings, requirements, max_size: old_text.size)
 
   element_count = messages.map(message => count_elements(message)).sum()
   untouchable_count = rules.count(rule => rule.untouchable_text is not none)
@@ -84,7 +74,7 @@ pub fn break_lines(
   claim if succeeds and templates.has_tag(result.text.bytes) { templates.has_tag(plain.text.bytes) }
 
   claim if succeeds and result.text != plain.text {
-    any Requirements.check(_, checked) returned _ { checked == result.text }
+    any Requirements.check(_, checked, _) returned _ { checked == result.text }
   }
 
   limit = max_line else return plain
@@ -96,24 +86,32 @@ pub fn break_lines(
   // A line feed in the wrong place could change a rule, so the new text is confirmed like any
   // other.
   text = lines.add_feeds(plain.text, feeds)
-  rules = reader.read(original) catch _ { panic("shrink has read it") }
-  readings = readings_of(messages)
-  selectors = selectors_in(rules)
-  targets = find_targets(selectors, readings)
-  old_size = plain.text.size + room
-  confirm(original, text, readings, Requirements {
-    original: rules,
-    selectors,
-    targets,
-    widths,
-    old_size,
-  })
+  (readings, requirements) = prepare(original, messages, widths) catch scan.ParseError(_) {
+    panic("shrink has read it")
+  }
+
+  confirm(original, text, readings, requirements, max_size: plain.text.size + room)
 
   prove promises.keeps_styles(original, text, messages, widths)
   Outcome { ..plain, text, lacks_room }
 }
 
-fn confirm(original: Str, text: Str, readings: [Reading], requirements: Requirements) {
+// Finds all that a new text for this sheet has to be confirmed against.
+fn prepare(original: Str, messages: [Message], widths: [Int]) -> (List<Reading>, Requirements) {
+  rules = reader.read(original)
+  readings = readings_of(messages)
+  selectors = selectors_in(rules)
+  targets = find_targets(selectors, readings)
+  (readings, Requirements { original: rules, selectors, targets, widths })
+}
+
+fn confirm(
+  original: Str,
+  text: Str,
+  readings: [Reading],
+  requirements: Requirements,
+  max_size: Size,
+) {
   for at, reading in readings {
     invariant every done in readings[..at] {
       every width in requirements.widths { resolves_alike(original, text, done, width) }
@@ -122,7 +120,7 @@ fn confirm(original: Str, text: Str, readings: [Reading], requirements: Requirem
     compare_styles(original, text, reading, requirements.widths)
   }
 
-  requirements.check(text)
+  requirements.check(text, max_size)
   if OldModule.untouchables(text) != OldModule.untouchables(original) {
     fail Fault.untouchable_changed
   }
