@@ -33,6 +33,34 @@ pub fn shorten(message: Message, widths: [Int], max_line: Int? = none) -> Shorte
     promises.are_kept_by_every_shrink() and promises.are_kept_by_every_break()
   }
 
+  (plain, left) = shorten_blocks(message, widths)
+  done = break_blocks(plain, message, widths, max_line, spare_bytes(message, plain))
+  html = with_new_texts(message.html, done)
+  compare_readings(message, Message { name: message.name, html }, done)
+  Shortened {
+    html,
+    old_size: old_size_of(message, plain),
+    element_count: shrink.count_elements(message),
+    done,
+    left,
+  }
+}
+
+// Sorts the message's blocks into those that are done, as yet with no line feeds, and those that
+// are left.
+fn shorten_blocks(message: Message, widths: [Int]) -> (List<Done>, List<Left>) {
+  claim if succeeds {
+    every block in result.0 {
+      is_no_longer(block) and is_shrunk(message, block.span, block.outcome, widths)
+    }
+  }
+
+  claim if succeeds {
+    every block in result.0 { promises.is_free_of_tags(message, block) }
+  }
+
+  claim if succeeds { promises.are_kept_by_every_shrink() }
+
   var plain = List<Done>(), left = List<Left>()
   for block in blocks_in(message) {
     invariant promises.are_kept_by_every_shrink()
@@ -48,14 +76,7 @@ pub fn shorten(message: Message, widths: [Int], max_line: Int? = none) -> Shorte
     })
   }
 
-  old_size = message.html.size + plain.sum(block => block.outcome.old_size - block.span.size())
-  plain_size = message.html.size + plain.sum(block => block.outcome.text.size - block.span.size())
-  room = min(message.html.size, old_size) - plain_size
-  done = break_blocks(plain, message, widths, max_line, room)
-
-  html = with_new_texts(message.html, done)
-  compare_readings(message, Message { name: message.name, html }, done)
-  Shortened { html, old_size, element_count: shrink.count_elements(message), done, left }
+  (plain, left)
 }
 
 fn elements_in(reading: Reading) -> List<Element> {
@@ -125,6 +146,18 @@ fn shorten_block(block: Element, message: Message, widths: [Int]) -> Done {
   }
 
   Done { line: block.line, span, outcome }
+}
+
+// The message's bytes, with the old module's output in each of these blocks.
+fn old_size_of(message: Message, done: [Done]) -> Int {
+  message.html.size + done.sum(block => block.outcome.old_size - block.span.size())
+}
+
+// How many line feeds the copy can take, and be no longer than the message or the old module's
+// version.
+fn spare_bytes(message: Message, plain: [Done]) -> Int {
+  plain_size = message.html.size + plain.sum(block => block.outcome.text.size - block.span.size())
+  min(message.html.size, old_size_of(message, plain)) - plain_size
 }
 
 spec fn growth(done: [Done]) -> Int {
