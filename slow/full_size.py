@@ -1,34 +1,30 @@
 #!/usr/bin/env python3
 """Times the built program, $PROGRAM, on large runs. That takes minutes, so run it by hand, in an empty folder."""
-import os
-import subprocess
-import time
+import sys
+from pathlib import Path
+
+sys.path.insert(0, str(Path(__file__).resolve().parent.parent / "test"))
+from program import shorten_blocks, shorten_sheet
 
 
-def seconds(name, files, *options):
-    for path, text in files.items():
-        with open(path, "w") as file:
-            file.write(text)
-    start = time.monotonic()
-    command = [os.environ["PROGRAM"], *options, *files, "-w", "320", "-w", "600"]
-    subprocess.run(command, check=True, timeout=120, stdout=subprocess.DEVNULL)
-    taken = time.monotonic() - start
+def seconds(name, shorten, *inputs):
+    taken = shorten(*inputs, widths=[320, 600], timeout=120).seconds
     print(f"{name}: {taken:.0f} s", flush=True)
     return taken
 
 
 def time_both_forms(wrapper):
     sheet = "".join(f"{wrapper}.c{number} {{ color: #{number % 7}00 }}\n" for number in range(1000))
-    messages = {
-        f"{first}.html": "<!--[if mso]><br><![endif]--><table class=mail>"
+    messages = [
+        "<!--[if mso]><br><![endif]--><table class=mail>"
         + "".join(f"<tr><td><p class=c{number}><a>x</a></p></td></tr>" for number in range(first, first + 500))
         + "</table>"
         for first in range(20)
-    }
-    with_blocks = {path: f"<style>{sheet}</style>{html}" for path, html in messages.items()}
+    ]
+    with_blocks = [f"<style>{sheet}</style>{html}" for html in messages]
     return [
-        seconds(f"{wrapper}.cN in a sheet", {"in.css": sheet, **messages}, "-o", "out.css"),
-        seconds(f"{wrapper}.cN in blocks", with_blocks, "--embedded", "-o", "out"),
+        seconds(f"{wrapper}.cN in a sheet", shorten_sheet, sheet, messages),
+        seconds(f"{wrapper}.cN in blocks", shorten_blocks, with_blocks),
     ]
 
 
@@ -46,5 +42,5 @@ for count in [6, 7, len(CONDITIONS)]:
         + "".join(f"<!--[if {condition}]><br><![endif]-->" for condition in CONDITIONS[:count])
         + "<div class=a><p>x</p><p>y</p></div>" * 1500
     )
-    taken = seconds(f"{count} conditions", {"m.html": html}, "--embedded", "-o", "out")
+    taken = seconds(f"{count} conditions", shorten_blocks, [html])
     assert taken < (30 if count <= 7 else 60)

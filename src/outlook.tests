@@ -84,6 +84,15 @@ test "clients that read a message alike share one reading" {
   ]
 }
 
+// test/growth.py divides its times by these counts.
+test "conditions that tell more clients apart give more readings, up to 49 in each mode" {
+  telling =
+    "mso 12,mso 14,mso 15,mso 16,IE 5,IE 6,IE 7,IE 8,mso 9,mso 10,mso,IEMobile".split(',').list()
+  (count, readings) = each((8, 10), (9, 15), (10, 20), (11, 25), (12, 49))
+  html = telling[..count].map(condition => "<!--[if {condition}]><![endif]-->").join("")
+  expect shrink.readings_of([Message { name: "m.html", html }]).size == 2 * readings
+}
+
 test "a condition that we can't work out is tried both ways" {
   condition = each("!supportLists", "IE 5.5", "(mso", "mso &", "mso or ie", "", "(".repeat(100_000))
   html = "<!--[if {condition}]><b><![endif]-->"

@@ -1,17 +1,6 @@
 #!/usr/bin/env python3
 """Runs the built program, $PROGRAM, on pairs of inputs, and checks that its time is in step with its work."""
-import os
-import subprocess
-import time
-
-
-def seconds(files, *options):
-    for path, text in files.items():
-        with open(path, "w") as file:
-            file.write(text)
-    start = time.monotonic()
-    subprocess.run([os.environ["PROGRAM"], *options, *files, "-w", "600"], check=True, stdout=subprocess.DEVNULL)
-    return time.monotonic() - start
+from program import shorten_blocks, shorten_sheet
 
 
 def is_in_step(name, run, usual):
@@ -36,23 +25,33 @@ ROWS = "".join(f"<tr><td><p class=c{n}><a>x</a></p></td></tr>" for n in range(RU
 
 def with_selector(selector):
     sheet = "".join(f"{selector.replace('N', str(n))}{{color:#{n % 7}00}}" for n in range(RULES))
-    return lambda: seconds({"in.css": sheet, "m.html": f"{WRAPPERS}<table class=mail>{ROWS}</table>"}, "-o", "out.css")
+    return lambda: shorten_sheet(sheet, [f"{WRAPPERS}<table class=mail>{ROWS}</table>"]).seconds
 
 
 results = [is_in_step(selector, with_selector(selector), with_selector(".cN")) for selector in SELECTORS]
 
 # Each reading of a message takes as long, however many it has. With all of these, no two clients answer alike.
 CONDITIONS = ["mso 12", "mso 14", "mso 15", "mso 16", "IE 5", "IE 6", "IE 7", "IE 8", "mso 9", "mso 10", "mso", "IEMobile"]
+
+# The readings in each mode, for the first so many of those conditions. There's one for the clients that ignore
+# conditions, and one for each way that all_clients in src/conditions.stet answer them. src/outlook.tests checks these.
+READINGS = {
+    8: 1 + 4 + 5,  # 4 versions of Outlook use Word, and the other clients use 5 versions of IE.
+    9: 1 + 4 + 5 * 2,  # Each IE may be under mso 9 or not,
+    10: 1 + 4 + 5 * 3,  # or under mso 10,
+    11: 1 + 4 + 5 * 4,  # or under mso 11, which only meets plain "mso".
+    12: 1 + (4 + 5 * 4) * 2,  # IEMobile is unknown, so each client is tried with both answers.
+}
 BLOCKS = "".join(f"<style>.a {{ top: {n}px }}</style>" for n in range(20))
 
 
-def with_conditions(count, readings):
+def with_conditions(count):
     parts = "".join(f"<!--[if {condition}]><br id=b{n}><![endif]-->" for n, condition in enumerate(CONDITIONS[:count]))
     html = BLOCKS + parts + "<div class=a><p>x</p><p>y</p></div>" * 200
-    return lambda: seconds({"m.html": html}, "--embedded", "-o", "out") / readings
+    return lambda: shorten_blocks([html]).seconds / READINGS[count]
 
 
-for count, readings in [(9, 15), (10, 20), (11, 25), (12, 49)]:
-    results.append(is_in_step(f"each of {readings} readings", with_conditions(count, readings), with_conditions(8, 10)))
+for count in [9, 10, 11, 12]:
+    results.append(is_in_step(f"each of {READINGS[count]} readings", with_conditions(count), with_conditions(8)))
 
 assert all(results)

@@ -1,12 +1,13 @@
 #!/usr/bin/env python3
 """Runs the built program, $PROGRAM, on a sheet well over the 102 KB at which Gmail clips a message."""
-import os
 import random
 import re
-import subprocess
 import sys
 
+from program import shorten_blocks, shorten_sheet
+
 RULES = int(sys.argv[1]) if len(sys.argv) > 1 else 1500
+WIDTHS = [320, 600, 1024]
 COLORS = ["#1a1a2e", "#ffffff", "#e94560", "#f4f4f7", "#51545e", "#3869d4"]
 SPACING = ["0", "8px", "16px", "24px", "0 auto", "16px 24px"]
 VALUES = {
@@ -45,38 +46,23 @@ for number in range(RULES):
     if number % 10 == 0:
         lines.append(f"@media (max-width: {rng.choice([480, 600])}px) {{ {rule(number)} }}")
 
-files = {"in.css": "\n".join(lines), **{f"{number}.html": message() for number in range(10)}}
-for name, text in files.items():
-    with open(name, "w") as file:
-        file.write(text)
+sheet, messages = "\n".join(lines), [message() for _ in range(10)]
+run = shorten_sheet(sheet, messages, widths=WIDTHS)
+print(run.report)
+original, old, new = (int(size.replace(",", "")) for size in re.findall(r"([\d,]+) bytes", run.report))
+shorter = run.written[0]
 
-command = [os.environ["PROGRAM"], *files, "-w", "320", "-w", "600", "-w", "1024", "-o", "out.css"]
-report = subprocess.run(command, check=True, stdout=subprocess.PIPE, text=True).stdout
-print(report)
-original, old, new = (int(size.replace(",", "")) for size in re.findall(r"([\d,]+) bytes", report))
-with open("out.css") as file:
-    shorter = file.read()
-
-assert (original, new) == (len(files["in.css"]), len(shorter))
+assert (original, new) == (len(sheet), len(shorter))
 assert new < 0.6 * old, "the search should save far more than merging does"
 assert re.findall(r"/\* keep \*/[^}]*}", shorter) == marked
 
 # The same sheet as a message's own block.
-with open("own.html", "w") as file:
-    file.write(f"<style>{files['in.css']}</style>{files['0.html']}")
-command = [os.environ["PROGRAM"], "--embedded", "own.html", "-w", "320", "-w", "600", "-w", "1024", "-o", "out"]
-subprocess.run(command, check=True)
-with open("out/own.html") as file:
-    block, rest = file.read().removeprefix("<style>").split("</style>")
+with_block = f"<style>{sheet}</style>{messages[0]}"
+block, rest = shorten_blocks([with_block], widths=WIDTHS).written[0].removeprefix("<style>").split("</style>")
 
-assert rest == files["0.html"]
+assert rest == messages[0]
 assert len(block) < old
 assert re.findall(r"/\* keep \*/[^}]*}", block) == marked
-
-
-def run_with_limit(*arguments):
-    command = [os.environ["PROGRAM"], *arguments, "-w", "320", "-w", "600", "-w", "1024", "--max-line", "998"]
-    return subprocess.run(command, check=True, stderr=subprocess.PIPE, text=True).stderr
 
 
 def expect_mailable(text, plain, notices):
@@ -88,10 +74,8 @@ def expect_mailable(text, plain, notices):
 
 
 # Both again, with lines that are short enough to mail.
-notices = run_with_limit(*files, "-o", "out.css")
-with open("out.css") as file:
-    expect_mailable(file.read(), shorter, notices)
+run = shorten_sheet(sheet, messages, widths=WIDTHS, max_line=998)
+expect_mailable(run.written[0], shorter, run.notices)
 
-notices = run_with_limit("--embedded", "own.html", "-o", "out")
-with open("out/own.html") as file:
-    expect_mailable(file.read().removeprefix("<style>").removesuffix(f"</style>{rest}"), block, notices)
+run = shorten_blocks([with_block], widths=WIDTHS, max_line=998)
+expect_mailable(run.written[0].removeprefix("<style>").removesuffix(f"</style>{rest}"), block, run.notices)

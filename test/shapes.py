@@ -1,7 +1,6 @@
 #!/usr/bin/env python3
 """Runs the built program, $PROGRAM, on small inputs whose shape could make it very slow."""
-import os
-import subprocess
+from program import shorten_blocks, shorten_sheet
 
 SECONDS = 30  # Each takes a few.
 
@@ -26,11 +25,7 @@ SHAPES = {
 
 for name, (sheet, message) in SHAPES.items():
     print(name, flush=True)
-    for path, text in [("in.css", sheet), ("message.html", message)]:
-        with open(path, "w") as file:
-            file.write(text)
-    command = [os.environ["PROGRAM"], "in.css", "message.html", "-w", "600", "-o", "out.css"]
-    subprocess.run(command, check=True, timeout=SECONDS)
+    shorten_sheet(sheet, [message], timeout=SECONDS)
 
 CONDITIONS = "<!--[if mso]><b></b><![endif]--><!--[if gte mso 15]><i></i><![endif]--><!--[if IE]><br><![endif]-->"
 BLOCK = "<style>.cN { top: 0 }</style>\n"
@@ -44,9 +39,4 @@ EMBEDDED_SHAPES = {
 
 for name, messages in EMBEDDED_SHAPES.items():
     print(name, flush=True)
-    paths = [f"{number}.html" for number in range(len(messages))]
-    for path, text in zip(paths, messages):
-        with open(path, "w") as file:
-            file.write(text)
-    command = [os.environ["PROGRAM"], "--embedded", *paths, "-w", "600", "-o", "out"]
-    subprocess.run(command, check=True, timeout=SECONDS, stdout=subprocess.DEVNULL)
+    shorten_blocks(messages, timeout=SECONDS)
