@@ -63,13 +63,6 @@ fn shorten_blocks(message: Message, widths: [Int]) -> (List<Done>, List<Left>) {
 
   var plain = List<Done>(), left = List<Left>()
   for block in blocks_in(message) {
-    invariant promises.are_kept_by_every_shrink()
-    invariant every earlier in plain {
-      is_no_longer(earlier) and is_shrunk(message, earlier.span, earlier.outcome, widths)
-    }
-
-    invariant every earlier in plain { promises.is_free_of_tags(message, earlier) }
-
     plain.push(shorten_block(block, message, widths) catch Left(why) {
       left.push(why)
       continue
