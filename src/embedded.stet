@@ -93,7 +93,7 @@ fn leave(block: Element, reason: Str) -> Left { Left { line: block.line, reason 
 // Fails with Left if the block's tag, its place or its text rules out a change.
 fn text_to_shorten(block: Element, html: Str) -> Span {
   if block.attributes.has("data-keep") { fail Left { line: block.line, reason: none } }
-  if block.attributes.get("type") is some(kind) and kind.lower_ascii() is not "" | "text/css" {
+  if block.attributes.get("type") is some(given) and given.lower_ascii() is not "" | "text/css" {
     fail leave(block, "its type isn't text/css")
   }
 
